@@ -1,0 +1,83 @@
+// Straight pieces of an outline, and exact tests of whether two of them meet.
+import ./point { Point }
+
+part proofs/edge
+
+// An outline runs counterclockwise, so the ice is on the left of each edge.
+pub data Edge { from: Point, to: Point }
+
+pub fn Edge.turned(self) -> Edge { Edge { from: @from.turned(), to: @to.turned() } }
+
+// The ends are swapped, so that the ice stays on the left.
+pub fn Edge.mirrored(self) -> Edge { Edge { from: @to.mirrored(), to: @from.mirrored() } }
+
+pub fn Edge.squared_length(self) -> Int { @from.squared_distance(@to) }
+
+// This is positive for a point on the left of the edge's line, and zero for one on the line.
+pub fn Edge.leftness(self, point: Point) -> Int {
+  (@to.x - @from.x) * (point.y - @from.y) - (@to.y - @from.y) * (point.x - @from.x)
+}
+
+// Whether the two have no point in common, not even an end.
+pub fn are_apart(a: Edge, b: Edge) -> Bool {
+  comes_before(a, b) or comes_before(b, a) or a.passes_by(b) or b.passes_by(a)
+}
+
+// Whether both can be in one outline. They may only meet where one ends and the other begins.
+pub fn are_clear(a: Edge, b: Edge) -> Bool {
+  if a.to == b.from { return not doubles_back(a, b) }
+  if b.to == a.from { return not doubles_back(b, a) }
+  are_apart(a, b)
+}
+
+// Whether, along one of the axes, all of `a` comes before all of `b`.
+fn comes_before(a: Edge, b: Edge) -> Bool {
+  max(a.from.x, a.to.x) < min(b.from.x, b.to.x) or max(a.from.y, a.to.y) < min(b.from.y, b.to.y)
+}
+
+// Whether all of `other` is on one side of this edge's line.
+fn Edge.passes_by(self, other: Edge) -> Bool {
+  (first, second) = (@leftness(other.from), @leftness(other.to))
+  (first > 0 and second > 0) or (first < 0 and second < 0)
+}
+
+// Whether `next`, which begins where `edge` ends, runs back along it.
+fn doubles_back(edge: Edge, next: Edge) -> Bool {
+  onward = (edge.to.x - edge.from.x) * (next.to.x - next.from.x)
+    + (edge.to.y - edge.from.y) * (next.to.y - next.from.y)
+  edge.leftness(next.to) == 0 and onward <= 0
+}
+
+// Whether the point `s / whole` of the way along `a` is the one `t / whole` of the way along `b`.
+spec fn meet_at(a: Edge, b: Edge, s: Int, t: Int, whole: Int) -> Bool {
+  (whole - s) * a.from.x + s * a.to.x == (whole - t) * b.from.x + t * b.to.x
+    and (whole - s) * a.from.y + s * a.to.y == (whole - t) * b.from.y + t * b.to.y
+}
+
+// Edges that are called apart really do share no point, even between the points of the grid.
+pub proof fn apart_edges_never_meet(a: Edge, b: Edge, s: Int, t: Int, whole: Int) {
+  require whole > 0, 0 <= s <= whole, 0 <= t <= whole
+  claim if are_apart(a, b) { not meet_at(a, b, s, t, whole) }
+
+  if meet_at(a, b, s, t, whole) {
+    meeting_rules_out_a_gap(a, b, s, t, whole)
+    meeting_rules_out_a_gap(b, a, t, s, whole)
+  }
+}
+
+// Edges that are called clear meet nowhere but at a corner that joins them.
+pub proof fn clear_edges_meet_only_at_a_corner(a: Edge, b: Edge, s: Int, t: Int, whole: Int) {
+  require whole > 0, 0 <= s <= whole, 0 <= t <= whole
+  claim if are_clear(a, b) and meet_at(a, b, s, t, whole) {
+    (s == whole and t == 0) or (s == 0 and t == whole)
+  }
+
+  apart_edges_never_meet(a, b, s, t, whole)
+  if are_clear(a, b) and meet_at(a, b, s, t, whole) {
+    if a.to == b.from {
+      joined_edges_meet_once(a, b, s, t, whole)
+    } else if b.to == a.from {
+      joined_edges_meet_once(b, a, t, s, whole)
+    }
+  }
+}
