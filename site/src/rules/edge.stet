@@ -81,3 +81,5 @@ pub proof fn clear_edges_meet_only_at_a_corner(a: Edge, b: Edge, s: Int, t: Int,
     }
   }
 }
+
+pub proof fn either_order_is_clear(a: Edge, b: Edge) { claim are_clear(a, b) == are_clear(b, a) }
