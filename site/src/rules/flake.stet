@@ -1,0 +1,63 @@
+// A flake is an outline that keeps its sixfold symmetry. What happens to one edge happens to all
+// of its images: the six turns of it, and the reflection of each.
+import ./bud { Bud, Frost }
+import ./edge { Edge }
+import ./outline { Outline }
+
+part proofs/flake
+
+pub type Flake { pub readonly outline: Outline }
+  claim is_symmetric(@outline.edges)
+
+pub spec fn is_symmetric(edges: [Edge]) -> Bool {
+  every edge in edges { edges.has(edge.turned()) and edges.has(edge.mirrored()) }
+}
+
+pub fn Flake.hexagon() -> Flake {
+  claim result.outline.edges.size == 6
+
+  Flake { outline: Outline.hexagon() }
+}
+
+// A side of the first hexagon is its own reflection, so it's listed twice.
+pub fn images(edge: Edge) -> List<Edge> {
+  second = edge.turned()
+  third = second.turned()
+  fourth = third.turned()
+  fifth = fourth.turned()
+  sixth = fifth.turned()
+  [
+    edge, second, third, fourth, fifth, sixth,
+    edge.mirrored(), second.mirrored(), third.mirrored(),
+    fourth.mirrored(), fifth.mirrored(), sixth.mirrored(),
+  ]
+}
+
+// The edges, with each one that was struck replaced by four.
+pub spec fn budded(edges: [Edge], struck: [Edge], frost: Frost) -> [Edge] {
+  edges.flat_map(edge => if struck.has(edge) { Bud { edge, frost }.edges() } else { [edge] })
+}
+
+// Grows the bud on its edge and on each image of that. If any one is refused, they all are.
+pub fn Flake.grow(edit self, bud: Bud) {
+  claim if fails {
+    identical(self, old self)
+  } else {
+    @outline.edges == budded(old @outline.edges, images(bud.edge), bud.frost)
+  }
+
+  struck = images(bud.edge)
+  var grown = @outline
+
+  // Going backward, a growth doesn't move the edges that are still to come.
+  for index, edge in reverse @outline.edges {
+    invariant grown.edges
+      == @outline.edges[..index] + budded(@outline.edges[index..], struck, bud.frost)
+    invariant tips_fit(@outline.edges[index..], struck, bud.frost)
+
+    if struck.has(edge) { grown.grow(index, bud.frost) }
+  }
+
+  proof growth_keeps_symmetry(@outline.edges, bud)
+  @outline = grown
+}
