@@ -1,0 +1,62 @@
+// The speck of frost, together with the flake that it's in. Whatever moves the speck or grows the
+// flake has to go through these functions, which keep the one inside the other.
+import ./bud { Bud }
+import ./edge { Edge, are_apart }
+import ./flake { Flake, budded, images }
+import ./outline { Refusal }
+import ./point { Point, center }
+
+pub type Speck { pub readonly flake: Flake, pub readonly at: Point }
+  claim is_inside(@at, @flake.outline.edges)
+
+// A point is inside if it's on no edge, and a line from it to the right crosses an odd number.
+pub fn is_inside(point: Point, edges: [Edge]) -> Bool {
+  spot = Edge { from: point, to: point }
+  edges.all(edge => are_apart(spot, edge))
+    and edges.count(edge => passes_right_of(edge, point)) % 2 == 1
+}
+
+fn passes_right_of(edge: Edge, point: Point) -> Bool {
+  if edge.from.y <= point.y < edge.to.y { return edge.leftness(point) > 0 }
+  edge.to.y <= point.y < edge.from.y and edge.leftness(point) < 0
+}
+
+// Every shot starts at the center.
+pub fn Speck.new(take flake: Flake) -> Speck {
+  claim result.at == center and result.flake == flake
+
+  if not is_inside(center, flake.outline.edges) { panic("a flake only grows outward") }
+  Speck { flake, at: center }
+}
+
+// Moves in a straight line, unless that would so much as touch the outline.
+pub fn Speck.move_to(edit self, to: Point) -> Bool {
+  spec leg = Edge { from: old @at, to }
+  claim result
+    == (is_inside(to, @flake.outline.edges)
+      and every edge in @flake.outline.edges { are_apart(leg, edge) })
+  claim @at == (if result { to } else { old @at }) and @flake == old @flake
+
+  path = Edge { from: @at, to }
+  edges = @flake.outline.edges
+  if not (edges.all(edge => are_apart(path, edge)) and is_inside(to, edges)) { return false }
+  @at = to
+  true
+}
+
+pub fn Speck.grow(edit self, bud: Bud) {
+  claim @at == old @at
+  claim if fails {
+    @flake == old @flake
+  } else {
+    @flake.outline.edges == budded(old @flake.outline.edges, images(bud.edge), bud.frost)
+  }
+
+  var grown = @flake
+  grown.grow(bud)
+
+  // Rounding can shift a wall by a step of the grid. The speck keeps further off than that, but
+  // if a wall ever did sweep over it, the growth would be refused.
+  if not is_inside(@at, grown.outline.edges) { fail Refusal.would_cross }
+  @flake = grown
+}
