@@ -1,0 +1,21 @@
+main {
+  display: grid;
+  grid-template: "stage ." 1fr "stage title" auto "stage panel" auto "stage ." 1fr / auto 22rem;
+  justify-content: center;
+  column-gap: clamp(1.5rem, 4vw, 4.5rem);
+  min-height: 100dvh;
+  padding: 1rem 1.5rem;
+}
+
+header { grid-area: title }
+h1 { font-size: 1.9rem; font-weight: 500; letter-spacing: -0.01em }
+header p { margin-top: 0.25rem; color: var(--mist) }
+
+.stage { grid-area: stage; align-self: center; width: min(100dvh - 2rem, 100vw - 29rem) }
+
+@media (max-width: 52rem) {
+  main { grid-template: "title" auto "stage" auto "panel" 1fr / minmax(0, 34rem); padding: 0.75rem 1rem 1.5rem }
+  h1 { font-size: 1.45rem }
+  header p { font-size: 0.9rem }
+  .stage { justify-self: center; width: min(100%, 80dvh); margin-block: 0.5rem }
+}

@@ -1,0 +1,31 @@
+import test_tabs { BrowserTab, css }
+import ./rules/vector { Vector, toward }
+
+// The points of a path that's made of straight lines.
+pub fn points_of(path: Str) -> List<Vector> {
+  path.replace("M", "L").replace("Z", "").split('L').list().filter_map(pair => {
+    (x, y) = pair.cut(' ')
+    Vector { x: try x.to_float(), y: try (try y).to_float() }
+  })
+}
+
+pub fn drawn(tab: BrowserTab, selector: Str) -> List<Vector> {
+  points_of(tab.attribute(css("#table {selector}"), "d") else panic("that isn't a path"))
+}
+
+pub fn rounded(points: [Vector]) -> List<(F64, F64)> {
+  points.map(point => (point.x.round(), point.y.round()))
+}
+
+pub fn edge_count(tab: BrowserTab) -> Int { drawn(tab, ".outline").size }
+
+pub fn point_toward(tab: BrowserTab, degrees: F64) {
+  spot = toward(degrees) * 180.0
+  tab.point_at(css("#table"), spot.x, spot.y)
+}
+
+pub fn click_toward(tab: BrowserTab, degrees: F64) {
+  point_toward(tab, degrees)
+  tab.pointer_down()
+  tab.pointer_up()
+}

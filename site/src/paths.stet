@@ -1,0 +1,56 @@
+// Turns the rules' shapes into the text of SVG paths.
+import ./rules/bud { Bud }
+import ./rules/edge { Edge }
+import ./rules/flake { Flake, images }
+import ./rules/flight { Flight }
+import ./rules/vector { Vector, position }
+
+pub fn line(points: [Vector]) -> Text {
+  "M" + points.map(point => "{point.x.round_to(2)} {point.y.round_to(2)}").join("L")
+}
+
+pub fn polygon(corners: [Vector]) -> Text { line(corners) + "Z" }
+
+pub fn outline(flake: Flake) -> Text { polygon(corners(flake)) }
+
+pub fn corners(flake: Flake) -> List<Vector> {
+  flake.outline.edges.map(edge => position(edge.from))
+}
+
+// How far the flake's furthest point is from the center.
+pub fn reach(flake: Flake) -> F64 { corners(flake).map(corner => corner.length()).max() else 0.0 }
+
+// The bud as it appears on every side.
+pub fn all_around(bud: Bud) -> List<Bud> {
+  var buds = List<Bud>()
+  for edge in images(bud.edge) {
+    if not buds.any(other => other.edge == edge) { buds.push(Bud { ..bud, edge }) }
+  }
+
+  buds
+}
+
+pub fn triangles(buds: [Bud]) -> Text {
+  buds.flat_map(all_around)
+    .map(bud => polygon([position(bud.start()), position(bud.tip()), position(bud.end())]))
+    .join("")
+}
+
+// Each bud is cut like a gem, with a ridge down its middle. These are the faces on one side of it.
+pub fn facets(buds: [Bud]) -> Text {
+  buds.flat_map(all_around)
+    .map(bud => {
+      (start, end) = (position(bud.start()), position(bud.end()))
+      polygon([start, position(bud.tip()), start.partway_to(end, 0.5)])
+    })
+    .join("")
+}
+
+pub fn route(flight: Flight) -> Text {
+  line([Vector {}] + flight.bounces.map(bounce => position(bounce.to)))
+}
+
+// The legs as they'd look in a kaleidoscope.
+pub fn tracery(legs: [Edge]) -> Text {
+  legs.flat_map(images).map(leg => line([position(leg.from), position(leg.to)])).join("")
+}
