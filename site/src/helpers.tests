@@ -1,4 +1,4 @@
-import test_tabs { BrowserTab, css }
+import test_tabs { BrowserTab, becomes_true, css }
 import ./rules/vector { Vector, toward }
 
 // The points of a path that's made of straight lines.
@@ -28,4 +28,11 @@ pub fn click_toward(tab: BrowserTab, degrees: F64) {
   point_toward(tab, degrees)
   tab.pointer_down()
   tab.pointer_up()
+}
+
+pub fn is_flying(tab: BrowserTab) -> Bool { tab.count(css("#table .trail")) > 0 }
+
+pub fn let_it_land(tab: BrowserTab) {
+  expect is_flying(tab)
+  expect becomes_true(15s, () => not is_flying(tab))
 }

@@ -4,11 +4,24 @@ import ./play
 import ./rules/edge { Edge }
 import ./rules/flake { Flake }
 
-live outline = paths.outline(play.flake)
-live buds = play.game.buds()
+// Older shots fade from the ice, or a long game would turn it white.
+const traced_shots = 6
 
-live legs =
-  play.game.flights.flat_map(flight => flight.bounces.map(b => Edge { from: b.from, to: b.to }))
+// The bud that's on its way out, if there is one.
+live popping = if (play.frame?.popped else 1.0) < 1.0 { play.latest_bounce?.grown() } else { none }
+
+live flake = play.shown.flake()
+
+live outline = match (@popping, play.frame) {
+  (some(bud), some(frame)) => paths.popping_outline(@flake, bud, frame.popped)
+  else => paths.outline(@flake)
+}
+
+live settled = play.shown.buds().filter(bud => @popping != bud)
+
+live legs = play.shown.flights[max(play.shown.flights.size - traced_shots, 0)..].flat_map(
+  flight => flight.bounces.map(bounce => Edge { from: bounce.from, to: bounce.to })
+)
 
 pub view Ice() {
   <defs>
@@ -22,7 +35,7 @@ pub view Ice() {
   <path class="halo" d={@outline}/>
   <path class="outline" fill="url(#ice)" d={@outline}/>
   <path class="plate" d={paths.outline(Flake.hexagon())}/>
-  <path class="buds" d={paths.triangles(@buds)}/>
-  <path class="facets" d={paths.facets(@buds)}/>
+  <path class="buds" d={paths.triangles(@settled)}/>
+  <path class="facets" d={paths.facets(@settled)}/>
   <path class="tracery" d={paths.tracery(@legs)}/>
 }

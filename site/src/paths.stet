@@ -17,6 +17,18 @@ pub fn corners(flake: Flake) -> List<Vector> {
   flake.outline.edges.map(edge => position(edge.from))
 }
 
+// The outline while `bud` is only a `share` of the way out.
+pub fn popping_outline(flake: Flake, bud: Bud, share: F64) -> Text {
+  tips = Map.of(all_around(bud), image => (image.tip(), foot(image)))
+  polygon(flake.outline.edges.map(edge => {
+    corner = position(edge.from)
+    tips.get(edge.from).map(base => base.partway_to(corner, share)) else corner
+  }))
+}
+
+// The middle of a bud's base.
+fn foot(bud: Bud) -> Vector { position(bud.start()).partway_to(position(bud.end()), 0.5) }
+
 // How far the flake's furthest point is from the center.
 pub fn reach(flake: Flake) -> F64 { corners(flake).map(corner => corner.length()).max() else 0.0 }
 
@@ -39,10 +51,7 @@ pub fn triangles(buds: [Bud]) -> Text {
 // Each bud is cut like a gem, with a ridge down its middle. These are the faces on one side of it.
 pub fn facets(buds: [Bud]) -> Text {
   buds.flat_map(all_around)
-    .map(bud => {
-      (start, end) = (position(bud.start()), position(bud.end()))
-      polygon([start, position(bud.tip()), start.partway_to(end, 0.5)])
-    })
+    .map(bud => polygon([position(bud.start()), position(bud.tip()), foot(bud)]))
     .join("")
 }
 

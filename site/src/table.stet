@@ -1,4 +1,5 @@
 // The round table, on which the player aims and shoots.
+import ./flying { Flying }
 import ./ice { Ice }
 import ./paths
 import ./play
@@ -10,9 +11,29 @@ import ./rules/vector { Vector, position }
 
 const dial_radius = 190.0
 
-fn aim(event: PointerEvent) {
-  offset = Vector { x: event.x - event.width / 2.0, y: event.y - event.height / 2.0 }
-  play.aim_at(offset.bearing())
+// The pointer that's held down on the table. Letting go of it shoots.
+var held_pointer: Int? = none
+
+fn from_center(event: PointerEvent) -> Vector {
+  Vector { x: event.x - event.width / 2.0, y: event.y - event.height / 2.0 }
+}
+
+fn press(event: PointerEvent) {
+  if event.button != 0 or @held_pointer is not none or play.is_flying { return }
+  @held_pointer = event.id
+  follow(event)
+}
+
+fn follow(event: PointerEvent) {
+  is_aiming = if event.touch { @held_pointer == event.id } else { true }
+  if is_aiming { play.aim_at(from_center(event).bearing()) }
+}
+
+// Letting go off the table calls the shot off.
+fn release(event: PointerEvent) {
+  if @held_pointer != event.id { return }
+  @held_pointer = none
+  if 0.0 <= event.x <= event.width and 0.0 <= event.y <= event.height { play.shoot() }
 }
 
 // The view draws back as the flake grows. The plain hexagon needs room for its first arms.
@@ -29,14 +50,15 @@ pub view Table() {
     viewBox="-200 -200 400 400"
     role="img"
     aria-label="The table"
-    on.pointermove={aim(event)}
-    on.pointerdown={aim(event)}
-    on.pointerup={play.shoot()}
+    on.pointerdown={press(event)}
+    on.pointermove={follow(event)}
+    on.pointerup={release(event)}
+    on.pointercancel={if @held_pointer == event.id { @held_pointer = none }}
   >
     <Dial/>
     <g class="world" style.scale="{@scale}">
       <Ice/>
-      <Guide/>
+      if play.frame is some(frame) { <Flying frame={frame}/> } else { <Guide/> }
     </g>
   </svg>
 }

@@ -1,5 +1,6 @@
-import test_tabs { open_tab }
-import ./helpers { click_toward, drawn, edge_count, point_toward, rounded }
+import test_tabs { css, open_tab, wait }
+import ./helpers { click_toward, drawn, edge_count, is_flying, let_it_land, point_toward, rounded }
+import ./rules/vector { Vector }
 
 with test_tabs
 
@@ -21,10 +22,88 @@ test "a click grows just the triangles that the guide showed" {
   point_toward(tab, 20.0)
   promised = drawn(tab, ".ghosts")
   click_toward(tab, 20.0)
+  let_it_land(tab)
   outline = drawn(tab, ".outline")
   expect promised.size > 18 and outline.size == 6 + promised.size
   expect promised.all(corner => outline.has(corner))
 
   // A star's first tip is 86.6 + 57.7 from the center.
   expect rounded(outline).has((0.0, -144.0))
+}
+
+test "nothing grows until the speck gets to the wall" {
+  tab = open_tab("/")
+  click_toward(tab, 20.0)
+  wait(200ms)
+  expect edge_count(tab) == 6
+  wait(400ms)
+  expect edge_count(tab) == 24
+}
+
+// Whether a line from the point to the right crosses the polygon an odd number of times.
+fn is_within(point: Vector, corners: [Vector]) -> Bool {
+  var is_odd = false
+  for i, a in corners {
+    b = corners[(i + 1) % corners.size]
+    if (a.y > point.y) != (b.y > point.y)
+        and point.x < a.x + (point.y - a.y) / (b.y - a.y) * (b.x - a.x) {
+      is_odd = not is_odd
+    }
+  }
+
+  is_odd
+}
+
+test "the speck that's drawn is inside the outline that's drawn" {
+  tab = open_tab("/")
+  click_toward(tab, 7.5)
+  var frames = 0
+  while is_flying(tab) {
+    trail = drawn(tab, "g:not(.echo) > .trail")
+
+    // Where the speck rests against a wall, it's closer than the drawing's rounding.
+    if (trail[1] - trail[0]).length() > 1.0 {
+      expect is_within(trail[1], drawn(tab, ".outline"))
+      frames += 1
+    }
+
+    wait(50ms)
+  }
+
+  expect frames > 15
+}
+
+test "a double click takes one shot" {
+  tab = open_tab("/")
+  point_toward(tab, 20.0)
+  promised = drawn(tab, ".ghosts")
+  tab.double_click(css("#table"))
+  let_it_land(tab)
+  wait(1s)
+  expect edge_count(tab) == 6 + promised.size and not is_flying(tab)
+}
+
+test "a right click, or letting go off the table, doesn't shoot" {
+  tab = open_tab("/")
+  tab.right_click(css("#table"))
+  point_toward(tab, 20.0)
+  tab.pointer_down()
+  tab.point_at(css("#table"), 230.0, 0.0)
+  tab.pointer_up()
+  expect not is_flying(tab)
+}
+
+test "a finger aims while it's down and shoots when it lifts, unless it's interrupted" {
+  tab = open_tab("/")
+  tab.finger_down(css("#table"), 0.0, -150.0)
+  tab.cancel_touch()
+  expect not is_flying(tab)
+
+  tab.finger_down(css("#table"), 0.0, -150.0)
+  tab.finger_move(css("#table"), 0.0, 150.0)
+  tab.finger_down(css("#table"), 150.0, 0.0, finger: 2)
+  tab.finger_up(finger: 2)
+  expect rounded(drawn(tab, ".route"))[1] == (0.0, 87.0)
+  tab.finger_up()
+  expect is_flying(tab)
 }

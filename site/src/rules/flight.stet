@@ -19,9 +19,11 @@ pub data Bounce { from: Point, to: Point, bud: Bud, refusal: Refusal? }
 // `flake` is what the shot left behind.
 pub data Flight { shot: Shot, bounces: List<Bounce>, flake: Flake }
 
-pub fn Flight.buds(self) -> List<Bud> {
-  @bounces.filter(bounce => bounce.refusal is none).map(bounce => bounce.bud)
+pub fn Bounce.grown(self) -> Bud? {
+  if @refusal is none { @bud } else { none }
 }
+
+pub fn Flight.buds(self) -> List<Bud> { @bounces.filter_map(bounce => bounce.grown()) }
 
 pub fn fly(flake: Flake, shot: Shot) -> Flight {
   claim result.shot == shot and result.bounces.size <= shot.bounces

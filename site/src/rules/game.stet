@@ -2,7 +2,7 @@
 import ./bud { Bud }
 import ./flake { Flake }
 import ./flight { Flight, fly }
-import ./shot { Shot }
+import ./shot { Bounces, Shot }
 
 pub type Game { pub readonly shot_limit: Size, pub readonly flights: List<Flight> }
   claim @flights.size <= @shot_limit
@@ -20,10 +20,14 @@ pub fn Game.replay(shot_limit: Size, shots: [Shot]) -> Game {
   game
 }
 
-pub fn Game.flake(self) -> Flake { @flake_after(@flights.size) }
+pub fn Game.flake(self) -> Flake { @flights.last()?.flake else Flake.hexagon() }
 
-pub fn Game.flake_after(self, shot_count: Int) -> Flake {
-  if shot_count == 0 { Flake.hexagon() } else { @flights[shot_count - 1].flake }
+// The game as it stood partway through its last shot, after that many bounces.
+pub fn Game.partway(self, bounce_count: Int) -> Game {
+  var game = self
+  last = game.undo() else return game
+  if Bounces.of(bounce_count) is some(bounces) { _ = game.shoot(Shot { ..last, bounces }) }
+  game
 }
 
 pub fn Game.shots(self) -> List<Shot> { @flights.map(flight => flight.shot) }

@@ -19,3 +19,10 @@ test "undo gives back the shot and the flake before it" {
   expect game.undo() is none
   expect game.flake() == Flake.hexagon()
 }
+
+test "partway through a shot, only its first bounces have grown" {
+  game = Game.replay(2, [first, second])
+  expect game.partway(0) == Game.replay(2, [first])
+  expect game.partway(1).buds() == game.buds()[..3]
+  expect game.partway(3) == game
+}
