@@ -7,15 +7,18 @@ main {
   padding: 1rem 1.5rem;
 }
 
-header { grid-area: title }
-h1 { font-size: 1.9rem; font-weight: 500; letter-spacing: -0.01em }
-header p { margin-top: 0.25rem; color: var(--mist) }
+header { grid-area: title; display: flex; flex-wrap: wrap; align-items: center }
+h1 { flex: 1; margin: 0; font-size: 1.8rem; font-weight: 500; letter-spacing: -0.01em }
+header p { width: 100%; margin-top: 0.25rem; color: var(--mist) }
 
 .stage { grid-area: stage; align-self: center; width: min(100dvh - 2rem, 100vw - 29rem) }
+.panel { grid-area: panel; display: grid; gap: 1.1rem; align-content: start; margin-top: 1.1rem }
+.report { min-height: 2lh; color: var(--mist) }
 
 @media (max-width: 52rem) {
   main { grid-template: "title" auto "stage" auto "panel" 1fr / minmax(0, 34rem); padding: 0.75rem 1rem 1.5rem }
   h1 { font-size: 1.45rem }
   header p { font-size: 0.9rem }
   .stage { justify-self: center; width: min(100%, 80dvh); margin-block: 0.5rem }
+  .panel { margin-top: 0 }
 }

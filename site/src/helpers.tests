@@ -1,4 +1,5 @@
 import test_tabs { BrowserTab, becomes_true, css }
+import ./rules/shot { Shot }
 import ./rules/vector { Vector, toward }
 
 // The points of a path that's made of straight lines.
@@ -36,3 +37,18 @@ pub fn let_it_land(tab: BrowserTab) {
   expect is_flying(tab)
   expect becomes_true(15s, () => not is_flying(tab))
 }
+
+pub fn line_up(tab: BrowserTab, shot: Shot) {
+  tab.click(shot.frost.label)
+  tab.type("Bounces", "{shot.bounces}")
+  tab.type("Aim", "{shot.degrees()}")
+}
+
+pub fn take_shot(tab: BrowserTab, shot: Shot) {
+  line_up(tab, shot)
+  tab.click("Shoot")
+  let_it_land(tab)
+}
+
+pub fn readings(tab: BrowserTab) -> List<Text> { tab.texts(css(".reading")) }
+pub fn report(tab: BrowserTab) -> Text { tab.texts(css(".report")).join("") }

@@ -3,6 +3,7 @@ import ./paths
 import ./play
 import ./rules/edge { Edge }
 import ./rules/flake { Flake }
+import ./rules/vector { Vector }
 
 // Older shots fade from the ice, or a long game would turn it white.
 const traced_shots = 6
@@ -34,8 +35,20 @@ pub view Ice() {
   </defs>
   <path class="halo" d={@outline}/>
   <path class="outline" fill="url(#ice)" d={@outline}/>
-  <path class="plate" d={paths.outline(Flake.hexagon())}/>
+  <Plate/>
   <path class="buds" d={paths.triangles(@settled)}/>
   <path class="facets" d={paths.facets(@settled)}/>
   <path class="tracery" d={paths.tracery(@legs)}/>
+}
+
+// The first hexagon stays in the ice, with rings like those of a real crystal.
+view Plate() {
+  live corners = paths.corners(Flake.hexagon())
+
+  for i in 0..6 by 2 {
+    <path class="sector" d={paths.polygon([Vector {}, @corners[i], @corners[i + 1]])}/>
+  }
+  for percent in [100, 86, 52, 22] {
+    <path class="ring" d={paths.polygon(@corners.map(corner => corner * (F64(percent) / 100.0)))}/>
+  }
 }

@@ -1,14 +1,21 @@
 // The game that's on the table, the shot that's being lined up, and the one that's in the air.
+import ./rules/bud { Frost }
 import ./rules/flight { Bounce, fly }
 import ./rules/game { Game }
 import ./rules/playback { Frame, frame_at }
-import ./rules/shot { Shot, full_turn }
+import ./rules/shot { Shot, full_turn, most_bounces }
 
 pub var game = Game(99)
 pub var shot = Shot { aim: 75, bounces: 4, frost: :star }
 
+// Between shots, the guide keeps out of the way so that the flake can be admired.
+pub var is_aiming = true
+
 // How far the last shot has been played out, or none if it's over.
 pub var frame: Frame? = none
+
+// What Start over swept away, so that Undo can bring it back.
+var cleared: Game? = none
 
 pub live is_flying = @frame is not none
 pub live landed = @frame?.landed
@@ -27,14 +34,31 @@ pub live latest_bounce: Bounce? = if (@landed else 0) > 0 {
 // What the shot would do if it were taken now.
 pub live preview = fly(@flake, @shot)
 
-pub fn aim_at(degrees: F64) {
-  @shot.aim = (degrees * 10.0).round().to_int_clamped().floor_mod(full_turn)
+pub live can_shoot = not @is_flying and @game.shots_left() > 0
+pub live can_undo = not @game.flights.is_empty() or @cleared is not none
+
+pub fn line_up(shot: Shot) {
+  @shot = shot
+  @is_aiming = true
 }
+
+pub fn stop_aiming() { @is_aiming = false }
+pub fn choose_frost(frost: Frost) { line_up(Shot { ..@shot, frost }) }
+
+pub fn choose_bounces(count: Int) {
+  line_up(Shot { ..@shot, bounces: count.clamp(1, most_bounces) })
+}
+
+pub fn turn_aim(tenths: Int) { set_aim(@shot.aim + tenths) }
+pub fn aim_at(degrees: F64) { set_aim((degrees * 10.0).round().to_int_clamped()) }
+
+fn set_aim(tenths: Int) { line_up(Shot { ..@shot, aim: tenths.floor_mod(full_turn) }) }
 
 pub action shoot() {
   skip if running
 
   if not @game.shoot(@shot) { return }
+  stop_aiming()
   flight = @game.flights[@game.flights.size - 1]
   @frame = frame_at(flight, 0.0)
   start = await Window.next_frame()
@@ -42,4 +66,27 @@ pub action shoot() {
     now = await Window.next_frame()
     @frame = frame_at(flight, (now - start) / 1000.0)
   }
+}
+
+fn stop_flying() {
+  shoot.stop()
+  @frame = none
+}
+
+// The shot that's taken back is lined up again, ready to be adjusted.
+pub fn undo() {
+  stop_flying()
+  if @game.undo() is some(taken_back) {
+    line_up(taken_back)
+  } else if @cleared.take() is some(earlier) {
+    @game = earlier
+  }
+}
+
+pub fn start_over() {
+  if @game.flights.is_empty() { return }
+  stop_flying()
+  @is_aiming = true
+  @cleared = @game
+  @game = Game(@game.shot_limit)
 }

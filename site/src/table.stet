@@ -1,5 +1,6 @@
 // The round table, on which the player aims and shoots.
 import ./flying { Flying }
+import ./guide { Guide }
 import ./ice { Ice }
 import ./paths
 import ./play
@@ -7,7 +8,7 @@ import ./rules/bud { Frost }
 import ./rules/flake { Flake }
 import ./rules/flight { fly }
 import ./rules/shot { Shot }
-import ./rules/vector { Vector, position }
+import ./rules/vector { Vector }
 
 const dial_radius = 190.0
 
@@ -49,10 +50,11 @@ pub view Table() {
     id="table"
     viewBox="-200 -200 400 400"
     role="img"
-    aria-label="The table"
+    aria-label="A flake of {play.flake.outline.edges.size} edges"
     on.pointerdown={press(event)}
     on.pointermove={follow(event)}
     on.pointerup={release(event)}
+    on.pointerleave={if not event.touch and not play.game.flights.is_empty() { play.stop_aiming() }}
     on.pointercancel={if @held_pointer == event.id { @held_pointer = none }}
   >
     <Dial/>
@@ -74,20 +76,4 @@ view Dial() {
     />
   }
   <path class="needle" d="M0 -189l-4 -9h8z" transform="rotate({play.shot.degrees()})"/>
-}
-
-view Guide() {
-  <path class="ghosts" d={paths.triangles(play.preview.buds())}/>
-  <path class="route" d={paths.route(play.preview)}/>
-  for i, bounce in play.preview.bounces key i {
-    spot = position(bounce.to)
-    <circle
-      class="stop"
-      class.refused={bounce.refusal is not none}
-      cx={spot.x}
-      cy={spot.y}
-      r="1.8"
-    />
-  }
-  <circle class="speck" r="3"/>
 }

@@ -56,7 +56,7 @@ fn is_within(point: Vector, corners: [Vector]) -> Bool {
 
 test "the speck that's drawn is inside the outline that's drawn" {
   tab = open_tab("/")
-  click_toward(tab, 7.5)
+  tab.click("Shoot")
   var frames = 0
   while is_flying(tab) {
     trail = drawn(tab, "g:not(.echo) > .trail")
@@ -106,4 +106,13 @@ test "a finger aims while it's down and shoots when it lifts, unless it's interr
   expect rounded(drawn(tab, ".route"))[1] == (0.0, 87.0)
   tab.finger_up()
   expect is_flying(tab)
+}
+
+test "the guide rests after a shot, until the player aims again" {
+  tab = open_tab("/")
+  tab.click("Shoot")
+  let_it_land(tab)
+  expect tab.count(css(".guide.resting")) == 1
+  tab.press("left")
+  expect tab.count(css(".guide.resting")) == 0
 }

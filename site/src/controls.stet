@@ -1,0 +1,71 @@
+// The controls for lining up a shot, taking it and taking it back.
+import icons { Icon }
+import ./keys { keep_arrows }
+import ./play
+import ./rules/bud { Frost }
+import ./rules/shot { most_bounces }
+
+pub view Controls() {
+  <div class="controls">
+    <FrostPicker/>
+    <Sliders/>
+    <div class="actions">
+      <button class="primary" aria-disabled={not play.can_shoot} on.click={play.shoot()}>
+        "Shoot"
+      </button>
+      <button disabled={not play.can_undo} on.click={play.undo()}>
+        <Icon name={icons.undo_2}/>"Undo"
+      </button>
+      <button disabled={play.game.flights.is_empty()} on.click={play.start_over()}>
+        <Icon name={icons.hexagon}/>"Start over"
+      </button>
+    </div>
+  </div>
+}
+
+view FrostPicker() {
+  <div class="frosts" role="group" aria-label="Frost">
+    for frost in Frost.all {
+      <button aria-pressed={frost == play.shot.frost} on.click={play.choose_frost(frost)}>
+        <svg viewBox="-1 -28 32 30" aria-hidden="true">
+          <path d="M0 0H10L15 {-8.66 * F64(frost.rise)}L20 0H30"/>
+        </svg>
+        {frost.label}
+      </button>
+    }
+  </div>
+}
+
+view Sliders() {
+  <div class="sliders" on.keydown={keep_arrows(event)}>
+    <label for="bounces">"Bounces"</label>
+    <input
+      id="bounces"
+      type="range"
+      min="1"
+      max={most_bounces}
+      value={Int(play.shot.bounces)}
+      on.input={play.choose_bounces(value)}
+    />
+    <span class="reading">"{play.shot.bounces}"</span>
+    <label for="aim">"Aim"</label>
+    <div class="nudges">
+      <button class="icon ghost" aria-label="Nudge left" on.click={play.turn_aim(-2)}>
+        <Icon name={icons.chevron_left}/>
+      </button>
+      <input
+        id="aim"
+        type="range"
+        min="0"
+        max="359.9"
+        step="0.1"
+        value={play.shot.degrees()}
+        on.input={play.aim_at(value)}
+      />
+      <button class="icon ghost" aria-label="Nudge right" on.click={play.turn_aim(2)}>
+        <Icon name={icons.chevron_right}/>
+      </button>
+    </div>
+    <span class="reading">"{play.shot.degrees().to_fixed(1)}°"</span>
+  </div>
+}

@@ -1,0 +1,22 @@
+// What the shot that's lined up would do: its route, and the points that it would sprout.
+import ./paths
+import ./play
+import ./rules/vector { position }
+
+pub view Guide() {
+  <g class="guide" class.resting={not play.is_aiming or not play.can_shoot}>
+    <path class="ghosts" d={paths.triangles(play.preview.buds())}/>
+    <path class="route" d={paths.route(play.preview)}/>
+    for i, bounce in play.preview.bounces key i {
+      spot = position(bounce.to)
+      <circle
+        class="stop"
+        class.refused={bounce.refusal is not none}
+        cx={spot.x}
+        cy={spot.y}
+        r="1.8"
+      />
+    }
+  </g>
+  <circle class="speck" r="3"/>
+}

@@ -1,0 +1,44 @@
+// The keyboard's shortcuts.
+import widgets/shortcuts { Command }
+import ./play
+import ./rules/bud { Frost }
+
+type Order = turn(tenths: Int) | add_bounces(Int) | choose(Frost) | shoot | undo
+
+const commands: List<Command<Order>> = [
+  Command { id: :turn(-10), label: "Aim left", keys: "left" },
+  Command { id: :turn(10), label: "Aim right", keys: "right" },
+  Command { id: :turn(-1), label: "Aim a hair left", keys: "shift+left" },
+  Command { id: :turn(1), label: "Aim a hair right", keys: "shift+right" },
+  Command { id: :add_bounces(1), label: "More bounces", keys: "up" },
+  Command { id: :add_bounces(-1), label: "Fewer bounces", keys: "down" },
+  Command { id: :choose(:plate), label: "Plate", keys: "1" },
+  Command { id: :choose(:star), label: "Star", keys: "2" },
+  Command { id: :choose(:needle), label: "Needle", keys: "3" },
+  Command { id: :shoot, label: "Shoot", keys: "space" },
+  Command { id: :undo, label: "Undo", keys: "mod+z" },
+]
+
+var listener = shortcuts.Listener()
+
+pub fn press(event: KeyEvent) {
+  order = @listener.press(event, commands) else return
+  match order {
+    :turn(tenths) => play.turn_aim(tenths)
+    :add_bounces(count) => play.choose_bounces(play.shot.bounces + count)
+    :choose(frost) => play.choose_frost(frost)
+    :shoot => if not event.repeat { play.shoot() }
+    :undo => play.undo()
+  }
+}
+
+// Sliders and tabs have their own use for the arrows, and buttons have one for Space.
+pub fn keep_arrows(event: KeyEvent) {
+  if event.key.starts_with("Arrow") { event.stop_propagation() }
+}
+
+pub fn keep_space(event: KeyEvent) {
+  if event.key == " " { event.stop_propagation() }
+}
+
+pub view KeyList() { <shortcuts.Sheet commands={commands}/> }
