@@ -8,6 +8,7 @@ import ./words
 live status = match play.game.flights.last() {
   none => "Point to aim, then click or let go to shoot."
   some(_) if play.is_flying => ""
+  some(_) if not play.can_shoot => "That's all the shots there are. Undo one, or start over."
   some(flight) => words.report(flight)
 }
 

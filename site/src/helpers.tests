@@ -1,4 +1,4 @@
-import test_tabs { BrowserTab, becomes_true, css }
+import test_tabs { BrowserTab, becomes_true, css, open_blank_tab }
 import ./rules/shot { Shot }
 import ./rules/vector { Vector, toward }
 
@@ -52,3 +52,10 @@ pub fn take_shot(tab: BrowserTab, shot: Shot) {
 
 pub fn readings(tab: BrowserTab) -> List<Text> { tab.texts(css(".reading")) }
 pub fn report(tab: BrowserTab) -> Text { tab.texts(css(".report")).join("") }
+
+pub fn open_with_flake(recipe: Str) -> BrowserTab {
+  tab = open_blank_tab()
+  tab.store(:local, "flake", "\"{recipe}\"")
+  tab.visit("/")
+  tab
+}

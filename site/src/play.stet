@@ -1,11 +1,15 @@
 // The game that's on the table, the shot that's being lined up, and the one that's in the air.
+import storage
 import ./rules/bud { Frost }
 import ./rules/flight { Bounce, fly }
 import ./rules/game { Game }
 import ./rules/playback { Frame, frame_at }
+import ./rules/recipe
 import ./rules/shot { Shot, full_turn, most_bounces }
 
-pub var game = Game(99)
+live saved = storage.slot("flake", "", on.outside_change: resume())
+
+pub var game = saved_game()
 pub var shot = Shot { aim: 75, bounces: 4, frost: :star }
 
 // Between shots, the guide keeps out of the way so that the flake can be admired.
@@ -37,6 +41,19 @@ pub live preview = fly(@flake, @shot)
 pub live can_shoot = not @is_flying and @game.shots_left() > 0
 pub live can_undo = not @game.flights.is_empty() or @cleared is not none
 
+fn saved_game() -> Game {
+  Game.replay(recipe.most_shots, recipe.parse(@saved.value) else [])
+}
+
+fn save() { @saved.set(recipe.write(@game.shots())) }
+
+// Every tab shows the same flake, so that none of them saves over another's shots.
+fn resume() {
+  stop_flying()
+  @cleared = none
+  @game = saved_game()
+}
+
 pub fn line_up(shot: Shot) {
   @shot = shot
   @is_aiming = true
@@ -58,6 +75,7 @@ pub action shoot() {
   skip if running
 
   if not @game.shoot(@shot) { return }
+  save()
   stop_aiming()
   flight = @game.flights[@game.flights.size - 1]
   @frame = frame_at(flight, 0.0)
@@ -81,6 +99,8 @@ pub fn undo() {
   } else if @cleared.take() is some(earlier) {
     @game = earlier
   }
+
+  save()
 }
 
 pub fn start_over() {
@@ -89,4 +109,5 @@ pub fn start_over() {
   @is_aiming = true
   @cleared = @game
   @game = Game(@game.shot_limit)
+  save()
 }
