@@ -14,15 +14,19 @@
   --coral: #ff8f9c;
   --pane: rgb(160 205 255 / 0.07);
   --hairline: rgb(160 205 255 / 0.2);
+}
 
-  /* The look's surfaces are gray, which would look like mud on this sky. */
-  --card: #12264f;
-  --popover: #12264f;
-  --secondary: #1a3261;
-  --muted: #1a3261;
-  --accent: #24427a;
-  --muted-foreground: #a3bbdb;
-  --border: #2c487c;
+/* The look's dark surfaces are gray, which would look like mud on this sky. */
+@media screen {
+  body {
+    --card: #12264f;
+    --popover: #12264f;
+    --secondary: #1a3261;
+    --muted: #1a3261;
+    --accent: #24427a;
+    --muted-foreground: #a3bbdb;
+    --border: #2c487c;
+  }
 }
 
 body {

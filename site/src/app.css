@@ -1,6 +1,6 @@
 main {
   display: grid;
-  grid-template: "stage ." 1fr "stage title" auto "stage panel" auto "stage ." 1fr / auto 22rem;
+  grid-template: "stage ." 1fr "stage title" auto "stage panel" minmax(36rem, auto) "stage ." 1fr / auto 23rem;
   justify-content: center;
   column-gap: clamp(1.5rem, 4vw, 4.5rem);
   min-height: 100dvh;
@@ -11,9 +11,10 @@ header { grid-area: title; display: flex; flex-wrap: wrap; align-items: center }
 h1 { flex: 1; margin: 0; font-size: 1.8rem; font-weight: 500; letter-spacing: -0.01em }
 header p { width: 100%; margin-top: 0.25rem; color: var(--mist) }
 
-.stage { grid-area: stage; align-self: center; width: min(100dvh - 2rem, 100vw - 29rem) }
-.panel { grid-area: panel; display: grid; gap: 1.1rem; align-content: start; margin-top: 1.1rem }
-.report { min-height: 2lh; color: var(--mist) }
+.stage { grid-area: stage; position: relative; align-self: center; width: min(100dvh - 2rem, 100vw - 31rem) }
+.panel { grid-area: panel; margin-top: 0.9rem }
+.mode { display: grid; gap: 0.9rem; padding-top: 0.9rem }
+.report { min-height: 2lh; margin: 0; color: var(--mist) }
 
 @media (max-width: 52rem) {
   main { grid-template: "title" auto "stage" auto "panel" 1fr / minmax(0, 34rem); padding: 0.75rem 1rem 1.5rem }

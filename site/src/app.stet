@@ -1,15 +1,42 @@
+import widgets/tabs
 import ./controls { Controls }
 import ./help { Help }
 import ./keys
 import ./play
+import ./progress
 import ./table { Table }
+import ./targets { LevelPicker, Result, Scoreboard }
 import ./words
 
-live status = match play.game.flights.last() {
-  none => "Point to aim, then click or let go to shoot."
-  some(_) if play.is_flying => ""
-  some(_) if not play.can_shoot => "That's all the shots there are. Undo one, or start over."
-  some(flight) => words.report(flight)
+table Mode | label: Str {
+  free     | "Free play"
+  targets  | "Targets"
+}
+
+live mode = if play.target is none { Mode.free } else { Mode.targets }
+
+fn switch_to(chosen: Mode) {
+  if chosen == @mode { return }
+  if chosen == :free { play.play_freely() } else { play.chase(progress.first_unfinished()) }
+}
+
+fn status() -> Text {
+  if play.is_flying { return "" }
+  if play.advice is some(:hint(hint)) { return words.hint(hint) }
+  if play.advice is some(:off_course) {
+    return "Hints follow one route, and you've left it. Undo a shot and ask again."
+  }
+
+  if @mode == :free and play.is_over {
+    return "That's all the shots there are. Undo one, or start over."
+  }
+
+  if play.game.flights.last() is some(flight) { return words.report(flight) }
+  if @mode == :targets {
+    return "Match the gold outline. As you aim, wanted points glow gold and strays turn pink."
+  }
+
+  "Point to aim, then click or let go to shoot."
 }
 
 view Page() {
@@ -19,10 +46,33 @@ view Page() {
       <Help/>
       <p>"Every edge that the speck hits sprouts a point, mirrored on all six sides."</p>
     </header>
-    <div class="stage"><Table/></div>
-    <div class="panel" on.keydown={keys.keep_space(event)}>
-      <Controls/>
-      <p class="report" role="status">{@status}</p>
+    <div class="stage" on.keydown={keys.keep_space(event)}>
+      <Table/>
+      if play.target is some(target) and play.is_over and not play.is_flying {
+        <Result score={target.score(play.game)}/>
+      }
     </div>
+    <div class="panel" on.keydown={keys.keep_space(event)}><Panel/></div>
   </main>
+}
+
+view Panel() {
+  <tabs.Tabs
+    id="mode"
+    aria-label="Way to play"
+    items={Mode.all}
+    selected={@mode}
+    on.select={switch_to(value)}
+    on.keydown={keys.keep_arrows(event)}
+  >
+    view label(choice) { {choice.label} }
+  </tabs.Tabs>
+  <tabs.Panel id="mode" class="mode">
+    if (play.level, play.target) is (some(level), some(target)) {
+      <Scoreboard title={level.title} target={target}/>
+    }
+    <Controls/>
+    <p class="report" role="status">{status()}</p>
+    if @mode == :targets { <LevelPicker/> }
+  </tabs.Panel>
 }

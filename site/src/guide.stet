@@ -3,9 +3,17 @@ import ./paths
 import ./play
 import ./rules/vector { position }
 
+live buds = play.preview.buds()
+live strays = play.target?.strays_in(@buds) else []
+
 pub view Guide() {
   <g class="guide" class.resting={not play.is_aiming or not play.can_shoot}>
-    <path class="ghosts" d={paths.triangles(play.preview.buds())}/>
+    <path
+      class="ghosts"
+      class.wanted={play.target is not none}
+      d={paths.triangles(@buds.filter(bud => not @strays.has(bud)))}
+    />
+    <path class="stray-ghosts" d={paths.triangles(@strays)}/>
     <path class="route" d={paths.route(play.preview)}/>
     for i, bounce in play.preview.bounces key i {
       spot = position(bounce.to)

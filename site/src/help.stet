@@ -20,6 +20,10 @@ pub view Help() {
         "frost that you pick sets how tall. A hollow dot on the guide is a bounce that won't "
         "sprout, because the point would cross the outline or be too small."
       </p>
+      <p>
+        "In Targets, match the gold outline before your shots run out. The guide shows a wanted "
+        "point in gold and a stray one in pink. A 50% match earns a star, 75% two and 100% three."
+      </p>
       <KeyList/>
       <footer><button on.click={@is_open = false}>"Close"</button></footer>
     </dialog.Dialog>

@@ -1,13 +1,21 @@
 // The game that's on the table, the shot that's being lined up, and the one that's in the air.
 import storage
+import ./progress
 import ./rules/bud { Frost }
 import ./rules/flight { Bounce, fly }
 import ./rules/game { Game }
+import ./rules/levels { Level }
 import ./rules/playback { Frame, frame_at }
 import ./rules/recipe
 import ./rules/shot { Shot, full_turn, most_bounces }
+import ./rules/target { Hint, Target }
 
-live saved = storage.slot("flake", "", on.outside_change: resume())
+// Every tab shows the same flake in free play, so that none of them saves over another's shots.
+live saved = storage.slot("flake", "", on.outside_change: if @level is none { play_freely() })
+
+// This is none in free play.
+pub var level: Level? = none
+pub live target = @level.map(chosen => chosen.target())
 
 pub var game = saved_game()
 pub var shot = Shot { aim: 75, bounces: 4, frost: :star }
@@ -17,6 +25,9 @@ pub var is_aiming = true
 
 // How far the last shot has been played out, or none if it's over.
 pub var frame: Frame? = none
+
+pub type Advice = hint(Hint) | off_course
+pub var advice: Advice? = none
 
 // What Start over swept away, so that Undo can bring it back.
 var cleared: Game? = none
@@ -38,20 +49,53 @@ pub live latest_bounce: Bounce? = if (@landed else 0) > 0 {
 // What the shot would do if it were taken now.
 pub live preview = fly(@flake, @shot)
 
-pub live can_shoot = not @is_flying and @game.shots_left() > 0
+pub live is_over = @target?.is_over(@game) else (@game.shots_left() == 0)
+pub live can_shoot = not @is_flying and not @is_over
 pub live can_undo = not @game.flights.is_empty() or @cleared is not none
 
 fn saved_game() -> Game {
   Game.replay(recipe.most_shots, recipe.parse(@saved.value) else [])
 }
 
-fn save() { @saved.set(recipe.write(@game.shots())) }
+// Everything that changes the game calls this afterward.
+fn record_change() {
+  @advice = none
+  if @level is none { @saved.set(recipe.write(@game.shots())) }
+  if (@level, @target) is (some(level), some(target)) and @is_over {
+    progress.record(level, target.score(@game).stars())
+  }
+}
 
-// Every tab shows the same flake, so that none of them saves over another's shots.
-fn resume() {
+fn lay_table(game: Game) {
   stop_flying()
+  @game = game
   @cleared = none
-  @game = saved_game()
+  @advice = none
+  @is_aiming = true
+}
+
+pub fn play_freely() {
+  @level = none
+  lay_table(saved_game())
+}
+
+pub fn chase(level: Level) {
+  chosen = level.target()
+  @level = level
+  lay_table(chosen.new_game())
+
+  // The first shot's frost and bounces are a fair place to start from.
+  if chosen.hint(@game) is some(hint) { take_up(hint) }
+}
+
+pub fn ask_for_hint() {
+  hint = @target?.hint(@game)
+  @advice = hint.map(found => Advice.hint(found)) else :off_course
+  if hint is some(found) { take_up(found) }
+}
+
+fn take_up(hint: Hint) {
+  line_up(Shot { ..@shot, frost: hint.frost, bounces: hint.bounces })
 }
 
 pub fn line_up(shot: Shot) {
@@ -74,8 +118,8 @@ fn set_aim(tenths: Int) { line_up(Shot { ..@shot, aim: tenths.floor_mod(full_tur
 pub action shoot() {
   skip if running
 
-  if not @game.shoot(@shot) { return }
-  save()
+  if @is_over or not @game.shoot(@shot) { return }
+  record_change()
   stop_aiming()
   flight = @game.flights[@game.flights.size - 1]
   @frame = frame_at(flight, 0.0)
@@ -100,7 +144,7 @@ pub fn undo() {
     @game = earlier
   }
 
-  save()
+  record_change()
 }
 
 pub fn start_over() {
@@ -109,5 +153,5 @@ pub fn start_over() {
   @is_aiming = true
   @cleared = @game
   @game = Game(@game.shot_limit)
-  save()
+  record_change()
 }

@@ -5,3 +5,8 @@ path, line, circle { vector-effect: non-scaling-stroke; stroke-linejoin: round; 
 .glass { fill: rgb(4 12 34 / 0.35); stroke: var(--hairline) }
 .tick { stroke: rgb(160 205 255 / 0.35) }
 .needle { fill: white }
+.hint { fill: rgb(255 217 138 / 0.22); stroke: rgb(255 217 138 / 0.5) }
+
+.missing { fill: rgb(255 217 138 / 0.1) }
+.target { fill: none; stroke: var(--gold); stroke-width: 1.5 }
+.strays { fill: rgb(255 110 130 / 0.75); stroke: var(--coral) }

@@ -8,7 +8,8 @@ import ./rules/bud { Frost }
 import ./rules/flake { Flake }
 import ./rules/flight { fly }
 import ./rules/shot { Shot }
-import ./rules/vector { Vector }
+import ./rules/target { Target }
+import ./rules/vector { Vector, toward }
 
 const dial_radius = 190.0
 
@@ -39,7 +40,13 @@ fn release(event: PointerEvent) {
 
 // The view draws back as the flake grows. The plain hexagon needs room for its first arms.
 live framed = if play.game.flights.is_empty() { first_arms(play.shot.frost) } else { play.flake }
-live scale = 0.92 * dial_radius / paths.reach(@framed)
+
+live reach = match play.target {
+  some(target) => max(paths.reach(target.flake()), paths.reach(play.flake))
+  none => paths.reach(@framed)
+}
+
+live scale = 0.92 * dial_radius / @reach
 
 fn first_arms(frost: Frost) -> Flake {
   fly(Flake.hexagon(), Shot { aim: 0, bounces: 1, frost }).flake
@@ -57,16 +64,17 @@ pub view Table() {
     on.pointerleave={if not event.touch and not play.game.flights.is_empty() { play.stop_aiming() }}
     on.pointercancel={if @held_pointer == event.id { @held_pointer = none }}
   >
-    <Dial/>
+    <circle class="glass" r={dial_radius}/>
     <g class="world" style.scale="{@scale}">
       <Ice/>
+      if play.target is some(target) { <TargetOutline target={target}/> }
       if play.frame is some(frame) { <Flying frame={frame}/> } else { <Guide/> }
     </g>
+    <Dial/>
   </svg>
 }
 
 view Dial() {
-  <circle class="glass" r={dial_radius}/>
   for degrees in 0..360 by 5 {
     <line
       class="tick"
@@ -75,5 +83,17 @@ view Dial() {
       transform="rotate({degrees})"
     />
   }
+  if play.advice is some(:hint(hint)) {
+    (from, to) = (toward(F64(hint.from)) * dial_radius, toward(F64(hint.to)) * dial_radius)
+    <path class="hint" d={paths.polygon([Vector {}, from, to])}/>
+  }
   <path class="needle" d="M0 -189l-4 -9h8z" transform="rotate({play.shot.degrees()})"/>
+}
+
+view TargetOutline(target: Target) {
+  live grown = play.shown.buds()
+
+  <path class="missing" d={paths.triangles(target.missing_from(@grown))}/>
+  <path class="target" d={paths.outline(target.flake())}/>
+  <path class="strays" d={paths.triangles(target.strays_in(@grown))}/>
 }
