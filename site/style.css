@@ -37,3 +37,10 @@ body {
     radial-gradient(75rem 55rem at 36% 45%, #16346b, transparent 75%),
     var(--night);
 }
+
+/* On paper, an open dialog is all that's shown. */
+@media print {
+  :root:has(:modal), body:has(:modal) { min-height: 0; background: white }
+  body:has(:modal) *:not(:modal, :modal *, :has(:modal)) { display: none }
+  body *:has(:modal) { display: contents }
+}

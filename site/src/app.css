@@ -16,6 +16,12 @@ header p { width: 100%; margin-top: 0.25rem; color: var(--mist) }
 .mode { display: grid; gap: 0.9rem; padding-top: 0.9rem }
 .report { min-height: 2lh; margin: 0; color: var(--mist) }
 
+.figures { display: flex; gap: 2.5rem; margin: 0; padding-top: 1rem; border-top: 1px solid var(--hairline) }
+.figures dt { color: var(--mist); font-size: 0.85rem }
+.figures dd { margin: 0; font-family: var(--font-heading); font-size: 1.8rem; line-height: 1.2 }
+.keepsakes { display: grid; grid-auto-flow: column; grid-auto-columns: 1fr; gap: 0.5rem }
+.keepsakes > :global(button) { height: 2.6rem }
+
 @media (max-width: 52rem) {
   main { grid-template: "title" auto "stage" auto "panel" 1fr / minmax(0, 34rem); padding: 0.75rem 1rem 1.5rem }
   h1 { font-size: 1.45rem }

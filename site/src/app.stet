@@ -2,6 +2,7 @@ import widgets/tabs
 import ./controls { Controls }
 import ./help { Help }
 import ./keys
+import ./pattern_dialog { PatternButton }
 import ./play
 import ./progress
 import ./table { Table }
@@ -73,6 +74,14 @@ view Panel() {
     }
     <Controls/>
     <p class="report" role="status">{status()}</p>
-    if @mode == :targets { <LevelPicker/> }
+    if @mode == :targets { <LevelPicker/> } else { <Keepsakes/> }
   </tabs.Panel>
+}
+
+view Keepsakes() {
+  <dl class="figures">
+    <div><dt>"Shots"</dt><dd>"{play.game.flights.size}"</dd></div>
+    <div><dt>"Edges"</dt><dd>{play.shown.flake().outline.edges.size.with_commas()}</dd></div>
+  </dl>
+  <div class="keepsakes"><PatternButton flake={play.flake}/></div>
 }

@@ -39,6 +39,7 @@ test "Undo takes back one shot and lines it up again" {
   expect tab.is_disabled("Undo") and tab.is_disabled("Start over")
   take_shot(tab, arms)
   take_shot(tab, bank)
+  expect tab.texts(css(".figures dd")) == ["2", "96"]
   tab.type("Aim", "90")
   tab.click("Undo")
   expect edge_count(tab) == 24 and readings(tab) == ["2", "20.0°"]

@@ -1,0 +1,43 @@
+// A drawing on paper, in millimeters, which can be shown on the page or written as an SVG file.
+import markup
+import ./rules/vector { Vector }
+
+pub table Pen | fill: Literal | color: Literal | width: F64 | dashes: Literal {
+  cut         | "none"        | "black"        | 0.4        | "none"
+  rim         | "none"        | "black"        | 0.25       | "none"
+  fold        | "none"        | "#556677"      | 0.25       | "2 1.5"
+  faint       | "none"        | "#9cc4e4"      | 0.25       | "none"
+  waste       | "#c9dcec"     | "none"         | 0.0        | "none"
+}
+
+pub data Stroke { pen: Pen, path: Text }
+
+// A label is centered on `at`.
+pub data Label { text: Text, at: Vector, size: F64 = 4.4 }
+
+// The origin is in the middle of the square at the top of the sheet.
+pub data Sheet { width: F64, height: F64, strokes: List<Stroke>, labels: List<Label> = [] }
+
+pub fn Sheet.view_box(self) -> Text { "{-@width / 2.0} {-@width / 2.0} {@width} {@height}" }
+
+pub fn Sheet.svg(self) -> Text {
+  file: Html = """
+    <svg xmlns="http://www.w3.org/2000/svg" width="{@width}mm" height="{@height}mm" viewBox="{@view_box()}"
+      font-family="Georgia, serif" text-anchor="middle" stroke-linejoin="round">
+    {@strokes.map(stroke_tag)}{@labels.map(label_tag)}</svg>
+    """
+  file.text()
+}
+
+fn stroke_tag(stroke: Stroke) -> Html {
+  pen = stroke.pen
+  """
+    <path class="{pen.name}" d="{stroke.path}"
+      fill="{pen.fill}" stroke="{pen.color}" stroke-width="{pen.width}" stroke-dasharray="{pen.dashes}"/>
+
+    """
+}
+
+fn label_tag(label: Label) -> Html {
+  "<text x='{label.at.x.round()}' y='{label.at.y.round()}' font-size='{label.size}'>{label.text}</text>\n"
+}
