@@ -1,5 +1,6 @@
 // The controls for lining up a shot, taking it and taking it back.
 import icons { Icon }
+import ./aim
 import ./keys { keep_arrows }
 import ./play
 import ./rules/bud { Frost }
@@ -26,7 +27,7 @@ pub view Controls() {
 view FrostPicker() {
   <div class="frosts" role="group" aria-label="Frost">
     for frost in Frost.all {
-      <button aria-pressed={frost == play.shot.frost} on.click={play.choose_frost(frost)}>
+      <button aria-pressed={frost == aim.shot.frost} on.click={aim.choose_frost(frost)}>
         <svg viewBox="-1 -28 32 30" aria-hidden="true">
           <path d="M0 0H10L15 {-8.66 * F64(frost.rise)}L20 0H30"/>
         </svg>
@@ -44,13 +45,13 @@ view Sliders() {
       type="range"
       min="1"
       max={most_bounces}
-      value={Int(play.shot.bounces)}
-      on.input={play.choose_bounces(value)}
+      value={Int(aim.shot.bounces)}
+      on.input={aim.choose_bounces(value)}
     />
-    <span class="reading">"{play.shot.bounces}"</span>
+    <span class="reading">"{aim.shot.bounces}"</span>
     <label for="aim">"Aim"</label>
     <div class="nudges">
-      <button class="icon ghost" aria-label="Nudge left" on.click={play.turn_aim(-2)}>
+      <button class="icon ghost" aria-label="Nudge left" on.click={aim.turn(-2)}>
         <Icon name={icons.chevron_left}/>
       </button>
       <input
@@ -59,13 +60,13 @@ view Sliders() {
         min="0"
         max="359.9"
         step="0.1"
-        value={play.shot.degrees()}
-        on.input={play.aim_at(value)}
+        value={aim.shot.degrees()}
+        on.input={aim.point_at(value)}
       />
-      <button class="icon ghost" aria-label="Nudge right" on.click={play.turn_aim(2)}>
+      <button class="icon ghost" aria-label="Nudge right" on.click={aim.turn(2)}>
         <Icon name={icons.chevron_right}/>
       </button>
     </div>
-    <span class="reading">"{play.shot.degrees().to_fixed(1)}°"</span>
+    <span class="reading">"{aim.shot.degrees().to_fixed(1)}°"</span>
   </div>
 }

@@ -1,4 +1,5 @@
 // What the shot that's lined up would do: its route, and the points that it would sprout.
+import ./aim
 import ./paths
 import ./play
 import ./rules/vector { position }
@@ -7,7 +8,7 @@ live buds = play.preview.buds()
 live strays = play.target?.strays_in(@buds) else []
 
 pub view Guide() {
-  <g class="guide" class.resting={not play.is_aiming or not play.can_shoot}>
+  <g class="guide" class.resting={not aim.is_aiming or not play.can_shoot}>
     <path
       class="ghosts"
       class.wanted={play.target is not none}

@@ -1,5 +1,6 @@
 // The keyboard's shortcuts.
 import widgets/shortcuts { Command }
+import ./aim
 import ./play
 import ./rules/bud { Frost }
 
@@ -24,9 +25,9 @@ var listener = shortcuts.Listener()
 pub fn press(event: KeyEvent) {
   order = @listener.press(event, commands) else return
   match order {
-    :turn(tenths) => play.turn_aim(tenths)
-    :add_bounces(count) => play.choose_bounces(play.shot.bounces + count)
-    :choose(frost) => play.choose_frost(frost)
+    :turn(tenths) => aim.turn(tenths)
+    :add_bounces(count) => aim.choose_bounces(aim.shot.bounces + count)
+    :choose(frost) => aim.choose_frost(frost)
     :shoot => if not event.repeat { play.shoot() }
     :undo => play.undo()
   }

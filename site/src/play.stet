@@ -1,13 +1,12 @@
-// The game that's on the table, the shot that's being lined up, and the one that's in the air.
+// The game that's on the table, and the shot that's in the air.
 import storage
+import ./aim
 import ./progress
-import ./rules/bud { Frost }
 import ./rules/flight { Bounce, fly }
 import ./rules/game { Game }
 import ./rules/levels { Level }
 import ./rules/playback { Frame, frame_at }
 import ./rules/recipe
-import ./rules/shot { Shot, full_turn, most_bounces }
 import ./rules/target { Hint, Target }
 
 // Every tab shows the same flake in free play, so that none of them saves over another's shots.
@@ -18,10 +17,6 @@ pub var level: Level? = none
 pub live target = @level.map(chosen => chosen.target())
 
 pub var game = saved_game()
-pub var shot = Shot { aim: 75, bounces: 4, frost: :star }
-
-// Between shots, the guide keeps out of the way so that the flake can be admired.
-pub var is_aiming = true
 
 // How far the last shot has been played out, or none if it's over.
 pub var frame: Frame? = none
@@ -47,7 +42,7 @@ pub live latest_bounce: Bounce? = if (@landed else 0) > 0 {
 }
 
 // What the shot would do if it were taken now.
-pub live preview = fly(@flake, @shot)
+pub live preview = fly(@flake, aim.shot)
 
 pub live is_over = @target?.is_over(@game) else (@game.shots_left() == 0)
 pub live can_shoot = not @is_flying and not @is_over
@@ -71,7 +66,7 @@ fn lay_table(game: Game) {
   @game = game
   @cleared = none
   @advice = none
-  @is_aiming = true
+  aim.wake()
 }
 
 pub fn play_freely() {
@@ -85,42 +80,21 @@ pub fn chase(level: Level) {
   lay_table(chosen.new_game())
 
   // The first shot's frost and bounces are a fair place to start from.
-  if chosen.hint(@game) is some(hint) { take_up(hint) }
+  if chosen.hint(@game) is some(hint) { aim.take_up(hint) }
 }
 
 pub fn ask_for_hint() {
   hint = @target?.hint(@game)
   @advice = hint.map(found => Advice.hint(found)) else :off_course
-  if hint is some(found) { take_up(found) }
+  if hint is some(found) { aim.take_up(found) }
 }
-
-fn take_up(hint: Hint) {
-  line_up(Shot { ..@shot, frost: hint.frost, bounces: hint.bounces })
-}
-
-pub fn line_up(shot: Shot) {
-  @shot = shot
-  @is_aiming = true
-}
-
-pub fn stop_aiming() { @is_aiming = false }
-pub fn choose_frost(frost: Frost) { line_up(Shot { ..@shot, frost }) }
-
-pub fn choose_bounces(count: Int) {
-  line_up(Shot { ..@shot, bounces: count.clamp(1, most_bounces) })
-}
-
-pub fn turn_aim(tenths: Int) { set_aim(@shot.aim + tenths) }
-pub fn aim_at(degrees: F64) { set_aim((degrees * 10.0).round().to_int_clamped()) }
-
-fn set_aim(tenths: Int) { line_up(Shot { ..@shot, aim: tenths.floor_mod(full_turn) }) }
 
 pub action shoot() {
   skip if running
 
-  if @is_over or not @game.shoot(@shot) { return }
+  if @is_over or not @game.shoot(aim.shot) { return }
   record_change()
-  stop_aiming()
+  aim.rest()
   flight = @game.flights[@game.flights.size - 1]
   @frame = frame_at(flight, 0.0)
   start = await Window.next_frame()
@@ -139,7 +113,7 @@ fn stop_flying() {
 pub fn undo() {
   stop_flying()
   if @game.undo() is some(taken_back) {
-    line_up(taken_back)
+    aim.line_up(taken_back)
   } else if @cleared.take() is some(earlier) {
     @game = earlier
   }
@@ -150,7 +124,7 @@ pub fn undo() {
 pub fn start_over() {
   if @game.flights.is_empty() { return }
   stop_flying()
-  @is_aiming = true
+  aim.wake()
   @cleared = @game
   @game = Game(@game.shot_limit)
   record_change()

@@ -1,5 +1,6 @@
 import test_tabs { open_blank_tab, open_tab, wait }
 import ./helpers { edge_count, is_flying, open_with_flake, report, take_shot }
+import ./rules/shot { Shot }
 
 with test_tabs
 

@@ -1,4 +1,5 @@
 // The round table, on which the player aims and shoots.
+import ./aim
 import ./flying { Flying }
 import ./guide { Guide }
 import ./ice { Ice }
@@ -28,7 +29,7 @@ fn press(event: PointerEvent) {
 
 fn follow(event: PointerEvent) {
   is_aiming = if event.touch { @held_pointer == event.id } else { true }
-  if is_aiming { play.aim_at(from_center(event).bearing()) }
+  if is_aiming { aim.point_at(from_center(event).bearing()) }
 }
 
 // Letting go off the table calls the shot off.
@@ -39,7 +40,7 @@ fn release(event: PointerEvent) {
 }
 
 // The view draws back as the flake grows. The plain hexagon needs room for its first arms.
-live framed = if play.game.flights.is_empty() { first_arms(play.shot.frost) } else { play.flake }
+live framed = if play.game.flights.is_empty() { first_arms(aim.shot.frost) } else { play.flake }
 
 live reach = match play.target {
   some(target) => max(paths.reach(target.flake()), paths.reach(play.flake))
@@ -61,7 +62,7 @@ pub view Table() {
     on.pointerdown={press(event)}
     on.pointermove={follow(event)}
     on.pointerup={release(event)}
-    on.pointerleave={if not event.touch and not play.game.flights.is_empty() { play.stop_aiming() }}
+    on.pointerleave={if not event.touch and not play.game.flights.is_empty() { aim.rest() }}
     on.pointercancel={if @held_pointer == event.id { @held_pointer = none }}
   >
     <circle class="glass" r={dial_radius}/>
@@ -87,7 +88,7 @@ view Dial() {
     (from, to) = (toward(F64(hint.from)) * dial_radius, toward(F64(hint.to)) * dial_radius)
     <path class="hint" d={paths.polygon([Vector {}, from, to])}/>
   }
-  <path class="needle" d="M0 -189l-4 -9h8z" transform="rotate({play.shot.degrees()})"/>
+  <path class="needle" d="M0 -189l-4 -9h8z" transform="rotate({aim.shot.degrees()})"/>
 }
 
 view TargetOutline(target: Target) {
