@@ -1,5 +1,7 @@
 import widgets/tabs
+import widgets/toasts
 import ./controls { Controls }
+import ./dare { DareButton }
 import ./help { Help }
 import ./keys
 import ./pattern_dialog { PatternButton }
@@ -18,7 +20,7 @@ live mode = if play.target is none { Mode.free } else { Mode.targets }
 
 fn switch_to(chosen: Mode) {
   if chosen == @mode { return }
-  if chosen == :free { play.play_freely() } else { play.chase(progress.first_unfinished()) }
+  if chosen == :free { play.play_freely() } else { play.open_level(progress.first_unfinished()) }
 }
 
 fn status() -> Text {
@@ -54,6 +56,7 @@ view Page() {
       }
     </div>
     <div class="panel" on.keydown={keys.keep_space(event)}><Panel/></div>
+    <toasts.ToastList on.keydown={keys.keep_space(event)}/>
   </main>
 }
 
@@ -69,9 +72,7 @@ view Panel() {
     view label(choice) { {choice.label} }
   </tabs.Tabs>
   <tabs.Panel id="mode" class="mode">
-    if (play.level, play.target) is (some(level), some(target)) {
-      <Scoreboard title={level.title} target={target}/>
-    }
+    if play.target is some(target) { <Scoreboard target={target}/> }
     <Controls/>
     <p class="report" role="status">{status()}</p>
     if @mode == :targets { <LevelPicker/> } else { <Keepsakes/> }
@@ -83,5 +84,5 @@ view Keepsakes() {
     <div><dt>"Shots"</dt><dd>"{play.game.flights.size}"</dd></div>
     <div><dt>"Edges"</dt><dd>{play.shown.flake().outline.edges.size.with_commas()}</dd></div>
   </dl>
-  <div class="keepsakes"><PatternButton flake={play.flake}/></div>
+  <div class="keepsakes"><PatternButton flake={play.flake}/><DareButton/></div>
 }

@@ -10,11 +10,11 @@ import ./rules/recipe
 import ./rules/target { Hint, Target }
 
 // Every tab shows the same flake in free play, so that none of them saves over another's shots.
-live saved = storage.slot("flake", "", on.outside_change: if @level is none { play_freely() })
+live saved = storage.slot("flake", "", on.outside_change: if @target is none { play_freely() })
 
-// This is none in free play.
+// There's no target in free play, and a target that a friend sent has no level.
+pub var target: Target? = none
 pub var level: Level? = none
-pub live target = @level.map(chosen => chosen.target())
 
 pub var game = saved_game()
 
@@ -55,7 +55,7 @@ fn saved_game() -> Game {
 // Everything that changes the game calls this afterward.
 fn record_change() {
   @advice = none
-  if @level is none { @saved.set(recipe.write(@game.shots())) }
+  if @target is none { @saved.set(recipe.write(@game.shots())) }
   if (@level, @target) is (some(level), some(target)) and @is_over {
     progress.record(level, target.score(@game).stars())
   }
@@ -70,13 +70,17 @@ fn lay_table(game: Game) {
 }
 
 pub fn play_freely() {
-  @level = none
+  (@target, @level) = (none, none)
   lay_table(saved_game())
 }
 
-pub fn chase(level: Level) {
-  chosen = level.target()
+pub fn open_level(level: Level) {
+  chase(level.target())
   @level = level
+}
+
+pub fn chase(chosen: Target) {
+  (@target, @level) = (some(chosen), none)
   lay_table(chosen.new_game())
 
   // The first shot's frost and bounces are a fair place to start from.

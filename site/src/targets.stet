@@ -7,10 +7,10 @@ import ./rules/score { Score, Stars }
 import ./rules/target { Target }
 import ./words
 
-pub view Scoreboard(title: Str, target: Target) {
+pub view Scoreboard(target: Target) {
   <div class="scoreboard">
     <div>
-      <h2>{title}</h2>
+      <h2>{play.level?.title else "A friend's flake"}</h2>
       <p class="tally">{words.tally(target.score(play.shown))}</p>
     </div>
     <p class="shots">"{play.game.shots_left().with_noun("shot", "shots")} left"</p>
@@ -40,7 +40,7 @@ pub view Result(score: Score) {
     if not score.is_exact() {
       <button class="primary" on.click={play.start_over()}>"Try again"</button>
     } else if @next is some(next) {
-      <button class="primary" on.click={play.chase(next)}>"Next target"</button>
+      <button class="primary" on.click={play.open_level(next)}>"Next target"</button>
     } else {
       <button class="primary" on.click={play.play_freely()}>"Grow your own"</button>
     }
@@ -60,7 +60,7 @@ view LevelButton(level: Level) {
     class="plain"
     aria-label="{level.title}, {progress.stars(level)} of 3 stars"
     aria-current={play.level == level}
-    on.click={if play.level != level { play.chase(level) }}
+    on.click={if play.level != level { play.open_level(level) }}
   >
     <svg viewBox="-185 -185 370 370" aria-hidden="true"><path d={@outline}/></svg>
     <StarRow stars={progress.stars(level)}/>

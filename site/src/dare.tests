@@ -1,0 +1,36 @@
+import test_tabs { css, open_tab }
+import ./helpers { drawn, edge_count, open_with_flake, take_shot }
+import ./rules/shot { Shot }
+
+with test_tabs
+
+test "a friend gets the flake as a target, without the shots that were wasted" {
+  tab = open_with_flake("needle-1-0_needle-1-50_plate-1-200")
+  tab.click("Dare a friend")
+  expect tab.is_visible("Link copied. Can they match it in 2 shots?")
+  (_, some(query)) = (tab.copied() else "").cut('?') else panic("that isn't a dare")
+
+  friend = open_tab("/?{query}", browser: "friend")
+  friend.reload()
+  expect drawn(friend, ".target") == drawn(tab, ".outline") and edge_count(friend) == 6
+  expect friend.is_visible("A friend's flake") and friend.is_visible("2 shots left")
+  take_shot(friend, Shot { aim: 900, bounces: 1, frost: :needle })
+  take_shot(friend, Shot { aim: 400, bounces: 1, frost: :plate })
+  expect friend.is_visible("A perfect match")
+}
+
+test "taking a dare leaves the player's own flake alone" {
+  tab = open_with_flake("plate-2-200")
+  tab.visit("/?dare=needle-1-0_plate-1-200")
+  take_shot(tab, Shot { aim: 0, bounces: 1, frost: :star })
+  tab.click("Free play")
+  expect tab.address() == "/"
+  tab.reload()
+  expect edge_count(tab) == 60 and tab.count(css(".target")) == 0
+}
+
+test "a damaged link says so, and there's no dare to send until something has grown" {
+  tab = open_tab("/?dare={each("", "star-4-75_pla")}")
+  expect tab.is_visible("That link is damaged, so here's your own table.")
+  expect tab.is_disabled("Dare a friend")
+}
