@@ -1,5 +1,6 @@
 import widgets/tabs
 import widgets/toasts
+import ./chimes { SoundButton }
 import ./controls { Controls }
 import ./dare { DareButton }
 import ./help { Help }
@@ -7,6 +8,7 @@ import ./keys
 import ./pattern_dialog { PatternButton }
 import ./play
 import ./progress
+import ./snow { Snow }
 import ./table { Table }
 import ./targets { LevelPicker, Result, Scoreboard }
 import ./words
@@ -44,8 +46,10 @@ fn status() -> Text {
 
 view Page() {
   <main on.keydown={keys.press(event)}>
+    <Snow/>
     <header on.keydown={keys.keep_space(event)}>
       <h1>"Bounce a Snowflake"</h1>
+      <SoundButton/>
       <Help/>
       <p>"Every edge that the speck hits sprouts a point, mirrored on all six sides."</p>
     </header>

@@ -1,6 +1,7 @@
 // The game that's on the table, and the shot that's in the air.
 import storage
 import ./aim
+import ./chimes
 import ./progress
 import ./rules/flight { Bounce, fly }
 import ./rules/game { Game }
@@ -99,6 +100,7 @@ pub action shoot() {
   if @is_over or not @game.shoot(aim.shot) { return }
   record_change()
   aim.rest()
+  chimes.prepare()
   flight = @game.flights[@game.flights.size - 1]
   @frame = frame_at(flight, 0.0)
   start = await Window.next_frame()
@@ -106,6 +108,12 @@ pub action shoot() {
     now = await Window.next_frame()
     @frame = frame_at(flight, (now - start) / 1000.0)
   }
+}
+
+task ring_each_bounce {
+  restart on @latest_bounce
+
+  if @latest_bounce is some(bounce) { chimes.ring(bounce) }
 }
 
 fn stop_flying() {

@@ -2,7 +2,7 @@ svg { display: block; width: 100%; cursor: crosshair; touch-action: none; user-s
 path, line, circle { vector-effect: non-scaling-stroke; stroke-linejoin: round; stroke-linecap: round }
 
 .world { transition: scale 0.9s ease-in-out }
-.glass { fill: rgb(4 12 34 / 0.35); stroke: var(--hairline) }
+.glass { fill: rgb(8 22 54 / 0.85); stroke: var(--hairline) }
 .tick { stroke: rgb(160 205 255 / 0.35) }
 .needle { fill: white }
 .hint { fill: rgb(255 217 138 / 0.22); stroke: rgb(255 217 138 / 0.5) }
@@ -10,3 +10,7 @@ path, line, circle { vector-effect: non-scaling-stroke; stroke-linejoin: round; 
 .missing { fill: rgb(255 217 138 / 0.1) }
 .target { fill: none; stroke: var(--gold); stroke-width: 1.5 }
 .strays { fill: rgb(255 110 130 / 0.75); stroke: var(--coral) }
+
+@media (prefers-reduced-motion: reduce) {
+  .world { transition: none }
+}
