@@ -21,9 +21,9 @@
   body {
     --card: #12264f;
     --popover: #12264f;
-    --secondary: #1a3261;
+    --secondary: #213d73;
     --muted: #1a3261;
-    --accent: #24427a;
+    --accent: #2b4c8b;
     --muted-foreground: #a3bbdb;
     --border: #2c487c;
   }

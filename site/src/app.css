@@ -1,8 +1,16 @@
 main {
+  --panel-width: 23rem;
+  --gutter: clamp(1rem, 4vw, 4.5rem);
+
   display: grid;
-  grid-template: "stage ." 1fr "stage title" auto "stage panel" minmax(36rem, auto) "stage ." 1fr / auto 23rem;
+  grid-template:
+    "stage ." 1fr
+    "stage title" auto
+    "stage panel" minmax(34rem, auto)
+    "stage ." 1fr
+    / auto var(--panel-width);
   justify-content: center;
-  column-gap: clamp(1.5rem, 4vw, 4.5rem);
+  column-gap: var(--gutter);
   min-height: 100dvh;
   padding: 1rem 1.5rem;
 }
@@ -11,7 +19,17 @@ header { grid-area: title; display: flex; flex-wrap: wrap; align-items: center }
 h1 { flex: 1; margin: 0; font-size: 1.8rem; font-weight: 500; letter-spacing: -0.01em }
 header p { width: 100%; margin-top: 0.25rem; color: var(--mist) }
 
-.stage { grid-area: stage; position: relative; align-self: center; width: min(100dvh - 2rem, 100vw - 31rem) }
+/* In a short window, the table stays in view while the panel scrolls. */
+.stage {
+  --size: min(100dvh - 2rem, 100vw - var(--panel-width) - var(--gutter) - 4rem);
+
+  grid-area: stage;
+  position: sticky;
+  top: calc(50dvh - var(--size) / 2);
+  align-self: start;
+  width: var(--size);
+}
+
 .panel { grid-area: panel; margin-top: 0.9rem }
 .mode { display: grid; gap: 0.9rem; padding-top: 0.9rem }
 .report { min-height: 2lh; margin: 0; color: var(--mist) }
@@ -22,10 +40,18 @@ header p { width: 100%; margin-top: 0.25rem; color: var(--mist) }
 .keepsakes { display: grid; grid-auto-flow: column; grid-auto-columns: 1fr; gap: 0.5rem }
 .keepsakes > :global(button) { height: 2.6rem }
 
-@media (max-width: 52rem) {
+@media (max-height: 30rem) {
+  main { --panel-width: 20.5rem; padding-block: 0.5rem }
+  h1 { font-size: 1.3rem }
+  header p { display: none }
+  .panel { margin-top: 0 }
+}
+
+@media (max-width: 52rem) and (orientation: portrait) {
   main { grid-template: "title" auto "stage" auto "panel" 1fr / minmax(0, 34rem); padding: 0.75rem 1rem 1.5rem }
   h1 { font-size: 1.45rem }
   header p { font-size: 0.9rem }
-  .stage { justify-self: center; width: min(100%, 80dvh); margin-block: 0.5rem }
+  .chasing header p { display: none }
+  .stage { position: relative; top: 0; justify-self: center; width: min(100%, 56dvh); margin-top: 0.5rem }
   .panel { margin-top: 0 }
 }

@@ -45,7 +45,7 @@ fn status() -> Text {
 }
 
 view Page() {
-  <main on.keydown={keys.press(event)}>
+  <main class.chasing={@mode == :targets} on.keydown={keys.press(event)}>
     <Snow/>
     <header on.keydown={keys.keep_space(event)}>
       <h1>"Bounce a Snowflake"</h1>

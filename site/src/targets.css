@@ -37,7 +37,7 @@ h2 { font-family: var(--font-heading); font-size: 1.25rem; font-weight: 500 }
 
 @keyframes appear { from { opacity: 0 } }
 
-@media (max-width: 52rem) {
+@media (max-width: 52rem), (max-height: 30rem) {
   .result { padding: 0.4rem 0.8rem 0.7rem; font-size: 0.85rem }
   .result h2 { font-size: 1rem }
   .result .stars { font-size: 1.3rem }
