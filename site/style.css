@@ -31,6 +31,7 @@
 
 body {
   min-height: 100dvh;
+  isolation: isolate;
   color: var(--frost);
   background:
     radial-gradient(60rem 40rem at 105% 110%, rgb(38 150 160 / 0.22), transparent 70%),
@@ -38,9 +39,9 @@ body {
     var(--night);
 }
 
-/* On paper, an open dialog is all that's shown. */
+/* While the cutting pattern is open, it's all that's printed. */
 @media print {
-  :root:has(:modal), body:has(:modal) { min-height: 0; background: white }
-  body:has(:modal) *:not(:modal, :modal *, :has(:modal)) { display: none }
-  body *:has(:modal) { display: contents }
+  html, body { min-height: 0; background: white }
+  .has-pattern :not(:modal, :modal *, :has(:modal)) { display: none }
+  main.has-pattern, .has-pattern :has(:modal) { display: contents }
 }

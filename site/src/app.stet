@@ -45,7 +45,11 @@ fn status() -> Text {
 }
 
 view Page() {
-  <main class.chasing={@mode == :targets} on.keydown={keys.press(event)}>
+  <main
+    class.has-pattern={pattern_dialog.is_open}
+    class.chasing={@mode == :targets}
+    on.keydown={keys.press(event)}
+  >
     <Snow/>
     <header on.keydown={keys.keep_space(event)}>
       <h1>"Bounce a Snowflake"</h1>

@@ -5,13 +5,13 @@ import ./pattern
 import ./rules/flake { Flake }
 import ./sheet { Sheet }
 
+pub var is_open = false
+
 fn download(sheet: Sheet, name: Str) {
   Files.download(Files.from_bytes(name, "image/svg+xml", sheet.svg()))
 }
 
 pub view PatternButton(flake: Flake) {
-  var is_open = false
-
   <button on.click={@is_open = true}><Icon name={icons.scissors}/>"Cutting pattern"</button>
   if @is_open {
     <dialog.Dialog class="patterns" aria-label="Cutting pattern" on.close={@is_open = false}>
