@@ -1,7 +1,7 @@
 // The controls for lining up a shot, taking it and taking it back.
 import icons { Icon }
 import ./aim
-import ./keys { keep_arrows }
+import ./keys
 import ./play
 import ./rules/bud { Frost }
 import ./rules/shot { most_bounces }
@@ -38,7 +38,7 @@ view FrostPicker() {
 }
 
 view Sliders() {
-  <div class="sliders" on.keydown={keep_arrows(event)}>
+  <div class="sliders" on.keydown={keys.keep_arrows(event)}>
     <label for="bounces">"Bounces"</label>
     <input
       id="bounces"
@@ -47,6 +47,7 @@ view Sliders() {
       max={most_bounces}
       value={Int(aim.shot.bounces)}
       on.input={aim.choose_bounces(value)}
+      on.keydown.space={keys.press(event)}
     />
     <span class="reading">"{aim.shot.bounces}"</span>
     <label for="aim">"Aim"</label>
@@ -62,6 +63,7 @@ view Sliders() {
         step="0.1"
         value={aim.shot.degrees()}
         on.input={aim.point_at(value)}
+        on.keydown.space={keys.press(event)}
       />
       <button class="icon ghost" aria-label="Nudge right" on.click={aim.turn(2)}>
         <Icon name={icons.chevron_right}/>

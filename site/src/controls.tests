@@ -102,3 +102,9 @@ test "the help opens and closes" {
   tab.press("escape")
   expect not tab.is_visible("Aim a hair left")
 }
+
+test "Space shoots while a slider has the focus" {
+  tab = open_tab("/")
+  tab.press_in(each("Bounces", "Aim"), "space")
+  expect is_flying(tab)
+}

@@ -22,7 +22,7 @@ fn from_center(event: PointerEvent) -> Vector {
 }
 
 fn press(event: PointerEvent) {
-  if event.button != 0 or @held_pointer is not none or play.is_flying { return }
+  if event.button != 0 or @held_pointer is not none { return }
   @held_pointer = event.id
   follow(event)
 }

@@ -116,3 +116,14 @@ test "the guide rests after a shot, until the player aims again" {
   tab.press("left")
   expect tab.count(css(".guide.resting")) == 0
 }
+
+test "a finger that comes down while the last shot is in the air can take the next" {
+  tab = open_tab("/")
+  tab.type("Bounces", "1")
+  tab.click("Shoot")
+  tab.finger_down(css("#table"), 50.0, -150.0)
+  let_it_land(tab)
+  tab.finger_up()
+  let_it_land(tab)
+  expect edge_count(tab) == 60
+}
