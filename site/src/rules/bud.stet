@@ -36,6 +36,7 @@ pub fn Bud.tip(self) -> Point {
   // On this grid, (x + 2y, -2x - y) is square to (x, y), on its right, and √3 times as long.
   tip = sixth_of(3 * (from.x + to.x) + rise * (x + 2 * y), 3 * (from.y + to.y) - rise * (2 * x + y))
 
+  // The true tip is well to the right of the edge, and rounding slips it by only a step or two.
   spec slip_x = 6 * (tip.x - from.x) - 3 * x - rise * (x + 2 * y)
   spec slip_y = 6 * (tip.y - from.y) - 3 * y + rise * (2 * x + y)
   prove 6 * @edge.leftness(tip) == x * slip_y - y * slip_x - 2 * rise * @edge.squared_length()
@@ -72,6 +73,7 @@ proof fn rounding_is_outweighed(x: Int, y: Int, slip_x: Int, slip_y: Int, rise: 
   spec squared_length = x * x + x * y + y * y
   claim if squared_length > 1000 { x * slip_y - y * slip_x < 2 * rise * squared_length }
 
+  // Each product is small beside the squares that make up the edge's length.
   prove 2 * x * slip_y <= x * x + 100
   prove -2 * y * slip_x <= y * y + 100
   prove x * x + y * y <= 2 * (x * x + x * y + y * y)

@@ -59,6 +59,7 @@ pub proof fn apart_edges_never_meet(a: Edge, b: Edge, s: Int, t: Int, whole: Int
   require whole > 0, 0 <= s <= whole, 0 <= t <= whole
   claim if are_apart(a, b) { not meet_at(a, b, s, t, whole) }
 
+  // A meeting rules out each kind of gap, whichever edge it's seen from.
   if meet_at(a, b, s, t, whole) {
     meeting_rules_out_a_gap(a, b, s, t, whole)
     meeting_rules_out_a_gap(b, a, t, s, whole)
@@ -81,5 +82,3 @@ pub proof fn clear_edges_meet_only_at_a_corner(a: Edge, b: Edge, s: Int, t: Int,
     }
   }
 }
-
-pub proof fn either_order_is_clear(a: Edge, b: Edge) { claim are_clear(a, b) == are_clear(b, a) }

@@ -1,6 +1,6 @@
 // A closed outline that never touches itself, and the one way in which it can grow.
 import ./bud { Bud, Frost, is_long_enough }
-import ./edge { Edge, are_clear, either_order_is_clear }
+import ./edge { Edge, are_clear }
 import ./point { Point, side }
 
 pub type Refusal = too_small | would_cross
@@ -69,14 +69,6 @@ proof fn replacing_one_keeps_the_rest_clear(before: [Edge], after: [Edge], index
   }
 
   claim never_crosses(after)
-
-  prove every i in 0..index { after[i] == before[i] }
-  prove every i in index + 4..after.size { after[i] == before[i - 3] }
-  prove every i, a in after {
-    every j, b in after { i == j or are_clear(a, b) }
-  } by {
-    either_order_is_clear(a, b)
-  }
 }
 
 fn is_clear_of_the_rest(edges: [Edge], place: Int) -> Bool {

@@ -1,17 +1,9 @@
 // The algebra behind edge.stet's two theorems.
 part of edge
 
-proof fn blend_is_between(low: Int, high: Int, share: Int, whole: Int) {
-  require 0 <= share <= whole
-  claim whole * min(low, high) <= (whole - share) * low + share * high <= whole * max(low, high)
-}
-
 proof fn blends_keep_order(a: Int, b: Int, c: Int, d: Int, s: Int, t: Int, whole: Int) {
   require whole > 0, 0 <= s <= whole, 0 <= t <= whole
   claim if max(a, b) < min(c, d) { (whole - s) * a + s * b < (whole - t) * c + t * d }
-
-  blend_is_between(a, b, s, whole)
-  blend_is_between(c, d, t, whole)
 }
 
 proof fn blend_keeps_sign(a: Int, b: Int, share: Int, whole: Int) {
@@ -20,18 +12,13 @@ proof fn blend_keeps_sign(a: Int, b: Int, share: Int, whole: Int) {
   claim if a < 0 and b < 0 { (whole - share) * a + share * b < 0 }
 }
 
-proof fn meeting_is_on_the_line(a: Edge, b: Edge, s: Int, t: Int, whole: Int) {
-  require meet_at(a, b, s, t, whole)
-  claim (whole - t) * a.leftness(b.from) + t * a.leftness(b.to) == 0
-}
-
 proof fn meeting_rules_out_a_gap(a: Edge, b: Edge, s: Int, t: Int, whole: Int) {
   require whole > 0, 0 <= s <= whole, 0 <= t <= whole, meet_at(a, b, s, t, whole)
   claim not comes_before(a, b) and not a.passes_by(b)
 
+  // A point of an edge lies between its ends, along each axis and across the other edge's line.
   blends_keep_order(a.from.x, a.to.x, b.from.x, b.to.x, s, t, whole)
   blends_keep_order(a.from.y, a.to.y, b.from.y, b.to.y, s, t, whole)
-  meeting_is_on_the_line(a, b, s, t, whole)
   blend_keeps_sign(a.leftness(b.from), a.leftness(b.to), t, whole)
 }
 
@@ -42,8 +29,6 @@ proof fn only_opposites_cancel(ux: Int, uy: Int, vx: Int, vy: Int, back: Int, on
   claim back == 0 and on == 0
 
   prove back * (ux * vy - uy * vx) == 0 and on * (ux * vy - uy * vx) == 0
-  prove back * (ux * ux + uy * uy) + on * (ux * vx + uy * vy) == 0
-  prove back * (ux * vx + uy * vy) + on * (vx * vx + vy * vy) == 0
 }
 
 proof fn joined_edges_meet_once(a: Edge, b: Edge, s: Int, t: Int, whole: Int) {
@@ -53,6 +38,5 @@ proof fn joined_edges_meet_once(a: Edge, b: Edge, s: Int, t: Int, whole: Int) {
 
   (ux, uy) = (a.to.x - a.from.x, a.to.y - a.from.y)
   (vx, vy) = (b.to.x - b.from.x, b.to.y - b.from.y)
-  prove a.leftness(b.to) == ux * vy - uy * vx
   only_opposites_cancel(ux, uy, vx, vy, whole - s, t)
 }
