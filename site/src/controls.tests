@@ -93,6 +93,8 @@ test "a control that has the focus keeps its own keys" {
   tab.press_in("Bounces", "right")
   tab.press_in("Nudge right", "space")
   expect readings(tab) == ["5", "7.7°"] and not is_flying(tab)
+  tab.press_in("Nudge left", "space")
+  expect readings(tab) == ["5", "7.5°"]
 }
 
 test "the help opens and closes" {

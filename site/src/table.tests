@@ -1,5 +1,7 @@
-import test_tabs { css, open_tab, wait }
-import ./helpers { click_toward, drawn, edge_count, is_flying, let_it_land, point_toward, rounded }
+import test_tabs { BrowserTab, css, open_tab, wait }
+import ./helpers {
+  click_toward, drawn, edge_count, is_flying, let_it_land, open_with_flake, point_toward, rounded,
+}
 import ./rules/vector { Vector }
 
 with test_tabs
@@ -13,6 +15,7 @@ test "the table begins as a plain hexagon" {
 test "the guide follows the pointer, and grows nothing" {
   tab = open_tab("/")
   point_toward(tab, 120.0)
+  expect tab.attribute(css("#table .needle"), "transform") == "rotate(120)"
   expect rounded(drawn(tab, ".route")[..2]) == [(0.0, 0.0), (75.0, 43.0)]
   expect edge_count(tab) == 6
 }
@@ -54,6 +57,13 @@ fn is_within(point: Vector, corners: [Vector]) -> Bool {
   is_odd
 }
 
+fn drawn_speck(tab: BrowserTab) -> Vector {
+  [x, y] = ["cx", "cy"].filter_map(
+    name => tab.attribute(css("g:not(.echo) > .trail + .speck"), name)?.to_float()
+  ) else panic("there's no speck")
+  Vector { x, y }
+}
+
 test "the speck that's drawn is inside the outline that's drawn" {
   tab = open_tab("/")
   tab.click("Shoot")
@@ -63,6 +73,7 @@ test "the speck that's drawn is inside the outline that's drawn" {
 
     // Where the speck rests against a wall, it's closer than the drawing's rounding.
     if (trail[1] - trail[0]).length() > 1.0 {
+      expect (drawn_speck(tab) - trail[1]).length() < 0.01
       expect is_within(trail[1], drawn(tab, ".outline"))
       frames += 1
     }
@@ -126,4 +137,25 @@ test "a finger that comes down while the last shot is in the air can take the ne
   tab.finger_up()
   let_it_land(tab)
   expect edge_count(tab) == 60
+}
+
+test "a point pops outward from the wall" {
+  tab = open_tab("/")
+  tab.type("Aim", "0")
+  tab.type("Bounces", "1")
+  tab.click("Shoot")
+  var heights = List<F64>()
+  while is_flying(tab) {
+    heights.push(drawn(tab, ".outline").map(corner => -corner.y.round()).max() else 0.0)
+    wait(30ms)
+  }
+
+  expect heights == heights.sorted() and heights.first() == 87.0 and heights.last() == 144.0
+  expect heights.any(height => 100.0 < height < 140.0)
+}
+
+test "a small flake and a large one both fill most of the dial" {
+  tab = open_with_flake(each("plate-1-0", "needle-1-0"))
+  share = tab.bounding_box(css(".outline")).height / tab.bounding_box(css(".glass")).height
+  expect 0.85 < share < 1.0
 }

@@ -123,3 +123,32 @@ test "the last target leads back to free play" {
   tab.click("Grow your own")
   expect tab.attribute(role(:tab, "Free play"), "aria-selected") == "true"
 }
+
+test "Undo can't bring a swept-away flake into a target" {
+  tab = open_with_flake("needle-1-0")
+  tab.click("Start over")
+  tab.click("Targets")
+  tab.press("ctrl+z")
+  expect edge_count(tab) == 6 and tab.is_disabled("Undo")
+}
+
+test "stars are only earned when an attempt is over" {
+  tab = open_level("Thistle")
+  take_shot(tab, Shot { aim: 280, bounces: 4, frost: :star })
+  expect scoreboard(tab) == ["Thistle", "4 of 7 points", "1 shot left"]
+  expect tab.is_visible("Thistle, 0 of 3 stars")
+}
+
+test "each level's picture is its target" {
+  tab = open_level(each("Doily", "Wreath"))
+  picture = tab.attribute(css(".levels [aria-current=true] path"), "d")
+  expect picture == tab.attribute(css("#table .target"), "d")
+}
+
+test "a match with shots to spare ends the attempt, so it can't be spoiled" {
+  tab = open_tab("/?dare=plate-1-0_plate-1-50")
+  take_shot(tab, Shot { aim: 200, bounces: 2, frost: :plate })
+  expect result(tab)[0] == "A perfect match" and scoreboard(tab)[2] == "1 shot left"
+  tab.press_in("Aim", "space")
+  expect not is_flying(tab)
+}
