@@ -1,5 +1,6 @@
 // Flies one shot. Floats work out where the speck should bounce, and then speck.stet decides, with
-// exact arithmetic, whether it may go there.
+// exact arithmetic, whether it may go there. Saves and links hold only shots, so even reordering a
+// sum here can change people's flakes. old_saves.tests watches for that.
 import ./bud { Bud }
 import ./edge { Edge }
 import ./flake { Flake }
@@ -9,8 +10,8 @@ import ./shot { Shot }
 import ./speck { Speck }
 import ./vector { Vector, position, toward }
 
-// The speck turns this far from a wall, and it can't squeeze past a corner by less. That's about
-// twenty steps of the grid, and far too little to see.
+// The speck turns this far from a wall, and each wall counts as this much longer at both ends. That's
+// about twenty steps of the grid, and far too little to see.
 const radius = 0.002
 
 // The speck flew from `from` to `to`, and there it struck the bud's edge.

@@ -1,0 +1,97 @@
+// Saves and links hold only shots, so the way that the speck flies is part of their format. The
+// figures here were recorded from the first version of the page. If one changes, flakes that people
+// have saved or shared change too. So undo the change, or keep the old flight for old recipes, and
+// don't record new figures.
+import fnv
+import test_tabs { css, open_tab }
+import ./helpers { open_with_flake }
+import ./paths
+import ./rules/bud { Frost }
+import ./rules/game { Game }
+import ./rules/levels { Level }
+import ./rules/point { Point }
+import ./rules/recipe
+
+fn loaded(text: Str) -> Game {
+  Game.replay(recipe.most_shots, recipe.parse(text) else panic("an old save can't be read"))
+}
+
+fn digest(points: [Point]) -> u32 {
+  fnv.hash_32(points.map(point => "{point.x},{point.y}").join(" "))
+}
+
+// The number of edges, a digest of the corners, and one of the spots where the speck bounced. A
+// spot that moves by a step may leave these flakes alone, and still change someone else's.
+fn figures(recipes: [Text]) -> (Int, u32, u32) {
+  var corners = List<Point>(), stops = List<Point>()
+  for text in recipes {
+    game = loaded(text)
+    corners.extend(game.flake().outline.edges.map(edge => edge.from))
+    for flight in game.flights { stops.extend(flight.bounces.map(bounce => bounce.to)) }
+  }
+
+  (corners.size, digest(corners), digest(stops))
+}
+
+fn figures_of(text: Str) -> (Int, u32, u32) { figures([text]) }
+
+test figures_of {
+  // The third leg gets past the corner of a bay by 0.0016, where a side is 100.
+  "star-12-152"        => (204, 0xbcae0e93, 0xdeabe049)
+  "plate-12-152"       => (276, 0x8a6d972f, 0x8ee6aa7c)
+  "needle-12-152"      => (96, 0x2870892b, 0x633b474a)
+
+  // A leg meets an edge's line just before the edge begins, or just after it ends, and bounces.
+  "plate-12-60"        => (312, 0x048707c3, 0x85ba0080)
+  "star-12-286"        => (204, 0x2df93afb, 0x77b133dd)
+  "plate-12-70"        => (240, 0x047c0c03, 0x10d587bb)
+
+  // Two walls are equally near, in a corner of the hexagon or the tip of a point.
+  "needle-12-300"      => (96, 0xb75495d3, 0x77b67ee7)
+  "plate-12-0"         => (96, 0x8fdcd493, 0x8cd6908c)
+
+  // The speck is so deep in a tip that it bounces without moving.
+  "star-1-0_star-12-0" => (276, 0xd1b1428f, 0x34c224a1)
+}
+
+test "every first shot grows the flake that it always has" {
+  set_time_limit(120s)
+  (frost, recorded) = each(
+    ("plate", (924_480, 0x62b2d317, 0xf3037b35)),
+    ("star", (918_216, 0xc66e46cf, 0x88d0cee8)),
+    ("needle", (286_416, 0x19280ef7, 0x3b7eed63)),
+  )
+  expect figures(List.filled_by(3600, aim => "{frost}-12-{aim}")) == recorded
+}
+
+// A game of 99 shots, whose aims go round the dial in steps of `stride`.
+fn long_recipe(stride: Int) -> Text {
+  frosts = ["star", "plate", "needle"]
+  List
+    .filled_by(99, i => {
+      "{frosts[(stride + i + i / 7) % 3]}-{12 - (stride + i * i) % 12}-{stride * (i + 1) % 3600}"
+    })
+    .join("_")
+}
+
+test "games of 99 shots grow the flakes that they always have" {
+  set_time_limit(120s)
+  expect figures(List.filled_by(24, i => long_recipe(152 + 37 * i)))
+    == (24_264, 0x2c747fcb, 0xd7caec8d)
+}
+
+test "the levels that stars were earned on keep their names and their outlines" {
+  expect Level.all.map(level => level.name).join(" ")
+    == "first_frost crown doily spearhead pole_star anchor antlers thistle spruce hoarfrost wreath blizzard"
+  expect figures(Level.all.map(level => Text(level.recipe))) == (2844, 0x10da7877, 0x4141d163)
+}
+
+// The other tests run as native code, and the page runs as JavaScript.
+test "the page draws those same flakes from a save and from a link" with test_tabs {
+  set_time_limit(120s)
+  text = each(Text("star-12-152"), "plate-12-60", "plate-12-70", "needle-12-300", long_recipe(152))
+  outline = paths.outline(loaded(text).flake())
+  expect open_with_flake(text).attribute(css("#table .outline"), "d") == outline
+  friend = open_tab("/?dare={text}", browser: "friend")
+  expect friend.attribute(css("#table .target"), "d") == outline
+}
