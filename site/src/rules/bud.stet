@@ -2,6 +2,8 @@
 import ./edge { Edge }
 import ./point { Point, side, sixth_of }
 
+part proofs/bud
+
 // How tall a bud is. A rise of 1 makes it equilateral, and a rise of 3 is three times as tall.
 pub table Frost | label: Str | rise: u8 {
   plate         | "Plate"    | 1
@@ -57,6 +59,24 @@ pub fn Bud.edges(self) -> List<Edge> {
 
 pub fn is_long_enough(edge: Edge) -> Bool { edge.squared_length() >= shortest_edge * shortest_edge }
 
+// Whether both ends are ten times the edge's length from the side of the grid. A bud's tip uses up
+// one of those ten, and its edges are under nine tenths as long, so the room never runs out.
+pub spec fn has_room(edge: Edge) -> Bool {
+  100 * edge.squared_length() <= room_around(edge) * room_around(edge)
+}
+
+spec fn room_around(edge: Edge) -> Int { min(edge.from.room(), edge.to.room()) }
+
+pub proof fn a_bud_stays_on_the_grid(bud: Bud) {
+  require has_room(bud.edge), is_long_enough(bud.edge)
+  claim bud.tip() returns _
+  claim every piece in bud.edges() { has_room(piece) }
+
+  corners_keep_their_distance(bud)
+  pieces_are_shorter(bud)
+  prove every piece in bud.edges() { has_room(piece) } by { room_is_inherited(bud.edge, piece) }
+}
+
 // A bud stands on the middle third of its edge, to within two steps of the grid.
 pub proof fn a_bud_takes_the_middle_third(bud: Bud) {
   spec from = bud.edge.from
@@ -65,16 +85,4 @@ pub proof fn a_bud_takes_the_middle_third(bud: Bud) {
   claim (3 * bud.start().y - 2 * from.y - to.y).abs() <= 6
   claim (3 * bud.end().x - from.x - 2 * to.x).abs() <= 6
   claim (3 * bud.end().y - from.y - 2 * to.y).abs() <= 6
-}
-
-proof fn rounding_is_outweighed(x: Int, y: Int, slip_x: Int, slip_y: Int, rise: Int) {
-  require slip_x.abs() <= 10, slip_y.abs() <= 10, 1 <= rise <= 3
-
-  spec squared_length = x * x + x * y + y * y
-  claim if squared_length > 1000 { x * slip_y - y * slip_x < 2 * rise * squared_length }
-
-  // Each product is small beside the squares that make up the edge's length.
-  prove 2 * x * slip_y <= x * x + 100
-  prove -2 * y * slip_x <= y * y + 100
-  prove x * x + y * y <= 2 * (x * x + x * y + y * y)
 }

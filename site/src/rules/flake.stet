@@ -40,6 +40,7 @@ pub spec fn budded(edges: [Edge], struck: [Edge], frost: Frost) -> [Edge] {
 
 // Grows the bud on its edge and on each image of that. If any one is refused, they all are.
 pub fn Flake.grow(edit self, bud: Bud) {
+  claim never panics
   claim if fails {
     identical(self, old self)
   } else {

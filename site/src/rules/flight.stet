@@ -10,8 +10,8 @@ import ./shot { Shot }
 import ./speck { Speck }
 import ./vector { Vector, position, toward }
 
-// The speck turns this far from a wall, and each wall counts as this much longer at both ends. That's
-// about twenty steps of the grid, and far too little to see.
+// The speck turns this far from a wall, and each wall counts as this much longer at both ends.
+// That's about twenty steps of the grid, and far too little to see.
 const radius = 0.002
 
 // The speck flew from `from` to `to`, and there it struck the bud's edge.

@@ -1,5 +1,5 @@
 // A closed outline that never touches itself, and the one way in which it can grow.
-import ./bud { Bud, Frost, is_long_enough }
+import ./bud { Bud, Frost, a_bud_stays_on_the_grid, has_room, is_long_enough }
 import ./edge { Edge, are_clear }
 import ./point { Point, side }
 
@@ -11,6 +11,8 @@ pub type Outline { pub readonly edges: List<Edge> }
   claim every i in 1..@edges.size { @edges[i - 1].to == @edges[i].from }
   claim every edge in @edges { is_long_enough(edge) }
   claim never_crosses(@edges)
+  // However much more it grows, no corner will leave the grid.
+  claim every edge in @edges { has_room(edge) }
 
 pub spec fn never_crosses(edges: [Edge]) -> Bool {
   every i, a in edges {
@@ -26,6 +28,7 @@ pub spec fn sprouted(edges: [Edge], index: Int, frost: Frost) -> [Edge] {
 }
 
 pub fn Outline.hexagon() -> Outline {
+  claim never panics
   claim result.edges.size == 6
   claim every edge in result.edges {
     result.edges.has(edge.turned()) and result.edges.has(edge.mirrored())
@@ -45,10 +48,12 @@ pub fn Outline.grow(edit self, index: Int, frost: Frost) {
   require 0 <= index < @edges.size
 
   spec wanted = sprouted(old @edges, index, frost)
+  claim never panics
   claim succeeds == (never_crosses(wanted) and every edge in wanted { is_long_enough(edge) })
   claim if fails { identical(self, old self) } else { @edges == wanted }
   claim if succeeds { @edges.size == (old @edges).size - 1 + 4 }
 
+  proof a_bud_stays_on_the_grid(Bud { edge: @edges[index], frost })
   pieces = Bud { edge: @edges[index], frost }.edges()
   if not pieces.all(is_long_enough) { fail Refusal.too_small }
 

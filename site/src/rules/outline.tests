@@ -28,6 +28,11 @@ test "an edge can be cut in thirds three times, but not a fourth" {
   expect outline == before
 }
 
+test "the shortest edge is a fortieth of the hexagon's side" {
+  expect is_long_enough(Edge { from: center, to: Point { x: 26_572, y: 0 } })
+  expect not is_long_enough(Edge { from: center, to: Point { x: 26_571, y: 0 } })
+}
+
 test "a needle is refused where it would run into an arm, though a plate fits there" {
   var outline = Outline.hexagon()
   outline.grow(0, :needle)

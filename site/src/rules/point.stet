@@ -4,8 +4,7 @@
 // The side of the first hexagon, in steps of the grid. It divides by three many times.
 pub const side = 1_062_882
 
-// Each triangle's sides are under nine tenths of the edge that it grew from, so no flake reaches
-// even nine sides from the center. This leaves room to spare, and keeps products small.
+// This is far enough for any flake, as `has_room` shows, and keeps products small.
 const limit = 16_000_000
 
 type Coordinate = Int where -limit <= it <= limit
@@ -13,6 +12,9 @@ type Coordinate = Int where -limit <= it <= limit
 pub data Point { x: Coordinate, y: Coordinate } where -limit <= x + y <= limit
 
 pub const center = Point { x: 0, y: 0 }
+
+// How many steps it is to the nearest side of the grid.
+pub spec fn Point.room(self) -> Int { limit - max(max(@x.abs(), @y.abs()), (@x + @y).abs()) }
 
 // A sixth of a turn counterclockwise about the center.
 pub fn Point.turned(self) -> Point { Point { x: -@y, y: @x + @y } }
