@@ -3,17 +3,21 @@
 import ./bud { Bud, Frost }
 import ./edge { Edge }
 import ./outline { Outline }
+import ./point { Point, side }
 
 part proofs/flake
 
 pub type Flake { pub readonly outline: Outline }
   claim is_symmetric(@outline.edges)
+  // The outline always begins at the hexagon's right-hand corner.
+  claim @outline.edges[0].from == Point { x: side, y: 0 }
 
 pub spec fn is_symmetric(edges: [Edge]) -> Bool {
   every edge in edges { edges.has(edge.turned()) and edges.has(edge.mirrored()) }
 }
 
 pub fn Flake.hexagon() -> Flake {
+  claim never panics
   claim result.outline.edges.size == 6
 
   Flake { outline: Outline.hexagon() }

@@ -29,7 +29,7 @@ pub spec fn sprouted(edges: [Edge], index: Int, frost: Frost) -> [Edge] {
 
 pub fn Outline.hexagon() -> Outline {
   claim never panics
-  claim result.edges.size == 6
+  claim result.edges.size == 6 and result.edges[0].from == Point { x: side, y: 0 }
   claim every edge in result.edges {
     result.edges.has(edge.turned()) and result.edges.has(edge.mirrored())
   }

@@ -1,10 +1,12 @@
 // The speck of frost, together with the flake that it's in. Whatever moves the speck or grows the
 // flake has to go through these functions, which keep the one inside the other.
 import ./bud { Bud }
-import ./edge { Edge, are_apart }
+import ./edge { Edge, are_apart, are_clear }
 import ./flake { Flake, budded, images }
 import ./outline { Refusal }
-import ./point { Point, center }
+import ./point { Point, center, side }
+
+part proofs/speck
 
 pub type Speck { pub readonly flake: Flake, pub readonly at: Point }
   claim is_inside(@at, @flake.outline.edges)
@@ -23,15 +25,17 @@ fn passes_right_of(edge: Edge, point: Point) -> Bool {
 
 // Every shot starts at the center.
 pub fn Speck.new(take flake: Flake) -> Speck {
+  claim never panics
   claim result.at == center and result.flake == flake
 
-  if not is_inside(center, flake.outline.edges) { panic("a flake only grows outward") }
+  proof the_center_is_inside(flake)
   Speck { flake, at: center }
 }
 
 // Moves in a straight line, unless that would so much as touch the outline.
 pub fn Speck.move_to(edit self, to: Point) -> Bool {
   spec leg = Edge { from: old @at, to }
+  claim never panics
   claim result
     == (is_inside(to, @flake.outline.edges)
       and every edge in @flake.outline.edges { are_apart(leg, edge) })
@@ -45,6 +49,7 @@ pub fn Speck.move_to(edit self, to: Point) -> Bool {
 }
 
 pub fn Speck.grow(edit self, bud: Bud) {
+  claim never panics
   claim @at == old @at
   claim if fails {
     @flake == old @flake
