@@ -82,3 +82,35 @@ pub proof fn clear_edges_meet_only_at_a_corner(a: Edge, b: Edge, s: Int, t: Int,
     }
   }
 }
+
+spec data Shares { s: Int, t: Int, whole: Int }
+
+spec fn is_meeting(a: Edge, b: Edge, at: Shares) -> Bool {
+  Shares { s, t, whole } = at
+  whole > 0 and 0 <= s <= whole and 0 <= t <= whole and meet_at(a, b, s, t, whole)
+}
+
+spec fn is_crossing(a: Edge, b: Edge, at: Shares) -> Bool {
+  is_joint = (at.s == at.whole and at.t == 0) or (at.s == 0 and at.t == at.whole)
+  is_meeting(a, b, at) and not is_joint
+}
+
+// Nor are the two tests too strict, which would refuse a growth or a move for no reason.
+pub proof fn only_edges_that_meet_are_refused(a: Edge, b: Edge) {
+  claim are_apart(a, b) or any at: Shares { is_meeting(a, b, at) }
+  claim are_clear(a, b) or any at: Shares { is_crossing(a, b, at) }
+
+  if not are_apart(a, b) {
+    prove is_meeting(a, b, meeting(a, b)) by { the_meeting_is_real(a, b) }
+  }
+
+  if not are_clear(a, b) {
+    if a.to == b.from {
+      prove is_crossing(a, b, overlap(a, b)) by { the_overlap_is_real(a, b) }
+    } else if b.to == a.from {
+      prove is_crossing(a, b, swapped(overlap(b, a))) by { the_overlap_is_real(b, a) }
+    } else {
+      prove is_crossing(a, b, meeting(a, b))
+    }
+  }
+}

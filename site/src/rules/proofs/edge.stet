@@ -1,4 +1,4 @@
-// The algebra behind edge.stet's two theorems.
+// The algebra behind edge.stet's theorems.
 part of edge
 
 proof fn blends_keep_order(a: Int, b: Int, c: Int, d: Int, s: Int, t: Int, whole: Int) {
@@ -39,4 +39,112 @@ proof fn joined_edges_meet_once(a: Edge, b: Edge, s: Int, t: Int, whole: Int) {
   (ux, uy) = (a.to.x - a.from.x, a.to.y - a.from.y)
   (vx, vy) = (b.to.x - b.from.x, b.to.y - b.from.y)
   only_opposites_cancel(ux, uy, vx, vy, whole - s, t)
+}
+
+spec fn swapped(at: Shares) -> Shares { Shares { s: at.t, t: at.s, whole: at.whole } }
+
+// Whether a point on the edge's line is between its ends.
+spec fn spans(edge: Edge, point: Point) -> Bool {
+  Edge { from, to } = edge
+  if from.x != to.x { return min(from.x, to.x) <= point.x <= max(from.x, to.x) }
+  point.x == from.x and min(from.y, to.y) <= point.y <= max(from.y, to.y)
+}
+
+// Where `b` begins or ends on `a`.
+spec fn landing(a: Edge, b: Edge) -> Shares {
+  point = if spans(a, b.from) { b.from } else { b.to }
+  (s, whole) = if a.from.x != a.to.x {
+    ((point.x - a.from.x).abs(), (a.to.x - a.from.x).abs())
+  } else {
+    ((point.y - a.from.y).abs(), max((a.to.y - a.from.y).abs(), 1))
+  }
+
+  Shares { s, t: if point == b.from { 0 } else { whole }, whole }
+}
+
+// If (x, y) lies along (ux, uy), it's the same share of that on both axes.
+proof fn shares_match(ux: Int, uy: Int, x: Int, y: Int, s: Int, whole: Int) {
+  require ux * y == uy * x
+  require if ux != 0 {
+    min(0, ux) <= x <= max(0, ux) and s == x.abs() and whole == ux.abs()
+  } else {
+    x == 0 and min(0, uy) <= y <= max(0, uy) and s == y.abs() and whole == max(uy.abs(), 1)
+  }
+
+  claim s * ux == whole * x and s * uy == whole * y
+}
+
+proof fn the_landing_is_real(a: Edge, b: Edge) {
+  require a.leftness(b.from) == 0, a.leftness(b.to) == 0, spans(a, b.from) or spans(a, b.to)
+  claim is_meeting(a, b, landing(a, b))
+
+  point = if spans(a, b.from) { b.from } else { b.to }
+  Shares { s, t, whole } = landing(a, b)
+  (x, y) = (point.x - a.from.x, point.y - a.from.y)
+  shares_match(a.to.x - a.from.x, a.to.y - a.from.y, x, y, s, whole)
+  prove meet_at(a, b, s, t, whole) by { cases point == b.from }
+}
+
+// Where two edges that aren't apart meet. Unless they're parallel, that's where their lines do.
+spec fn meeting(a: Edge, b: Edge) -> Shares {
+  whole = (a.leftness(b.to) - a.leftness(b.from)).abs()
+  if whole > 0 {
+    return Shares { s: b.leftness(a.from).abs(), t: a.leftness(b.from).abs(), whole }
+  }
+
+  if spans(a, b.from) or spans(a, b.to) { landing(a, b) } else { swapped(landing(b, a)) }
+}
+
+proof fn lines_meet(a: Edge, b: Edge) {
+  spec turn = a.leftness(b.to) - a.leftness(b.from)
+  claim b.leftness(a.from) - b.leftness(a.to) == turn
+  claim meet_at(a, b, b.leftness(a.from), -a.leftness(b.from), turn)
+  claim meet_at(a, b, -b.leftness(a.from), a.leftness(b.from), -turn)
+}
+
+proof fn one_spans_an_end_of_the_other(a: Edge, b: Edge) {
+  require a.leftness(b.from) == 0, a.leftness(b.to) == 0, b.leftness(a.from) == 0
+  require not comes_before(a, b), not comes_before(b, a)
+  claim spans(a, b.from) or spans(a, b.to) or spans(b, a.from) or spans(b, a.to)
+}
+
+proof fn the_meeting_is_real(a: Edge, b: Edge) {
+  require not are_apart(a, b)
+  claim is_meeting(a, b, meeting(a, b))
+
+  lines_meet(a, b)
+  if a.leftness(b.to) == a.leftness(b.from) {
+    one_spans_an_end_of_the_other(a, b)
+    if spans(a, b.from) or spans(a, b.to) {
+      the_landing_is_real(a, b)
+    } else {
+      the_landing_is_real(b, a)
+    }
+  }
+}
+
+// A spot on both `edge` and `next`, which runs back along it, other than their corner.
+spec fn overlap(edge: Edge, next: Edge) -> Shares {
+  back = (next.to.x - next.from.x).abs() + (next.to.y - next.from.y).abs()
+  on = (edge.to.x - edge.from.x).abs() + (edge.to.y - edge.from.y).abs()
+  if back + on == 0 { return Shares { s: 0, t: 0, whole: 1 } }
+  Shares { s: on + 1, t: on, whole: back + on + 1 }
+}
+
+proof fn opposites_cancel(ux: Int, uy: Int, vx: Int, vy: Int) {
+  require ux * vy == uy * vx, ux * vx + uy * vy <= 0
+
+  (back, on) = (vx.abs() + vy.abs(), ux.abs() + uy.abs())
+  claim back * ux + on * vx == 0 and back * uy + on * vy == 0
+
+  prove (ux * vx) * (uy * vy) == (ux * vy) * (ux * vy)
+  prove ux * vx <= 0 and uy * vy <= 0
+}
+
+proof fn the_overlap_is_real(edge: Edge, next: Edge) {
+  require edge.to == next.from, doubles_back(edge, next)
+  claim is_crossing(edge, next, overlap(edge, next))
+
+  (ux, uy) = (edge.to.x - edge.from.x, edge.to.y - edge.from.y)
+  opposites_cancel(ux, uy, next.to.x - next.from.x, next.to.y - next.from.y)
 }
