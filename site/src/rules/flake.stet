@@ -1,8 +1,8 @@
 // A flake is an outline that keeps its sixfold symmetry. What happens to one edge happens to all
 // of its images: the six turns of it, and the reflection of each.
-import ./bud { Bud, Frost }
-import ./edge { Edge }
-import ./outline { Outline }
+import ./bud { Bud, Frost, a_bud_stays_on_the_grid, is_long_enough }
+import ./edge { Edge, are_clear }
+import ./outline { Outline, Refusal, never_crosses, sprouted }
 import ./point { Point, side }
 
 part proofs/flake
@@ -42,9 +42,23 @@ pub spec fn budded(edges: [Edge], struck: [Edge], frost: Frost) -> [Edge] {
   edges.flat_map(edge => if struck.has(edge) { Bud { edge, frost }.edges() } else { [edge] })
 }
 
+// Whether this really is a reason not to grow the bud and its images. They mustn't cross the
+// outline as it would be, and nor may any one of them cross it as it is now.
+pub spec fn stands_in_the_way(reason: Refusal, edges: [Edge], bud: Bud) -> Bool {
+  struck = images(bud.edge)
+  wanted = budded(edges, struck, bud.frost)
+  match reason {
+    :too_small => any edge in wanted { not is_long_enough(edge) }
+    :would_cross => not never_crosses(wanted) or any index, edge in edges {
+      struck.has(edge) and not never_crosses(sprouted(edges, index, bud.frost))
+    }
+  }
+}
+
 // Grows the bud on its edge and on each image of that. If any one is refused, they all are.
 pub fn Flake.grow(edit self, bud: Bud) {
   claim never panics
+  claim if fails reason { stands_in_the_way(reason, old @outline.edges, bud) }
   claim if fails {
     identical(self, old self)
   } else {
@@ -60,7 +74,10 @@ pub fn Flake.grow(edit self, bud: Bud) {
       == @outline.edges[..index] + budded(@outline.edges[index..], struck, bud.frost)
     invariant tips_fit(@outline.edges[index..], struck, bud.frost)
 
-    if struck.has(edge) { grown.grow(index, bud.frost) }
+    if struck.has(edge) {
+      proof what_stops_one_stops_them_all(@outline, grown, index, bud)
+      grown.grow(index, bud.frost)
+    }
   }
 
   proof growth_keeps_symmetry(@outline.edges, bud)

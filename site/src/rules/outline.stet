@@ -50,6 +50,7 @@ pub fn Outline.grow(edit self, index: Int, frost: Frost) {
   spec wanted = sprouted(old @edges, index, frost)
   claim never panics
   claim succeeds == (never_crosses(wanted) and every edge in wanted { is_long_enough(edge) })
+  claim (fails :too_small) == any edge in wanted { not is_long_enough(edge) }
   claim if fails { identical(self, old self) } else { @edges == wanted }
   claim if succeeds { @edges.size == (old @edges).size - 1 + 4 }
 

@@ -2,7 +2,7 @@
 // flake has to go through these functions, which keep the one inside the other.
 import ./bud { Bud }
 import ./edge { Edge, are_apart, are_clear }
-import ./flake { Flake, budded, images }
+import ./flake { Flake, budded, images, stands_in_the_way }
 import ./outline { Refusal }
 import ./point { Point, center, side }
 
@@ -48,9 +48,16 @@ pub fn Speck.move_to(edit self, to: Point) -> Bool {
   true
 }
 
+// The speck only adds one reason to the flake's, which is that it would be left outside.
+pub spec fn is_fair_refusal(reason: Refusal, edges: [Edge], bud: Bud, at: Point) -> Bool {
+  stands_in_the_way(reason, edges, bud)
+    or (reason == :would_cross and not is_inside(at, budded(edges, images(bud.edge), bud.frost)))
+}
+
 pub fn Speck.grow(edit self, bud: Bud) {
   claim never panics
   claim @at == old @at
+  claim if fails reason { is_fair_refusal(reason, old @flake.outline.edges, bud, @at) }
   claim if fails {
     @flake == old @flake
   } else {

@@ -85,3 +85,73 @@ proof fn growth_keeps_symmetry(edges: [Edge], bud: Bud) {
     }
   }
 }
+
+// Some pieces go between `early` and `late`, whose struck edges may or may not have grown yet.
+proof fn pieces_fit_halfway(
+  early: [Edge],
+  grown_early: [Edge],
+  edge: Edge,
+  pieces: [Edge],
+  late: [Edge],
+  grown_late: [Edge],
+) {
+  require never_crosses(early + [edge] + grown_late), never_crosses(early + pieces + late)
+  require never_crosses(grown_early + pieces + grown_late)
+  claim never_crosses(early + pieces + grown_late)
+
+  all = early + pieces + grown_late
+  prove every i, a in all {
+    every j, b in all { i == j or are_clear(a, b) }
+  } by {
+    (first, last) = (early.size, early.size + pieces.size)
+    if i < last and j < last {
+      prove a == (early + pieces + late)[i] and b == (early + pieces + late)[j]
+    } else if i >= first and j >= first {
+      final = grown_early + pieces + grown_late
+      prove a == final[i - first + grown_early.size] and b == final[j - first + grown_early.size]
+    } else {
+      now = early + [edge] + grown_late
+      prove a == now[if i < first { i } else { i - pieces.size + 1 }]
+      prove b == now[if j < first { j } else { j - pieces.size + 1 }]
+    }
+  }
+}
+
+proof fn budding_splits(edges: [Edge], index: Int, struck: [Edge], frost: Frost) {
+  require 0 <= index < edges.size, struck.has(edges[index]), tips_fit(edges, struck, frost)
+  claim budded(edges, struck, frost)
+    == budded(edges[..index], struck, frost)
+      + Bud { edge: edges[index], frost }.edges()
+      + budded(edges[index + 1..], struck, frost)
+}
+
+proof fn all_tips_fit(outline: Outline, struck: [Edge], frost: Frost) {
+  claim tips_fit(outline.edges, struck, frost)
+
+  prove every edge in outline.edges { Bud { edge, frost }.tip() returns _ } by {
+    a_bud_stays_on_the_grid(Bud { edge, frost })
+  }
+}
+
+// The images grow one at a time, but one is never refused just because the rest are half done.
+proof fn what_stops_one_stops_them_all(outline: Outline, partial: Outline, index: Int, bud: Bud) {
+  spec (edges, struck) = (outline.edges, images(bud.edge))
+
+  require 0 <= index < edges.size, struck.has(edges[index])
+  require partial.edges == edges[..index + 1] + budded(edges[index + 1..], struck, bud.frost)
+
+  spec next = sprouted(partial.edges, index, bud.frost)
+  claim stands_in_the_way(:too_small, edges, bud) or every edge in next { is_long_enough(edge) }
+  claim stands_in_the_way(:would_cross, edges, bud) or never_crosses(next)
+
+  all_tips_fit(outline, struck, bud.frost)
+  budding_splits(edges, index, struck, bud.frost)
+  (early, late) = (edges[..index], edges[index + 1..])
+  pieces = Bud { edge: edges[index], frost: bud.frost }.edges()
+  (grown_early, grown_late) = (budded(early, struck, bud.frost), budded(late, struck, bud.frost))
+  prove next == early + pieces + grown_late
+  prove partial.edges == early + [edges[index]] + grown_late
+  if not stands_in_the_way(:would_cross, edges, bud) {
+    pieces_fit_halfway(early, grown_early, edges[index], pieces, late, grown_late)
+  }
+}
