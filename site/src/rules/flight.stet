@@ -1,13 +1,13 @@
 // Flies one shot. Floats work out where the speck should bounce, and then speck.stet decides, with
 // exact arithmetic, whether it may go there. Saves and links hold only shots, so even reordering a
 // sum here can change people's flakes. old_saves.tests watches for that.
-import ./bud { Bud }
-import ./edge { Edge }
-import ./flake { Flake }
+import ./bud { Bud, Frost }
+import ./edge { Edge, are_apart }
+import ./flake { Flake, budded, images }
 import ./outline { Refusal }
-import ./point { Point }
+import ./point { Point, center }
 import ./shot { Shot }
-import ./speck { Speck }
+import ./speck { Speck, encloses, is_fair_refusal }
 import ./vector { Vector, position, toward }
 
 // The speck turns this far from a wall, and each wall counts as this much longer at both ends.
@@ -26,11 +26,57 @@ pub fn Bounce.grown(self) -> Bud? {
 
 pub fn Flight.buds(self) -> List<Bud> { @bounces.filter_map(bounce => bounce.grown()) }
 
+// The edges after each of these buds has grown in turn, on every side.
+pub spec fn grown_by(edges: [Edge], buds: [Bud]) -> [Edge] {
+  last = buds.last() else return edges
+  budded(grown_by(edges, buds[..buds.size - 1]), images(last.edge), last.frost)
+}
+
+// The edges after these bounces.
+spec fn edges_after(edges: [Edge], bounces: [Bounce]) -> [Edge] {
+  grown_by(edges, bounces.filter_map(bounce => bounce.grown()))
+}
+
+// Whether the speck could have made this bounce among these edges.
+spec fn is_true_bounce(edges: [Edge], bounce: Bounce) -> Bool {
+  leg = Edge { from: bounce.from, to: bounce.to }
+  (every edge in edges { are_apart(leg, edge) })
+    and encloses(edges, bounce.from)
+    and encloses(edges, bounce.to)
+    and edges.has(bounce.bud.edge)
+    and match bounce.refusal {
+      some(reason) => is_fair_refusal(reason, edges, bounce.bud, bounce.to)
+      none => encloses(budded(edges, images(bounce.bud.edge), bounce.bud.frost), bounce.to)
+    }
+}
+
+// Where the speck is after these bounces.
+spec fn last_stop(bounces: [Bounce]) -> Point { bounces.last()?.to else center }
+
+spec fn is_true_route(edges: [Edge], bounces: [Bounce], frost: Frost) -> Bool {
+  every i, bounce in bounces {
+    bounce.from == last_stop(bounces[..i])
+      and bounce.bud.frost == frost
+      and is_true_bounce(edges_after(edges, bounces[..i]), bounce)
+  }
+}
+
 pub fn fly(flake: Flake, shot: Shot) -> Flight {
+  claim never panics except [Vector.nearest_point]
   claim result.shot == shot and result.bounces.size <= shot.bounces
+
+  // The buds that it reports are just those that grew.
+  claim result.flake.outline.edges == grown_by(flake.outline.edges, result.buds())
+
+  // The legs join up from the center, and each is inside the flake as it was at the time.
+  claim is_true_route(flake.outline.edges, result.bounces, shot.frost)
 
   var speck = Speck(flake), heading = toward(shot.degrees()), bounces = List<Bounce>()
   for _ in 0..shot.bounces {
+    invariant speck.flake.outline.edges == edges_after(flake.outline.edges, bounces)
+    invariant speck.at == last_stop(bounces)
+    invariant is_true_route(flake.outline.edges, bounces, shot.frost)
+
     from = speck.at
     wall = first_wall(speck, heading) else break
 
@@ -51,6 +97,8 @@ pub fn fly(flake: Flake, shot: Shot) -> Flight {
 data Wall { edge: Edge, outward: Vector, distance: F64 }
 
 fn first_wall(speck: Speck, heading: Vector) -> Wall? {
+  claim if result is some(wall) { speck.flake.outline.edges.has(wall.edge) }
+
   start = position(speck.at)
   speck.flake.outline.edges
     .filter_map(edge => wall_ahead(start, heading, edge))
@@ -76,6 +124,13 @@ fn wall_ahead(start: Vector, heading: Vector, edge: Edge) -> Wall? {
 // Stops just short of the wall. In a tight corner that spot may touch the other wall, so this
 // backs off until there's room, and at worst stays where it is.
 fn approach(edit speck: Speck, heading: Vector, wall: Wall) -> Bool {
+  claim speck.flake == old speck.flake
+  claim if result {
+    every edge in speck.flake.outline.edges {
+      are_apart(Edge { from: old speck.at, to: speck.at }, edge)
+    }
+  }
+
   start = position(speck.at)
   for margin in [1.0, 4.0, 16.0, 64.0] {
     distance = max(wall.distance - margin * radius / heading.dot(wall.outward), 0.0)

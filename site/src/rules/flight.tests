@@ -1,5 +1,6 @@
 import ./bud { Frost }
 import ./edge { are_apart }
+import ./recipe
 import ./speck { is_inside }
 
 fn stops(flight: Flight) -> List<(F64, F64)> {
@@ -30,6 +31,27 @@ fn check(flight: Flight) {
     expect edges.all(edge => are_apart(Edge { from: at, to: bounce.to }, edge))
     at = bounce.to
   }
+
+  check_banking(flight)
+}
+
+// Follows the shot by compass bearings, as a billiard player would, and sees that each leg is on
+// that course and ends at the edge that it's said to have struck.
+fn check_banking(flight: Flight) {
+  var bearing = flight.shot.degrees()
+  for bounce in flight.bounces {
+    (course, stop) = (toward(bearing), position(bounce.to))
+    leg = stop - position(bounce.from)
+    expect (leg - course * leg.length()).length() < 0.001
+
+    // The edge's ends are on either side of the course, and the speck has all but reached it.
+    (first, second) = (position(bounce.bud.edge.from) - stop, position(bounce.bud.edge.to) - stop)
+    right = toward(bearing + 90.0)
+    expect first.dot(right) > -0.003 and second.dot(right) < 0.003
+    wall_bearing = (second - first).bearing()
+    expect 0.0 < first.dot(toward(wall_bearing + 90.0)) < 0.13
+    bearing = 2.0 * wall_bearing - bearing
+  }
 }
 
 test "shots straight into a corner or a tip come back out" {
@@ -40,6 +62,29 @@ test "shots straight into a corner or a tip come back out" {
     check(flight)
     flake = flight.flake
   }
+}
+
+test "shots that graze a corner bank like any other" {
+  shot = Shot {
+    aim: each(60, 70, 119, 152, 286),
+    bounces: 12,
+    frost: each(Frost.plate, Frost.star),
+  }
+
+  check(fly(Flake.hexagon(), shot))
+}
+
+test "the speck uses all its bounces and banks truly, however dense the flake" {
+  set_time_limit(120s)
+  stride = each(152, 337, 1009)
+  var flake = Flake.hexagon()
+  for i in 1..=recipe.most_shots {
+    flight = fly(flake, Shot { aim: stride * i % 3600, bounces: 12, frost: Frost.all[i % 3] })
+    check(flight)
+    flake = flight.flake
+  }
+
+  expect flake.outline.edges.size > 500
 }
 
 type Shots = List<Shot> where it.size <= 5

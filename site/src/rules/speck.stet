@@ -12,7 +12,14 @@ pub type Speck { pub readonly flake: Flake, pub readonly at: Point }
   claim is_inside(@at, @flake.outline.edges)
 
 // A point is inside if it's on no edge, and a line from it to the right crosses an odd number.
+pub spec fn encloses(edges: [Edge], point: Point) -> Bool {
+  (every edge in edges { are_apart(Edge { from: point, to: point }, edge) })
+    and edges.count(edge => passes_right_of(edge, point)) % 2 == 1
+}
+
 pub fn is_inside(point: Point, edges: [Edge]) -> Bool {
+  claim result == encloses(edges, point)
+
   spot = Edge { from: point, to: point }
   edges.all(edge => are_apart(spot, edge))
     and edges.count(edge => passes_right_of(edge, point)) % 2 == 1
@@ -51,7 +58,7 @@ pub fn Speck.move_to(edit self, to: Point) -> Bool {
 // The speck only adds one reason to the flake's, which is that it would be left outside.
 pub spec fn is_fair_refusal(reason: Refusal, edges: [Edge], bud: Bud, at: Point) -> Bool {
   stands_in_the_way(reason, edges, bud)
-    or (reason == :would_cross and not is_inside(at, budded(edges, images(bud.edge), bud.frost)))
+    or (reason == :would_cross and not encloses(budded(edges, images(bud.edge), bud.frost), at))
 }
 
 pub fn Speck.grow(edit self, bud: Bud) {
