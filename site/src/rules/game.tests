@@ -26,3 +26,15 @@ test "partway through a shot, only its first bounces have grown" {
   expect game.partway(1).buds() == game.buds()[..3]
   expect game.partway(3) == game
 }
+
+type Shots = List<Shot> where 1 <= it.size <= 4
+
+test "a shot that's played out shows the bounces that it really made, in order" (shots: Shots) {
+  game = Game.replay(shots.size, shots)
+  last = game.flights[shots.size - 1]
+  for count in 1..=last.bounces.size {
+    shown = game.partway(count).flights
+    expect shown[..shown.size - 1] == game.flights[..shots.size - 1]
+    expect shown[shown.size - 1].bounces == last.bounces[..count]
+  }
+}
