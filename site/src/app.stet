@@ -8,10 +8,19 @@ import ./keys
 import ./pattern_dialog { PatternButton }
 import ./play
 import ./progress
+import ./rules/session { Session }
 import ./snow { Snow }
 import ./table { Table }
 import ./targets { LevelPicker, Result, Scoreboard }
 import ./words
+
+// Whatever the player does, playing a target or a dare never changes the saved flake.
+claim before play.save_flake(text) {
+  any Session.recipe_to_save returned recipe { recipe == text }
+}
+
+// Only these three write to storage, and each writes just its own slot.
+claim never uses Storage.set except [play.save_flake, progress.record, chimes.toggle]
 
 table Mode | label: Str {
   free     | "Free play"

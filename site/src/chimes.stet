@@ -40,11 +40,13 @@ pub fn ring(bounce: Bounce) {
   tone.stop(end)
 }
 
+fn toggle() { @is_on.set(not @is_on.value) }
+
 pub view SoundButton() {
   <button
     class="icon ghost"
     aria-label={if @is_on.value { "Mute" } else { "Unmute" }}
-    on.click={@is_on.set(not @is_on.value)}
+    on.click={toggle()}
   >
     <Icon name={if @is_on.value { icons.volume_2 } else { icons.volume_x }}/>
   </button>

@@ -6,7 +6,8 @@ import ./rules/bud { Frost }
 
 type Order = turn(tenths: Int) | add_bounces(Int) | choose(Frost) | shoot | undo
 
-const commands: List<Command<Order>> = [
+// As a constant, this would stop app.stet's claims from being proved.
+live commands: List<Command<Order>> = [
   Command { id: :turn(-10), label: "Aim left", keys: "left" },
   Command { id: :turn(10), label: "Aim right", keys: "right" },
   Command { id: :turn(-1), label: "Aim a hair left", keys: "shift+left" },
@@ -23,7 +24,7 @@ const commands: List<Command<Order>> = [
 var listener = shortcuts.Listener()
 
 pub fn press(event: KeyEvent) {
-  order = @listener.press(event, commands) else return
+  order = @listener.press(event, @commands) else return
   match order {
     :turn(tenths) => aim.turn(tenths)
     :add_bounces(count) => aim.choose_bounces(aim.shot.bounces + count)
@@ -42,4 +43,4 @@ pub fn keep_space(event: KeyEvent) {
   if event.key == " " { event.stop_propagation() }
 }
 
-pub view KeyList() { <shortcuts.Sheet commands={commands}/> }
+pub view KeyList() { <shortcuts.Sheet commands={@commands}/> }

@@ -4,29 +4,25 @@ import ./aim
 import ./chimes
 import ./progress
 import ./rules/flight { Bounce, fly }
-import ./rules/game { Game }
 import ./rules/levels { Level }
 import ./rules/playback { Frame, frame_at }
-import ./rules/recipe
+import ./rules/session { Session }
 import ./rules/target { Hint, Target }
 
 // Every tab shows the same flake in free play, so that none of them saves over another's shots.
 live saved = storage.slot("flake", "", on.outside_change: if @target is none { play_freely() })
 
-// There's no target in free play, and a target that a friend sent has no level.
-pub var target: Target? = none
-pub var level: Level? = none
+var session: Session = Session.free_play(@saved.value)
 
-pub var game = saved_game()
+pub live target = @session.target
+pub live level = @session.level
+pub live game = @session.game
 
 // How far the last shot has been played out, or none if it's over.
 pub var frame: Frame? = none
 
 pub type Advice = hint(Hint) | off_course
 pub var advice: Advice? = none
-
-// What Start over swept away, so that Undo can bring it back.
-var cleared: Game? = none
 
 pub live is_flying = @frame is not none
 pub live landed = @frame?.landed
@@ -45,48 +41,34 @@ pub live latest_bounce: Bounce? = if (@landed else 0) > 0 {
 // What the shot would do if it were taken now.
 pub live preview = fly(@flake, aim.shot)
 
-pub live is_over = @target?.is_over(@game) else (@game.shots_left() == 0)
+pub live is_over = @session.is_over()
 pub live can_shoot = not @is_flying and not @is_over
-pub live can_undo = not @game.flights.is_empty() or @cleared is not none
+pub live can_undo = not @game.flights.is_empty() or @session.cleared is not none
 
-fn saved_game() -> Game {
-  Game.replay(recipe.most_shots, recipe.parse(@saved.value) else [])
-}
+fn save_flake(recipe: Str) { @saved.set(recipe) }
 
 // Everything that changes the game calls this afterward.
 fn record_change() {
   @advice = none
-  if @target is none { @saved.set(recipe.write(@game.shots())) }
+  if @session.recipe_to_save() is some(recipe) { save_flake(recipe) }
   if (@level, @target) is (some(level), some(target)) and @is_over {
     progress.record(level, target.score(@game).stars())
   }
 }
 
-fn lay_table(game: Game) {
+fn lay_table(session: Session) {
   stop_flying()
-  @game = game
-  @cleared = none
+  @session = session
   @advice = none
   aim.wake()
-}
-
-pub fn play_freely() {
-  (@target, @level) = (none, none)
-  lay_table(saved_game())
-}
-
-pub fn open_level(level: Level) {
-  chase(level.target())
-  @level = level
-}
-
-pub fn chase(chosen: Target) {
-  (@target, @level) = (some(chosen), none)
-  lay_table(chosen.new_game())
 
   // The first shot's frost and bounces are a fair place to start from.
-  if chosen.hint(@game) is some(hint) { aim.take_up(hint) }
+  if @target?.hint(@game) is some(hint) { aim.take_up(hint) }
 }
+
+pub fn play_freely() { lay_table(Session.free_play(@saved.value)) }
+pub fn open_level(level: Level) { lay_table(Session.of_level(level)) }
+pub fn chase(chosen: Target) { lay_table(Session.dare(chosen)) }
 
 pub fn ask_for_hint() {
   hint = @target?.hint(@game)
@@ -97,7 +79,7 @@ pub fn ask_for_hint() {
 pub action shoot() {
   skip if running
 
-  if @is_over or not @game.shoot(aim.shot) { return }
+  if not @session.shoot(aim.shot) { return }
   record_change()
   aim.rest()
   chimes.prepare()
@@ -124,12 +106,7 @@ fn stop_flying() {
 // The shot that's taken back is lined up again, ready to be adjusted.
 pub fn undo() {
   stop_flying()
-  if @game.undo() is some(taken_back) {
-    aim.line_up(taken_back)
-  } else if @cleared.take() is some(earlier) {
-    @game = earlier
-  }
-
+  if @session.undo() is some(taken_back) { aim.line_up(taken_back) }
   record_change()
 }
 
@@ -137,7 +114,6 @@ pub fn start_over() {
   if @game.flights.is_empty() { return }
   stop_flying()
   aim.wake()
-  @cleared = @game
-  @game = Game(@game.shot_limit)
+  @session.start_over()
   record_change()
 }

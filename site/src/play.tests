@@ -1,6 +1,10 @@
-import test_tabs { open_blank_tab, open_tab, wait }
-import ./helpers { edge_count, is_flying, open_with_flake, report, take_shot }
+import random
+import test_tabs { BrowserTab, css, open_blank_tab, open_tab, wait }
+import ./helpers { edge_count, is_flying, line_up, open_with_flake, report, take_shot }
 import ./rules/shot { Shot }
+import ./paths
+import ./rules/game { Game }
+import ./rules/recipe
 
 with test_tabs
 
@@ -51,4 +55,77 @@ test "free play says when it has run out of shots" {
   tab.press("space")
   expect not is_flying(tab)
   expect report(tab) == "That's all the shots there are. Undo one, or start over."
+}
+
+// On First Frost, these earn three stars, one and none.
+table Try | recipe: Str {
+  exact   | "star-2-30"
+  half    | "star-1-30"
+  miss    | "needle-1-230"
+}
+
+type Move = shoot(Try) | undo | start_over | free_play | first_frost | dare | reload
+
+const moves: List<Move> = [
+  :shoot(:exact), :shoot(:half), :shoot(:miss), :undo, :undo, :start_over,
+  :free_play, :first_frost, :dare, :reload,
+]
+
+fn press_if_enabled(tab: BrowserTab, label: Str) {
+  if not tab.is_disabled(label) { tab.click(label) }
+}
+
+fn make_move(tab: BrowserTab, move: Move) {
+  match move {
+    :shoot(choice) => for shot in recipe.parse(choice.recipe) else [] {
+      line_up(tab, shot)
+      tab.press_in("Aim", "space")
+    }
+    :undo => press_if_enabled(tab, "Undo")
+    :start_over => press_if_enabled(tab, "Start over")
+    :free_play => tab.click("Free play")
+    :first_frost => {
+      tab.click("Targets")
+      tab.click(css(".levels button:first-child"))
+    }
+    :dare => tab.visit("/?dare=star-2-30")
+    :reload => tab.reload()
+  }
+}
+
+fn is_chasing(tab: BrowserTab) -> Bool { tab.count(css("#table .target")) > 0 }
+
+fn saved_recipe(tab: BrowserTab) -> Text { (tab.stored(:local, "flake") else "").replace(`"`, "") }
+
+test "in two tabs, only a move in free play changes the saved flake" {
+  set_time_limit(120s)
+  var dice = random.new(each(1, 2, 3, 4, 5, 6))
+  tabs = [open_with_flake("plate-2-200"), open_tab("/?dare=star-2-30")]
+
+  // Without sound, this can run in the simulated browser, which is much quicker.
+  tabs[0].click("Mute")
+  for tab in tabs { tab.set_frame_rate(4) }
+  for _ in 0..70 {
+    (tab, move) = (tabs[dice.below(2)], moves[dice.below(moves.size)])
+    (before, was_free, was_flying) = (saved_recipe(tab), not is_chasing(tab), is_flying(tab))
+    make_move(tab, move)
+    after = saved_recipe(tab)
+    match move {
+      :shoot(choice) if was_free and not was_flying =>
+        expect after == "{before}_{choice.recipe}".trim_chars("_")
+      :undo if was_free => expect before.is_empty()
+        or after == (if before.has('_') { before.cut_last('_').0 } else { "" })
+      :start_over if was_free => expect after == ""
+      else => expect after == before
+    }
+
+    // Half the time, the next move comes while a shot may still be in the air.
+    if dice.below(2) == 0 { continue }
+    wait(3s)
+    kept = Game.replay(recipe.most_shots, recipe.parse(after) else []).flake()
+    for other in tabs {
+      expect is_chasing(other)
+        or other.attribute(css("#table .outline"), "d") == paths.outline(kept)
+    }
+  }
 }

@@ -1,0 +1,84 @@
+// What's on the table: the player's own flake, or an attempt at a target. The game and its target
+// are kept together, so that an attempt can't be taken for free play and saved over the flake.
+import ./game { Game }
+import ./levels { Level }
+import ./recipe
+import ./shot { Shot }
+import ./target { Target }
+
+pub type Session {
+  // There's no target in free play, and a target that a friend sent has no level.
+  pub readonly target: Target? = none,
+  pub readonly level: Level? = none,
+  pub readonly game: Game,
+
+  // What Start over swept away, so that Undo can bring it back.
+  pub readonly cleared: Game? = none,
+}
+  claim if @level is not none { @target is not none }
+  // Free play never has more shots than a save can hold, even after an Undo.
+  claim if @target is none { @game.shot_limit == recipe.most_shots }
+  claim if @cleared is some(earlier) { earlier.shot_limit == @game.shot_limit }
+  // To play in another way takes a new session, which keeps nothing of this one.
+  claim every method { @target == old @target and @level == old @level }
+
+// A save that's garbled gives the plain hexagon.
+pub fn Session.free_play(saved: Str) -> Session {
+  claim result.target is none and result.cleared is none
+  claim result.game.shots() == (recipe.parse(saved) else [])
+
+  Session { game: Game.replay(recipe.most_shots, recipe.parse(saved) else []) }
+}
+
+pub fn Session.dare(take target: Target) -> Session {
+  claim result.target == target and result.level is none
+  claim result.game.flights.is_empty() and result.cleared is none
+
+  Session { game: target.new_game(), target }
+}
+
+pub fn Session.of_level(level: Level) -> Session {
+  claim result.target == level.target() and result.level == level
+  claim result.game.flights.is_empty() and result.cleared is none
+
+  target = level.target()
+  Session { game: target.new_game(), target, level }
+}
+
+pub fn Session.is_over(self) -> Bool { @target?.is_over(@game) else (@game.shots_left() == 0) }
+
+// Only free play has anything to save.
+pub fn Session.recipe_to_save(self) -> Text? {
+  claim if @target is none { result == recipe.write(@game.shots()) } else { result is none }
+
+  if @target is none { recipe.write(@game.shots()) } else { none }
+}
+
+// Returns false if the game is over.
+pub fn Session.shoot(edit self, shot: Shot) -> Bool {
+  claim result == not (old self).is_over() and @cleared == old @cleared
+  claim if result { @game.shots() == (old @game).shots() + [shot] } else { @game == old @game }
+
+  not @is_over() and @game.shoot(shot)
+}
+
+// Takes back the last shot and returns it. If there's none, this brings back what was swept away.
+pub fn Session.undo(edit self) -> Shot? {
+  spec before = (old @game).flights
+  claim if before.is_empty() {
+    @game == (old @cleared else old @game) and @cleared is none
+  } else {
+    @game.flights == before[..before.size - 1] and @cleared == old @cleared
+  }
+
+  if @game.undo() is some(taken_back) { return taken_back }
+  if @cleared.take() is some(earlier) { @game = earlier }
+  none
+}
+
+pub fn Session.start_over(edit self) {
+  claim @game.flights.is_empty() and @cleared == old @game
+
+  @cleared = @game
+  @game = Game(@game.shot_limit)
+}
