@@ -19,6 +19,11 @@ claim before play.save_flake(text) {
   any Session.recipe_to_save returned recipe { recipe == text }
 }
 
+// Stars are only recorded for the level that they were earned on.
+claim before progress.record(level, stars) {
+  any Session.stars_earned returned earned { earned == (level, stars) }
+}
+
 // Only these three write to storage, and each writes just its own slot.
 claim never uses Storage.set except [play.save_flake, progress.record, chimes.toggle]
 

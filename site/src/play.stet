@@ -51,9 +51,7 @@ fn save_flake(recipe: Str) { @saved.set(recipe) }
 fn record_change() {
   @advice = none
   if @session.recipe_to_save() is some(recipe) { save_flake(recipe) }
-  if (@level, @target) is (some(level), some(target)) and @is_over {
-    progress.record(level, target.score(@game).stars())
-  }
+  if @session.stars_earned() is some((level, stars)) { progress.record(level, stars) }
 }
 
 fn lay_table(session: Session) {

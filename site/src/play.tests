@@ -1,3 +1,4 @@
+import json
 import random
 import test_tabs { BrowserTab, css, open_blank_tab, open_tab, wait }
 import ./helpers { edge_count, is_flying, line_up, open_with_flake, report, take_shot }
@@ -97,7 +98,11 @@ fn is_chasing(tab: BrowserTab) -> Bool { tab.count(css("#table .target")) > 0 }
 
 fn saved_recipe(tab: BrowserTab) -> Text { (tab.stored(:local, "flake") else "").replace(`"`, "") }
 
-test "in two tabs, only a move in free play changes the saved flake" {
+fn saved_stars(tab: BrowserTab) -> Map<Text, Int> {
+  json.try_decode<Map<Text, Int>>(tab.stored(:local, "stars") else "\{}") else panic("garbled")
+}
+
+test "in two tabs, only free play changes the saved flake, and only a level adds stars" {
   set_time_limit(120s)
   var dice = random.new(each(1, 2, 3, 4, 5, 6))
   tabs = [open_with_flake("plate-2-200"), open_tab("/?dare=star-2-30")]
@@ -108,7 +113,12 @@ test "in two tabs, only a move in free play changes the saved flake" {
   for _ in 0..70 {
     (tab, move) = (tabs[dice.below(2)], moves[dice.below(moves.size)])
     (before, was_free, was_flying) = (saved_recipe(tab), not is_chasing(tab), is_flying(tab))
+    had = saved_stars(tab)
     make_move(tab, move)
+    stars = saved_stars(tab)
+    expect had.all((level, count) => (stars.get(level) else 0) >= count)
+    if tab.count(css(".levels [aria-current=true]")) == 0 { expect stars == had }
+
     after = saved_recipe(tab)
     match move {
       :shoot(choice) if was_free and not was_flying =>

@@ -1,6 +1,6 @@
 // The most stars that the player has earned on each level.
 import storage
-import ./rules/levels { Level }
+import ./rules/levels { Level, keep_best }
 import ./rules/score { Stars }
 
 live best = storage.slot("stars", Map<Text, Stars>())
@@ -8,7 +8,9 @@ live best = storage.slot("stars", Map<Text, Stars>())
 pub fn stars(level: Level) -> Stars { @best.value.get(level.name) else 0 }
 
 pub fn record(level: Level, earned: Stars) {
-  @best.change(it => it[level.name] = max(earned, it.get(level.name) else 0))
+  claim keep_best called
+
+  @best.change(it => keep_best(edit it, level, earned))
 }
 
 pub fn first_unfinished() -> Level {

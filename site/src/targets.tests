@@ -76,6 +76,17 @@ test "a worse try doesn't take stars away" {
   expect result(tab)[1] == "0% match" and tab.is_visible("First Frost, 1 of 3 stars")
 }
 
+test "a tab that was opened earlier takes away none of the stars that another has earned" {
+  set_time_limit(120s)
+  (first, second) = (open_level("First Frost"), open_level("First Frost"))
+  take_shot(first, Shot { aim: 30, bounces: 2, frost: :star })
+  first.click("Next target")
+  take_shot(first, Shot { aim: 210, bounces: 2, frost: :star })
+  take_shot(second, Shot { aim: 30, bounces: 1, frost: :star })
+  expect result(second)[1] == "50% match"
+  expect second.stored(:local, "stars") == `{"first_frost":3,"crown":1}`
+}
+
 test "a hint sets the frost and the bounces, and narrows down the aim" {
   tab = open_level("Spearhead")
   take_shot(tab, needles)

@@ -1,4 +1,5 @@
 // The targets that come with the page, easiest first.
+import ./score { Stars }
 import ./target { Target }
 
 pub table Level | title: Str    | recipe: Str {
@@ -19,3 +20,14 @@ pub table Level | title: Str    | recipe: Str {
 pub fn Level.target(self) -> Target { Target.from_recipe(@recipe) else panic("a level is garbled") }
 
 pub fn Level.next(self) -> Level? { Level.all.get(Int(self) + 1) }
+
+// `best` has the most stars that have been earned on each level, by its name.
+pub fn keep_best(edit best: Map<Text, Stars>, level: Level, earned: Stars) {
+  claim best.get(level.name) == max(earned, (old best).get(level.name) else 0)
+  claim every name: Text { name == level.name or best.get(name) == (old best).get(name) }
+
+  // No level's stars ever go down.
+  claim every name, had in old best { (best.get(name) else 0) >= had }
+
+  best[level.name] = max(earned, best.get(level.name) else 0)
+}

@@ -3,6 +3,7 @@
 import ./game { Game }
 import ./levels { Level }
 import ./recipe
+import ./score { Stars }
 import ./shot { Shot }
 import ./target { Target }
 
@@ -52,6 +53,14 @@ pub fn Session.recipe_to_save(self) -> Text? {
   claim if @target is none { result == recipe.write(@game.shots()) } else { result is none }
 
   if @target is none { recipe.write(@game.shots()) } else { none }
+}
+
+// Only a level earns stars, and only once the attempt is over.
+pub fn Session.stars_earned(self) -> (Level, Stars)? {
+  claim (result is not none) == (@level is not none and @is_over())
+  claim if result is some((level, stars)) { @level == level and @target?.score(@game).stars() == stars }
+
+  if @is_over() { (try @level, (try @target).score(@game).stars()) } else { none }
 }
 
 // Returns false if the game is over.
