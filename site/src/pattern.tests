@@ -1,6 +1,9 @@
 import ./helpers { points_of, rounded }
 import ./rules/game { Game }
+import ./rules/bud { Frost }
+import ./rules/levels { Level }
 import ./rules/shot { Shot }
+import ./rules/vector { position }
 
 pub fn cut_line(file: Str) -> List<Vector> {
   (_, some(rest)) = file.cut_text(`class="cut" d="`) else panic("there's no line to cut")
@@ -20,28 +23,61 @@ test "a plain hexagon is one straight cut" {
   expect rounded(cut_line(folding_sheet(Flake.hexagon()).svg())) == [(40.0, -69.0), (0.0, -69.0)]
 }
 
-// Where a point of the top layer ends up on each of the twelve, once the paper is opened.
-fn unfolded(point: Vector) -> List<Vector> {
-  List.filled_by(12, layer => {
-    bearing = if layer % 2 == 0 { point.bearing() } else { -point.bearing() }
-    toward(bearing + 60.0 * F64(layer / 2)) * point.length()
-  })
+// The line that the cut leaves once the paper is opened, counterclockwise from a bearing of 90
+// degrees. Every other layer lay face down, so there the cut runs backward.
+fn unfolded(cut: [Vector]) -> List<Vector> {
+  var line = List<Vector>()
+  for layer in 0..12 {
+    is_face_up = layer % 2 == 0
+    points = if is_face_up { cut[..cut.size - 1] } else { cut[1..].reversed() }
+    for point in points {
+      across = if is_face_up { 30.0 - point.bearing() } else { point.bearing() }
+      line.push(toward(90.0 - 30.0 * F64(layer) - across) * point.length())
+    }
+  }
+
+  line
 }
 
-fn is_among(point: Vector, others: [Vector]) -> Bool {
-  others.any(other => (other - point).length() < 0.03)
+// The same corners in the same order, to within 0.03 mm.
+fn expect_same_line(line: [Vector], wanted: [Vector]) {
+  expect line.size == wanted.size
+  for i, point in line { expect (point - wanted[i]).length() < 0.03 }
 }
 
-type Shots = List<Shot> where 1 <= it.size <= 2
+fn check_patterns(flake: Flake) {
+  corners = flake.outline.edges.map(edge => position(edge.from))
+  scale = 80.0 / (corners.map(corner => corner.length()).max() else 0.0)
+  wanted = corners.map(corner => corner * scale)
+  expect_same_line(cut_line(whole_outline(flake).svg()), wanted)
 
-test "the cut stays on its wedge, and unfolds to the whole outline" (shots: Shots) {
-  flake = grown(shots)
+  // The cut runs from one fold to the other, or the flake wouldn't come free.
   cut = cut_line(folding_sheet(flake).svg())
   expect cut.all(point => -0.02 < point.bearing() < 30.02 and point.length() < 80.02)
+  expect cut[0].bearing() > 29.98 and cut[cut.size - 1].bearing() < 0.02
+  expect_same_line(unfolded(cut), wanted)
+}
 
-  (opened, whole) = (cut.flat_map(unfolded), cut_line(whole_outline(flake).svg()))
-  expect whole.size == flake.outline.edges.size and whole.size == 12 * (cut.size - 1)
-  expect whole.all(corner => is_among(corner, opened))
+type Shots = List<Shot> where 1 <= it.size <= 8
+
+test "the cut stays on its wedge, and unfolds to the whole outline" (shots: Shots) {
+  check_patterns(grown(shots))
+}
+
+test "the cut unfolds to the outline of every level" {
+  for level in Level.all { check_patterns(level.target().flake()) }
+}
+
+test "the cut unfolds to the outline all through a game of 99 shots" {
+  set_time_limit(120s)
+  stride = each(152, 337, 1009)
+  var game = Game(99)
+  for i in 1..=99 {
+    expect game.shoot(Shot { aim: stride * i % 3600, bounces: 12, frost: Frost.all[i % 3] })
+    check_patterns(game.flake())
+  }
+
+  expect game.flake().outline.edges.size > 500
 }
 
 test "the folds halve the disc, quarter it and then narrow it to the top wedge" {

@@ -29,11 +29,22 @@ pub fn Target.missing_from(self, grown: [Bud]) -> List<Bud> {
 pub fn Target.strays_in(self, grown: [Bud]) -> List<Bud> { grown.filter(bud => not @wants(bud)) }
 
 fn has_image(buds: [Bud], bud: Bud) -> Bool {
+  claim result == is_among(bud, buds)
+
   edges = images(bud.edge)
   buds.any(other => other.frost == bud.frost and edges.has(other.edge))
 }
 
+// Whether one of them is this bud, on any side of the flake.
+spec fn is_among(bud: Bud, buds: [Bud]) -> Bool {
+  any edge in images(bud.edge) { buds.has(Bud { edge, frost: bud.frost }) }
+}
+
 pub fn Target.score(self, game: Game) -> Score {
+  claim result.wanted == @buds.size
+  claim result.found == @buds.count(bud => is_among(bud, game.buds()))
+  claim result.strays == game.buds().count(bud => not is_among(bud, @buds))
+
   grown = game.buds()
   Score {
     wanted: @buds.size,
