@@ -108,6 +108,7 @@ pub proof fn only_edges_that_meet_are_refused(a: Edge, b: Edge) {
     if a.to == b.from {
       prove is_crossing(a, b, overlap(a, b)) by { the_overlap_is_real(a, b) }
     } else if b.to == a.from {
+      // It's the same with the two exchanged.
       prove is_crossing(a, b, swapped(overlap(b, a))) by { the_overlap_is_real(b, a) }
     } else {
       prove is_crossing(a, b, meeting(a, b))

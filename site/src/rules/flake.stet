@@ -72,7 +72,6 @@ pub fn Flake.grow(edit self, bud: Bud) {
   for index, edge in reverse @outline.edges {
     invariant grown.edges
       == @outline.edges[..index] + budded(@outline.edges[index..], struck, bud.frost)
-    invariant tips_fit(@outline.edges[index..], struck, bud.frost)
 
     if struck.has(edge) {
       proof what_stops_one_stops_them_all(@outline, grown, index, bud)

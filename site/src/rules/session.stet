@@ -58,7 +58,9 @@ pub fn Session.recipe_to_save(self) -> Text? {
 // Only a level earns stars, and only once the attempt is over.
 pub fn Session.stars_earned(self) -> (Level, Stars)? {
   claim (result is not none) == (@level is not none and @is_over())
-  claim if result is some((level, stars)) { @level == level and @target?.score(@game).stars() == stars }
+  claim if result is some((level, stars)) {
+    @level == level and @target?.score(@game).stars() == stars
+  }
 
   if @is_over() { (try @level, (try @target).score(@game).stars()) } else { none }
 }

@@ -27,11 +27,6 @@ proof fn heights_are_bounded(x: Int, y: Int, room: Int) {
     and 5 * (2 * x + y).abs() <= room
     and 5 * (x - y).abs() <= room
   claim if squared(x, y) >= 10_000 { room >= 1000 }
-
-  squares_keep_order(5 * (x + 2 * y), room)
-  squares_keep_order(5 * (2 * x + y), room)
-  squares_keep_order(5 * (x - y), room)
-  squares_keep_order(1000, room)
 }
 
 spec fn keeps_its_distance(corner: Point, edge: Edge) -> Bool {
@@ -46,8 +41,6 @@ proof fn corners_keep_their_distance(bud: Bud) {
 
   Edge { from, to } = bud.edge
   heights_are_bounded(to.x - from.x, to.y - from.y, room_around(bud.edge))
-  prove bud.tip() returns _ by { cases bud.frost }
-  prove keeps_its_distance(bud.tip(), bud.edge) by { cases bud.frost }
 }
 
 // Rounding turns (x, y) into (near_x, near_y), which isn't much longer.
@@ -72,16 +65,6 @@ proof fn piece_is_shorter(edge: Edge, piece: Edge, x: Int, y: Int) {
   rounding_adds_little(x, y, near_x, near_y)
 }
 
-proof fn flanks_are_bounded(x: Int, y: Int, rise: Int) {
-  require -3 <= rise <= 3
-  claim squared(x + rise * (x + 2 * y), y - rise * (2 * x + y)) <= 28 * squared(x, y)
-
-  prove squared(x, y) >= 0
-  prove squared(x + rise * (x + 2 * y), y - rise * (2 * x + y)) <= 28 * squared(x, y) by {
-    cases rise
-  }
-}
-
 proof fn pieces_are_shorter(bud: Bud) {
   require is_long_enough(bud.edge), bud.tip() returns _
   claim every piece in bud.edges() {
@@ -90,8 +73,6 @@ proof fn pieces_are_shorter(bud: Bud) {
 
   Edge { from, to } = bud.edge
   (x, y, rise) = (to.x - from.x, to.y - from.y, Int(bud.frost.rise))
-  flanks_are_bounded(x, y, rise)
-  flanks_are_bounded(x, y, -rise)
   piece_is_shorter(bud.edge, bud.edges()[0], 2 * x, 2 * y)
   piece_is_shorter(bud.edge, bud.edges()[1], x + rise * (x + 2 * y), y - rise * (2 * x + y))
   piece_is_shorter(bud.edge, bud.edges()[2], x - rise * (x + 2 * y), y + rise * (2 * x + y))

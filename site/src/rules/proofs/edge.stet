@@ -82,7 +82,6 @@ proof fn the_landing_is_real(a: Edge, b: Edge) {
   Shares { s, t, whole } = landing(a, b)
   (x, y) = (point.x - a.from.x, point.y - a.from.y)
   shares_match(a.to.x - a.from.x, a.to.y - a.from.y, x, y, s, whole)
-  prove meet_at(a, b, s, t, whole) by { cases point == b.from }
 }
 
 // Where two edges that aren't apart meet. Unless they're parallel, that's where their lines do.
@@ -102,19 +101,13 @@ proof fn lines_meet(a: Edge, b: Edge) {
   claim meet_at(a, b, -b.leftness(a.from), a.leftness(b.from), -turn)
 }
 
-proof fn one_spans_an_end_of_the_other(a: Edge, b: Edge) {
-  require a.leftness(b.from) == 0, a.leftness(b.to) == 0, b.leftness(a.from) == 0
-  require not comes_before(a, b), not comes_before(b, a)
-  claim spans(a, b.from) or spans(a, b.to) or spans(b, a.from) or spans(b, a.to)
-}
-
 proof fn the_meeting_is_real(a: Edge, b: Edge) {
   require not are_apart(a, b)
   claim is_meeting(a, b, meeting(a, b))
 
   lines_meet(a, b)
   if a.leftness(b.to) == a.leftness(b.from) {
-    one_spans_an_end_of_the_other(a, b)
+    // They're on one line, so an end of one lies on the other.
     if spans(a, b.from) or spans(a, b.to) {
       the_landing_is_real(a, b)
     } else {
@@ -136,9 +129,6 @@ proof fn opposites_cancel(ux: Int, uy: Int, vx: Int, vy: Int) {
 
   (back, on) = (vx.abs() + vy.abs(), ux.abs() + uy.abs())
   claim back * ux + on * vx == 0 and back * uy + on * vy == 0
-
-  prove (ux * vx) * (uy * vy) == (ux * vy) * (ux * vy)
-  prove ux * vx <= 0 and uy * vy <= 0
 }
 
 proof fn the_overlap_is_real(edge: Edge, next: Edge) {

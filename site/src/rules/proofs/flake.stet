@@ -37,7 +37,7 @@ spec fn becomes(edge: Edge, piece: Edge, struck: [Edge], frost: Frost) -> Bool {
   if struck.has(edge) { Bud { edge, frost }.edges().has(piece) } else { edge == piece }
 }
 
-// The code has just grown all of these buds, so none of their tips is off the grid.
+// None of these buds has its tip off the grid.
 spec fn tips_fit(edges: [Edge], struck: [Edge], frost: Frost) -> Bool {
   every edge in edges {
     if struck.has(edge) { Bud { edge, frost }.tip() returns _ }
@@ -99,21 +99,10 @@ proof fn pieces_fit_halfway(
   require never_crosses(grown_early + pieces + grown_late)
   claim never_crosses(early + pieces + grown_late)
 
+  // Any two of these edges are also together in one of the three lists above.
   all = early + pieces + grown_late
   prove every i, a in all {
     every j, b in all { i == j or are_clear(a, b) }
-  } by {
-    (first, last) = (early.size, early.size + pieces.size)
-    if i < last and j < last {
-      prove a == (early + pieces + late)[i] and b == (early + pieces + late)[j]
-    } else if i >= first and j >= first {
-      final = grown_early + pieces + grown_late
-      prove a == final[i - first + grown_early.size] and b == final[j - first + grown_early.size]
-    } else {
-      now = early + [edge] + grown_late
-      prove a == now[if i < first { i } else { i - pieces.size + 1 }]
-      prove b == now[if j < first { j } else { j - pieces.size + 1 }]
-    }
   }
 }
 

@@ -5,10 +5,7 @@ proof fn growths_join(edges: [Edge], first: [Bud], second: [Bud]) {
   decreases second.size
   claim grown_by(edges, first + second) == grown_by(grown_by(edges, first), second)
 
-  if second.size > 0 {
-    growths_join(edges, first, second[..second.size - 1])
-    prove (first + second)[..first.size + second.size - 1] == first + second[..second.size - 1]
-  }
+  if second.size > 0 { growths_join(edges, first, second[..second.size - 1]) }
 }
 
 spec fn buds_of(flights: [Flight]) -> [Bud] { flights.flat_map(flight => flight.buds()) }
@@ -23,9 +20,6 @@ proof fn the_buds_add_up(game: Game, count: Int) {
   if count > 0 {
     (earlier, last) = (game.flights[..count - 1], game.flights[count - 1])
     the_buds_add_up(game, count - 1)
-    prove last == fly(flake_after(earlier), last.shot)
-    prove last.flake.outline.edges == grown_by(flake_after(earlier).outline.edges, last.buds())
-    prove buds_of(flights) == buds_of(earlier) + last.buds()
     growths_join(hexagon, buds_of(earlier), last.buds())
   }
 }
@@ -35,9 +29,5 @@ proof fn the_same_shots_fly_alike(a: Game, b: Game, count: Int) {
   decreases count
   claim a.flights.size == b.flights.size and a.flights[..count] == b.flights[..count]
 
-  if count > 0 {
-    the_same_shots_fly_alike(a, b, count - 1)
-    prove a.flights[count - 1].shot == b.flights[count - 1].shot
-    prove a.flights[count - 1] == b.flights[count - 1]
-  }
+  if count > 0 { the_same_shots_fly_alike(a, b, count - 1) }
 }

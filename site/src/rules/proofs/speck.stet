@@ -31,7 +31,6 @@ proof fn no_two_edges_end_together(flake: Flake) {
     every j, b in edges { i == j or a.to != b.to }
   }
 
-  edges_have_two_ends(flake)
   prove every i, a in edges {
     every j, b in edges { i == j or a.to != b.to }
   } by {
@@ -50,8 +49,6 @@ proof fn the_loop_mirrors_itself(flake: Flake, index: Int) {
 
   if index > 0 { the_loop_mirrors_itself(flake, index - 1) }
   no_two_edges_end_together(flake)
-  prove edges[edges.size - 1 - index].to == edges[index].mirrored().to
-  prove edges.has(edges[index].mirrored())
 }
 
 proof fn a_corner_on_the_mirror_is_first_or_halfway(flake: Flake, index: Int) {
@@ -63,15 +60,13 @@ proof fn a_corner_on_the_mirror_is_first_or_halfway(flake: Flake, index: Int) {
 
   the_loop_mirrors_itself(flake, index)
   no_two_edges_end_together(flake)
-  if index > 0 {
-    prove edges[index - 1].to == edges[edges.size - 1 - index].to
-  }
 }
 
 proof fn the_left_corner_is_halfway(flake: Flake) {
   spec edges = flake.outline.edges
   claim edges.size % 2 == 0 and edges[edges.size / 2].from == Point { x: -side, y: 0 }
 
+  // Three turns take the right-hand corner to the left-hand one.
   prove edges.has(edges[0].turned())
   prove edges.has(edges[0].turned().turned())
   prove edges.has(half_turned(edges[0]))
@@ -91,11 +86,8 @@ proof fn only_the_right_corner_is_crossed(flake: Flake, index: Int) {
   (edge, next) = (edges[index], if index + 1 == edges.size { 0 } else { index + 1 })
   the_left_corner_is_halfway(flake)
   the_loop_mirrors_itself(flake, index)
-  the_loop_mirrors_itself(flake, 0)
-  prove edge.to == edges[next].from
   if edge.from.y == 0 { a_corner_on_the_mirror_is_first_or_halfway(flake, index) }
   if edge.to.y == 0 { a_corner_on_the_mirror_is_first_or_halfway(flake, next) }
-  if edges[1].from.y == 0 { a_corner_on_the_mirror_is_first_or_halfway(flake, 1) }
 
   // Its reflection is another edge of the loop, so the two don't cross.
   prove are_clear(edges[index], edges[edges.size - 1 - index])
@@ -112,6 +104,8 @@ proof fn no_edge_touches_the_center(flake: Flake, edge: Edge) {
   claim are_apart(Edge { from: center, to: center }, edge)
 
   edges_have_two_ends(flake)
+
+  // Its half turn is an edge too.
   prove edges.has(edge.turned())
   prove edges.has(edge.turned().turned())
   prove edges.has(half_turned(edge))
