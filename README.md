@@ -32,37 +32,66 @@ It's written in Stet, whose pages are experimental. This one has only been tried
 The rules are in site/src/rules, which has no vars or views. Corners are whole numbers on a grid of
 triangles, about a million steps to the hexagon's side, so symmetry and crossing are decided exactly.
 
-**Proved**
+Saves and links hold only shots, so **the way that the speck flies must never change**, even in its
+rounding. If site/src/old_saves.tests fails, people's flakes would come back different.
+
+**Proved about the flake**
 
 - A growth replaces one edge with exactly four. The new triangle stands on the middle third, to
   within two steps of the grid, and points outward. On the flake, that happens to the struck edge
   and all its images and to no other edge, or else nothing changes.
 - Every flake is the same after a sixth of a turn, and after a reflection.
 - Every outline is one closed loop, with no edge that's too small, and its edges meet only at the
-  corners that join them.
-- One edge's growth is refused just when the result would fail the test for crossing or for size.
+  corners that join them. Two edges are said to touch or cross just when they really do.
+- A growth is refused only for the reason that's given. Either a new edge would be too small, or one
+  would cross the outline, as it is or as it would be. Leaving the speck outside counts as crossing.
+- However long a flake grows, its corners stay on the grid and the center stays inside it.
+
+**Proved about shots and games**
+
+- The flake after a shot is the one before it with just the reported points grown, in the shot's
+  frost. So a game's flake is the hexagon with just that game's points grown.
+- The speck always stays inside. A shot's legs join up from the center, and each touches no edge of
+  the flake as it then was. The speck is inside at both ends, and still is after the growth.
+  That holds because it's checked on every move: floats propose where the speck bounces, and exact
+  arithmetic decides. If no spot passed, the speck would melt early.
+- The same shots always make the same game, in one version of the page.
 - A game never has more shots than its limit, and Undo takes off just the last one.
-- A score gets three stars just when it counts every wanted point and no strays.
+- A score counts the target's points that have grown, on any side and in the same frost, and all
+  other points as strays. It gets three stars just when none is missing and there are no strays.
 
-These say nothing about a call that panics, as one would if a corner left the grid. The grid reaches
-fifteen sides from the center, and no flake should reach nine, but that isn't proved.
+**Proved about the page,** for every handler, including any that's added later
 
-**Checked on every move**
+- Playing a target or a dare never changes the saved flake. Only free play's shots are saved, and
+  changing the way to play carries no shots over, even through Undo.
+- Stars are only recorded for a level whose attempt is over, and they're that attempt's. Recording
+  them never lowers that level's stars, or changes another's.
+- Just three small functions write to storage: `save_flake`, `progress.record` and `chimes.toggle`.
 
-The speck always stays inside. Floats propose where it bounces, and then exact arithmetic checks that
-the way there touches no edge and that it ends inside. That last check is made again after each
-growth. It's proved that a `Speck` can't move or grow its flake without passing these checks. If it
-found no spot that passed, it would melt early, which no test has seen.
+**Where the proofs stop**
+
+- They're about calls that return. Growing a flake and flying a shot are proved not to panic, with
+  one exception: that a spot which the floats propose is on the grid is checked at run time.
+- "Inside" means on no edge, and with an odd number of edges to the right. The claims share the test
+  for "to the right" with the code, and it's only tested.
+- They don't see into the browser's storage. That each of those three functions writes its own slot,
+  and that stars are merged with the newest ones saved, is only tested. Two tabs that save within a
+  few milliseconds can lose one change, and saved stars that can't be read count as none.
+- Those about handlers rest on Stet's model of a page, which is experimental.
 
 **Only tested**
 
-- That the speck bounces at the right angle, that the edge it hits is the one that grows, and that
-  the route that's drawn is the one that was checked.
-- The heights of the three frosts, that edges which don't meet are never said to cross, that a whole
-  flake's growth is refused only when it has to be, and which reason is given.
-- Counting wanted points and strays, and that each level can be matched, even 0.4° off the aim.
-- That the fold-and-cut line unfolds to the whole outline. Nobody has tried it with scissors.
-- Saving, links, and what the page draws and says.
+- That old saves and links grow the same flakes. Every first shot, the levels, 24 games of 99 shots
+  and some shots that graze a corner are compared with recorded figures.
+- That the speck never melts early, that it bounces at the right angle, and that the edge it hits is
+  the one that grows. These are followed through games of 99 shots.
+- That three stars means the same outline. It's tried on every pair from some hundreds of small
+  games, and on near misses of games of up to 40 shots, with all three frosts.
+- That the fold-and-cut line unfolds to the whole outline, for every level and through games of 99
+  shots. Nobody has tried it with scissors.
+- The heights of the three frosts, and that each level can be matched, even 0.4° off the aim.
+- That a flake and its stars do get saved, that shots read back as they were written, and what the
+  page draws and says.
 
 ## Stet's parts
 
