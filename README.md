@@ -77,7 +77,9 @@ rounding. If site/src/old_saves.tests fails, people's flakes would come back dif
 - They don't see into the browser's storage. That each of those three functions writes its own slot,
   and that stars are merged with the newest ones saved, is only tested. Two tabs that save within a
   few milliseconds can lose one change, and saved stars that can't be read count as none.
-- Those about handlers rest on Stet's model of a page, which is experimental.
+- Those about handlers go by what a `Session` says to save or record. That the page asks the one on
+  the table, and starts free play from the saved flake, is only tested. They also rest on Stet's
+  model of a page, which is experimental.
 
 **Only tested**
 
@@ -89,7 +91,8 @@ rounding. If site/src/old_saves.tests fails, people's flakes would come back dif
   games, and on near misses of games of up to 40 shots, with all three frosts.
 - That the fold-and-cut line unfolds to the whole outline, for every level and through games of 99
   shots. Nobody has tried it with scissors.
-- The heights of the three frosts, and that each level can be matched, even 0.4° off the aim.
+- The heights of the three frosts, that "too small" begins at a fortieth, and that each level can be
+  matched, even 0.4° off the aim.
 - That a flake and its stars do get saved, that shots read back as they were written, and what the
   page draws and says.
 
