@@ -41,6 +41,14 @@ test "two tabs grow the same flake, even while both have a shot in the air" {
   expect edge_count(first) == 96 and edge_count(second) == 96
 }
 
+test "a shot doesn't wipe out shots that its tab hasn't heard of" {
+  tab = open_with_flake("needle-1-0")
+  tab.store(:local, "flake", `"needle-1-0_plate-1-200_plate-1-50"`, is_heard: false)
+  tab.click("Shoot")
+  wait(3s)
+  expect saved_recipe(tab) == "needle-1-0_plate-1-200_plate-1-50" and edge_count(tab) == 96
+}
+
 test "a garbled save gives a plain hexagon" { expect edge_count(open_with_flake("star-99-1")) == 6 }
 
 test "play goes on when nothing can be saved" {
