@@ -57,6 +57,10 @@ test "play goes on when nothing can be saved" {
   tab.visit("/")
   take_shot(tab, arms)
   expect edge_count(tab) == 24
+  take_shot(tab, Shot { aim: 200, bounces: 1, frost: :plate })
+  tab.click("Targets")
+  tab.click("Free play")
+  expect edge_count(tab) == 60
 }
 
 test "free play says when it has run out of shots" {
@@ -146,4 +150,28 @@ test "in two tabs, only free play changes the saved flake, and only a level adds
         or other.attribute(css("#table .outline"), "d") == paths.outline(kept)
     }
   }
+}
+
+test "whatever a tab does, it keeps the shots and stars that it hasn't heard of" {
+  set_time_limit(120s)
+  tab = open_with_flake("plate-2-200")
+  tab.click("Mute")
+  tab.set_frame_rate(4)
+  make_move(tab, each(Move.free_play, Move.start_over, Move.first_frost))
+  tab.store(:local, "flake", `"needle-1-0_plate-1-200"`, is_heard: false)
+  tab.store(:local, "stars", `{"first_frost":2,"crown":3}`, is_heard: false)
+
+  make_move(tab, each(moves))
+  wait(3s)
+  expect saved_recipe(tab) == "needle-1-0_plate-1-200" and not is_flying(tab)
+  expect (saved_stars(tab).get("first_frost") else 0) >= 2 and saved_stars(tab).get("crown") == 3
+
+  // Nor is the tab left unable to save.
+  tab.click("Free play")
+  for _ in 0..2 {
+    make_move(tab, :shoot(:half))
+    wait(3s)
+  }
+
+  expect saved_recipe(tab).starts_with("needle-1-0_plate-1-200_star-1-30")
 }
