@@ -45,9 +45,14 @@ pub live is_over = @session.is_over()
 pub live can_shoot = not @is_flying and not @is_over
 pub live can_undo = not @game.flights.is_empty() or @session.cleared is not none
 
-fn save_flake(recipe: Str) { @saved.set(recipe) }
+// If another tab has saved something that this one hasn't heard of, that stands. The move is
+// dropped, and the table catches up as it does for any outside change.
+fn save_flake(recipe: Str) {
+  heard = @saved.value
+  @saved.change(it => if it == heard { it = recipe })
+}
 
-// Everything that changes the game calls this afterward.
+// Everything that changes the game calls this last, since saving may lay the table afresh.
 fn record_change() {
   @advice = none
   if @session.recipe_to_save() is some(recipe) { save_flake(recipe) }
@@ -78,11 +83,11 @@ pub action shoot() {
   skip if running
 
   if not @session.shoot(aim.shot) { return }
-  record_change()
   aim.rest()
   chimes.prepare()
   flight = @game.flights[@game.flights.size - 1]
   @frame = frame_at(flight, 0.0)
+  record_change()
   start = await Window.next_frame()
   while @frame is not none {
     now = await Window.next_frame()
