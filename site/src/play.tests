@@ -51,6 +51,13 @@ test "a shot doesn't wipe out shots that its tab hasn't heard of" {
 
 test "a garbled save gives a plain hexagon" { expect edge_count(open_with_flake("star-99-1")) == 6 }
 
+test "a save with one shot that can't be read isn't destroyed" {
+  tab = open_with_flake("needle-1-0_hail-1-30")
+  take_shot(tab, arms)
+  expect tab.stored(:local, "flake.unread") == `"needle-1-0_hail-1-30"`
+  expect saved_recipe(tab) == "needle-1-0"
+}
+
 test "play goes on when nothing can be saved" {
   tab = open_blank_tab()
   tab.set_storage_full(true)
