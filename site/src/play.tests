@@ -182,3 +182,30 @@ test "whatever a tab does, it keeps the shots and stars that it hasn't heard of"
 
   expect saved_recipe(tab).starts_with("needle-1-0_plate-1-200_star-1-30")
 }
+
+test "whatever a tab does, it keeps what's saved that it can't read" {
+  set_time_limit(120s)
+  (key, text) = each(
+    ("flake", Text(`"needle-1-0_hail-1-30"`)),
+    ("flake", json.encode(recipe.write(List.filled(100, arms)))),
+    ("flake", `{"shots":[]}`),
+    ("stars", `{"crown":3,"doily":4}`),
+  )
+
+  tab = open_blank_tab()
+  tab.store(:local, key, text)
+  tab.visit("/")
+  tab.click("Mute")
+  tab.set_frame_rate(4)
+
+  // A move that changes nothing saves nothing.
+  tab.press("ctrl+z")
+  expect tab.stored(:local, key) == text
+  for move in moves {
+    make_move(tab, move)
+    expect tab.stored(:local, key) == text or tab.stored(:local, "{key}.unread") == text
+    if move == :first_frost { make_move(tab, :shoot(:exact)) }
+  }
+
+  expect tab.stored(:local, "{key}.unread") == text
+}
