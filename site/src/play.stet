@@ -1,4 +1,5 @@
 // The game that's on the table, and the shot that's in the air.
+import json
 import storage
 import ./aim
 import ./chimes
@@ -6,11 +7,23 @@ import ./progress
 import ./rules/flight { Bounce, fly }
 import ./rules/levels { Level }
 import ./rules/playback { Frame, frame_at }
+import ./rules/recipe
 import ./rules/session { Session }
 import ./rules/target { Hint, Target }
 
 // Every tab shows the same flake in free play, so that none of them saves over another's shots.
-live saved = storage.slot("flake", "", on.outside_change: if @target is none { play_freely() })
+live saved = storage.slot(
+  "flake",
+  "",
+  from_text: read_save,
+  on.outside_change: if @target is none { play_freely() },
+)
+
+// The slot keeps a copy of a save that's refused here, before it writes over it.
+fn read_save(stored: Str) -> Text? {
+  text = try json.try_decode<Text>(stored)
+  if recipe.parse(text) is none { none } else { text }
+}
 
 var session: Session = Session.free_play(@saved.value)
 
@@ -47,15 +60,15 @@ pub live can_undo = not @game.flights.is_empty() or @session.cleared is not none
 
 // If another tab has saved something that this one hasn't heard of, that stands. The move is
 // dropped, and the table catches up as it does for any outside change.
-fn save_flake(recipe: Str) {
+fn save_flake(text: Str) {
   heard = @saved.value
-  @saved.change(it => if it == heard { it = recipe })
+  @saved.change(it => if it == heard { it = text })
 }
 
 // Everything that changes the game calls this last, since saving may lay the table afresh.
 fn record_change() {
   @advice = none
-  if @session.recipe_to_save() is some(recipe) { save_flake(recipe) }
+  if @session.recipe_to_save() is some(text) { save_flake(text) }
   if @session.stars_earned() is some((level, stars)) { progress.record(level, stars) }
 }
 
@@ -108,6 +121,7 @@ fn stop_flying() {
 
 // The shot that's taken back is lined up again, ready to be adjusted.
 pub fn undo() {
+  if not @can_undo { return }
   stop_flying()
   if @session.undo() is some(taken_back) { aim.line_up(taken_back) }
   record_change()
