@@ -1,6 +1,7 @@
 import test_tabs { css, open_tab, wait }
 import ./helpers {
   drawn, edge_count, is_flying, let_it_land, line_up, readings, report, rounded, take_shot,
+  open_with_flake,
 }
 import ./rules/shot { Shot }
 
@@ -86,6 +87,14 @@ test "the keys aim, choose, shoot and undo" {
   expect edge_count(tab) == 24
   tab.press("ctrl+z")
   expect edge_count(tab) == 6
+}
+
+test "holding Ctrl+Z takes back one shot, and not the whole flake" {
+  tab = open_with_flake("needle-1-0_plate-1-200_plate-1-50")
+  tab.key_down("ctrl")
+  tab.key_down("z")
+  for _ in 0..3 { tab.key_repeat("z") }
+  expect edge_count(tab) == 60
 }
 
 test "a control that has the focus keeps its own keys" {
