@@ -97,6 +97,32 @@ test "holding Ctrl+Z takes back one shot, and not the whole flake" {
   expect edge_count(tab) == 60
 }
 
+test "however a key is held, it takes or takes back just one shot" {
+  (control, keys, shots) = each(
+    ("Aim", Text("ctrl z"), "2"),
+    ("Undo", "ctrl z", "2"),
+    ("Undo", "enter", "2"),
+    ("Undo", "space", "2"),
+    ("Aim", "space", "4"),
+    ("Shoot", "enter", "4"),
+    ("Shoot", "space", "4"),
+  )
+
+  tab = open_with_flake("needle-1-0_plate-1-200_plate-1-50")
+  tab.click("Mute")
+  tab.set_frame_rate(4)
+  tab.focus(control)
+  held = keys.split(' ').list()
+  for key in held { tab.key_down(key) }
+  for _ in 0..3 {
+    wait(4s)
+    tab.key_repeat(held[held.size - 1])
+  }
+
+  for key in held { tab.key_up(key) }
+  expect tab.texts(css(".figures dd"))[0] == shots
+}
+
 test "a control that has the focus keeps its own keys" {
   tab = open_tab("/")
   tab.press_in("Bounces", "right")
