@@ -30,7 +30,7 @@ pub fn press(event: KeyEvent) {
     :add_bounces(count) => aim.choose_bounces(aim.shot.bounces + count)
     :choose(frost) => aim.choose_frost(frost)
     :shoot => if not event.repeat { play.shoot() }
-    :undo => play.undo()
+    :undo => if not event.repeat { play.undo() }
   }
 }
 
