@@ -145,3 +145,12 @@ test "Space shoots while a slider has the focus" {
   tab.press_in(each("Bounces", "Aim"), "space")
   expect is_flying(tab)
 }
+
+test "Space shoots after Next target" {
+  tab = open_tab("/")
+  tab.click("Targets")
+  take_shot(tab, Shot { aim: 30, bounces: 2, frost: :star })
+  tab.click("Next target")
+  tab.press("space")
+  expect is_flying(tab)
+}
