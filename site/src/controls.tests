@@ -1,4 +1,4 @@
-import test_tabs { css, open_tab, wait }
+import test_tabs { BrowserTab, css, open_tab, wait }
 import ./helpers {
   drawn, edge_count, is_flying, let_it_land, line_up, readings, report, rounded, take_shot,
   open_with_flake,
@@ -9,6 +9,7 @@ with test_tabs
 
 const arms = Shot { aim: 0, bounces: 1, frost: :needle }
 const bank = Shot { aim: 200, bounces: 2, frost: :plate }
+const first_frost = Shot { aim: 30, bounces: 2, frost: :star }
 
 test "each frost grows its own height of point" {
   (frost, height) = each((Frost.plate, 115.0), (Frost.star, 144.0), (Frost.needle, 173.0))
@@ -149,8 +150,65 @@ test "Space shoots while a slider has the focus" {
 test "Space shoots after Next target" {
   tab = open_tab("/")
   tab.click("Targets")
-  take_shot(tab, Shot { aim: 30, bounces: 2, frost: :star })
+  take_shot(tab, first_frost)
   tab.click("Next target")
   tab.press("space")
   expect is_flying(tab)
+}
+
+// Uses the page in a way that leaves the focus on no button.
+fn leave_the_focus(tab: BrowserTab, last_click: Str) {
+  match last_click {
+    "Try again" | "Next target" => {
+      tab.click("Targets")
+      take_shot(tab, if last_click == "Try again" { arms } else { first_frost })
+    }
+    "Grow your own" => {
+      tab.visit("/?dare=needle-1-0")
+      take_shot(tab, arms)
+    }
+    "Undo" | "Start over" => take_shot(tab, arms)
+    else => {}
+  }
+
+  tab.click(last_click)
+}
+
+test "Space shoots whenever no button has the focus" {
+  set_time_limit(120s)
+  tab = open_tab("/")
+  leave_the_focus(
+    tab,
+    each(
+      Text("Try again"),
+      "Next target",
+      "Grow your own",
+      "Undo",
+      "Start over",
+      css("h1"),
+      css(".report"),
+      css(".figures"),
+    ),
+  )
+  expect tab.count(css("button:enabled:focus")) == 0
+  tab.press("space")
+  expect is_flying(tab)
+}
+
+test "Space on any other button doesn't shoot" {
+  set_time_limit(120s)
+  tab = open_with_flake("needle-1-0_plate-1-200")
+  button = each(
+    "Mute",
+    "How to play",
+    "Free play",
+    "Targets",
+    "Plate",
+    "Undo",
+    "Start over",
+    "Cutting pattern",
+    "Dare a friend",
+  )
+  tab.press_in(button, "space")
+  expect not is_flying(tab)
 }
