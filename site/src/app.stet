@@ -65,20 +65,20 @@ view Page() {
     on.keydown={keys.press(event)}
   >
     <Snow/>
-    <header on.keydown={keys.keep_space(event)}>
+    <header>
       <h1>"Bounce a Snowflake"</h1>
       <SoundButton/>
       <Help/>
       <p>"Every edge that the speck hits sprouts a point, mirrored on all six sides."</p>
     </header>
-    <div class="stage" on.keydown={keys.keep_space(event)}>
+    <div class="stage">
       <Table/>
       if play.target is some(target) and play.is_over and not play.is_flying {
         <Result score={target.score(play.game)}/>
       }
     </div>
-    <div class="panel" on.keydown={keys.keep_space(event)}><Panel/></div>
-    <toasts.ToastList on.keydown={keys.keep_space(event)}/>
+    <div class="panel"><Panel/></div>
+    <toasts.ToastList/>
   </main>
 }
 

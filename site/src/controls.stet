@@ -47,7 +47,6 @@ view Sliders() {
       max={most_bounces}
       value={Int(aim.shot.bounces)}
       on.input={aim.choose_bounces(value)}
-      on.keydown.space={keys.press(event)}
     />
     <span class="reading">"{aim.shot.bounces}"</span>
     <label for="aim">"Aim"</label>
@@ -63,7 +62,6 @@ view Sliders() {
         step="0.1"
         value={aim.shot.degrees()}
         on.input={aim.point_at(value)}
-        on.keydown.space={keys.press(event)}
       />
       <button class="icon ghost" aria-label="Nudge right" on.click={aim.turn(2)}>
         <Icon name={icons.chevron_right}/>

@@ -1,4 +1,5 @@
 // The keyboard's shortcuts.
+import browser
 import widgets/shortcuts { Command }
 import ./aim
 import ./play
@@ -23,7 +24,11 @@ live commands: List<Command<Order>> = [
 
 var listener = shortcuts.Listener()
 
+fn is_on_a_button() -> Bool { window.document.active_element?.matches("button:enabled") else false }
+
 pub fn press(event: KeyEvent) {
+  // A button has its own use for Space.
+  if event.key == " " and is_on_a_button() { return }
   order = @listener.press(event, @commands) else return
   match order {
     :turn(tenths) => aim.turn(tenths)
@@ -34,13 +39,9 @@ pub fn press(event: KeyEvent) {
   }
 }
 
-// Sliders and tabs have their own use for the arrows, and buttons have one for Space.
+// Sliders and tabs have their own use for the arrows.
 pub fn keep_arrows(event: KeyEvent) {
   if event.key.starts_with("Arrow") { event.stop_propagation() }
-}
-
-pub fn keep_space(event: KeyEvent) {
-  if event.key == " " { event.stop_propagation() }
 }
 
 pub view KeyList() { <shortcuts.Sheet commands={@commands}/> }
