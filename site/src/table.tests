@@ -119,6 +119,14 @@ test "a finger aims while it's down and shoots when it lifts, unless it's interr
   expect is_flying(tab)
 }
 
+test "sliding a finger off the round table calls the shot off" {
+  tab = open_tab("/")
+  tab.finger_down(css("#table"), 50.0, -50.0)
+  tab.finger_move(css("#table"), 185.0, -185.0)
+  tab.finger_up()
+  expect not is_flying(tab)
+}
+
 test "the guide rests after a shot, until the player aims again" {
   tab = open_tab("/")
   tab.click("Shoot")
