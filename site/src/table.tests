@@ -2,7 +2,7 @@ import test_tabs { BrowserTab, css, open_tab, wait }
 import ./helpers {
   click_toward, drawn, edge_count, is_flying, let_it_land, open_with_flake, point_toward, rounded,
 }
-import ./rules/vector { Vector }
+import ./rules/vector { Vector, toward }
 
 with test_tabs
 
@@ -125,6 +125,25 @@ test "sliding a finger off the round table calls the shot off" {
   tab.finger_move(css("#table"), 185.0, -185.0)
   tab.finger_up()
   expect not is_flying(tab)
+}
+
+test "in every direction, letting go shoots on the table and not off it" {
+  set_time_limit(120s)
+  tab = open_tab("/")
+  (width, height) = each((1280, 800), (375, 740))
+  tab.resize(width, height)
+  rim = (tab.attribute(css(".glass"), "r") else "").to_float() else panic("there's no table")
+  for degrees in 0..360 by 45 {
+    for share in [1.08, 0.99] {
+      spot = toward(F64(degrees)) * rim * share
+      tab.finger_down(css("#table"), 0.0, -50.0)
+      tab.finger_move(css("#table"), spot.x, spot.y)
+      tab.finger_up()
+      expect is_flying(tab) == (share < 1.0)
+    }
+
+    tab.press("ctrl+z")
+  }
 }
 
 test "the guide rests after a shot, until the player aims again" {
