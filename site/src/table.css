@@ -1,6 +1,7 @@
-svg { display: block; width: 100%; cursor: crosshair; touch-action: none; user-select: none; overflow: visible }
+svg { display: block; width: 100%; touch-action: none; user-select: none; overflow: visible }
 path, line, circle { vector-effect: non-scaling-stroke; stroke-linejoin: round; stroke-linecap: round }
 
+.glass, .world { cursor: crosshair }
 .world { transition: scale 0.9s ease-in-out }
 .glass { fill: rgb(8 22 54 / 0.85); stroke: var(--hairline) }
 .tick { stroke: rgb(160 205 255 / 0.35) }

@@ -36,7 +36,7 @@ fn follow(event: PointerEvent) {
 fn release(event: PointerEvent) {
   if @held_pointer != event.id { return }
   @held_pointer = none
-  if 0.0 <= event.x <= event.width and 0.0 <= event.y <= event.height { play.shoot() }
+  if from_center(event).length() <= event.width / 2.0 { play.shoot() }
 }
 
 // The view draws back as the flake grows. The plain hexagon needs room for its first arms.
