@@ -2,6 +2,7 @@ import ./helpers { points_of, rounded }
 import ./rules/game { Game }
 import ./rules/bud { Frost }
 import ./rules/levels { Level }
+import ./rules/recipe
 import ./rules/shot { Shot }
 import ./rules/vector { position }
 
@@ -83,4 +84,40 @@ test "the cut unfolds to the outline all through a game of 99 shots" {
 test "the folds halve the disc, quarter it and then narrow it to the top wedge" {
   expect rounded(points_of(fold_lines()).filter(point => point != Vector {}))
     == [(0.0, 84.0), (0.0, -84.0), (84.0, 0.0), (73.0, -42.0), (42.0, -73.0)]
+}
+
+fn leftness(from: Vector, to: Vector, point: Vector) -> F64 {
+  (to.x - from.x) * (point.y - from.y) - (to.y - from.y) * (point.x - from.x)
+}
+
+fn box_is_before(a: Vector, b: Vector, c: Vector, d: Vector) -> Bool {
+  max(a.x, b.x) < min(c.x, d.x) or max(a.y, b.y) < min(c.y, d.y)
+}
+
+// Whether the stroke from `a` to `b` touches or crosses the one from `c` to `d`.
+fn strokes_meet(a: Vector, b: Vector, c: Vector, d: Vector) -> Bool {
+  if box_is_before(a, b, c, d) or box_is_before(c, d, a, b) { return false }
+  leftness(a, b, c) * leftness(a, b, d) <= 0.0 and leftness(c, d, a) * leftness(c, d, b) <= 0.0
+}
+
+// The places where a line meets itself, apart from its corners and the one where a loop closes.
+fn crossings(line: [Vector]) -> Int {
+  var count = 0
+  for i in 1..line.size {
+    for j in i + 2..line.size {
+      is_closing = i == 1 and j == line.size - 1 and line[0] == line[j]
+      if not is_closing and strokes_meet(line[i - 1], line[i], line[j - 1], line[j]) { count += 1 }
+    }
+  }
+
+  count
+}
+
+fn crossings_in_outline(flake: Flake) -> Int {
+  corners = cut_line(whole_outline(flake).svg())
+  crossings(corners + [corners[0]])
+}
+
+test "the outline that's downloaded doesn't cross itself where a tip all but touches an edge" {
+  expect crossings_in_outline(grown(recipe.parse("star-10-777_needle-12-2425") else [])) == 0
 }
