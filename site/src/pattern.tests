@@ -1,3 +1,4 @@
+import random
 import ./helpers { points_of, rounded }
 import ./rules/game { Game }
 import ./rules/bud { Frost }
@@ -120,4 +121,20 @@ fn crossings_in_outline(flake: Flake) -> Int {
 
 test "the outline that's downloaded doesn't cross itself where a tip all but touches an edge" {
   expect crossings_in_outline(grown(recipe.parse("star-10-777_needle-12-2425") else [])) == 0
+}
+
+// About one of these games in sixty has a tip that all but touches.
+test "no line to cut ever meets itself" {
+  set_time_limit(120s)
+  var dice = random.new(each(1, 2))
+  for _ in 0..150 {
+    flake = grown(List.filled_by(8, _ => Shot {
+      aim: dice.below(3600),
+      bounces: 12,
+      frost: Frost.all[dice.below(3)],
+    }))
+
+    expect crossings_in_outline(flake) == 0
+    expect crossings(cut_line(folding_sheet(flake).svg())) == 0
+  }
 }
