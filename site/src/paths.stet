@@ -5,11 +5,11 @@ import ./rules/flake { Flake, images }
 import ./rules/flight { Flight }
 import ./rules/vector { Vector, position }
 
-pub fn line(points: [Vector]) -> Text {
-  "M" + points.map(point => "{point.x.round_to(2)} {point.y.round_to(2)}").join("L")
+pub fn line(points: [Vector], decimals: Int = 2) -> Text {
+  "M" + points.map(point => "{point.x.round_to(decimals)} {point.y.round_to(decimals)}").join("L")
 }
 
-pub fn polygon(corners: [Vector]) -> Text { line(corners) + "Z" }
+pub fn polygon(corners: [Vector], decimals: Int = 2) -> Text { line(corners, decimals) + "Z" }
 
 pub fn outline(flake: Flake) -> Text { polygon(corners(flake)) }
 

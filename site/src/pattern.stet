@@ -8,6 +8,10 @@ import ./sheet { Label, Sheet, Stroke }
 const paper_radius = 84.0
 const flake_radius = 80.0
 
+// A tip can end a small part of a grid step from another edge, and rounding mustn't push it
+// through.
+const cut_decimals = 10
+
 // The first fold halves the disc, the second quarters it, and the last two fold that in thirds.
 const fold_bearings = [0.0, 90.0, 60.0, 30.0]
 
@@ -23,7 +27,9 @@ pub fn whole_outline(flake: Flake) -> Sheet {
   Sheet {
     width: 180.0,
     height: 180.0,
-    strokes: [Stroke { pen: :cut, path: paths.polygon(scaled_corners(flake)) }],
+    strokes: [
+      Stroke { pen: :cut, path: paths.polygon(scaled_corners(flake), decimals: cut_decimals) },
+    ],
   }
 }
 
@@ -36,7 +42,7 @@ pub fn folding_sheet(flake: Flake) -> Sheet {
     Stroke { pen: :waste, path: paths.polygon(cut + rim(0, 30)) },
     Stroke { pen: :rim, path: paths.polygon(rim(0, 359)) },
     Stroke { pen: :fold, path: fold_lines() },
-    Stroke { pen: :cut, path: paths.line(cut) },
+    Stroke { pen: :cut, path: paths.line(cut, decimals: cut_decimals) },
   ]
 
   Sheet { width: 186.0, height: 230.0, strokes, labels: labels() }
