@@ -24,7 +24,9 @@ live commands: List<Command<Order>> = [
 
 var listener = shortcuts.Listener()
 
-fn is_on_a_button() -> Bool { window.document.active_element?.matches("button:enabled") else false }
+fn is_on_a_button() -> Bool {
+  window.document.active_element?.matches("button:enabled") else false
+}
 
 pub fn press(event: KeyEvent) {
   // A button has its own use for Space.
