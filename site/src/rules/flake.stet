@@ -25,6 +25,9 @@ pub fn Flake.hexagon() -> Flake {
 
 // A side of the first hexagon is its own reflection, so it's listed twice.
 pub fn images(edge: Edge) -> List<Edge> {
+  // The edge's own turns and reflections take up all twelve places.
+  claim result.size == 12 and result.has(edge) and is_symmetric(result)
+
   second = edge.turned()
   third = second.turned()
   fourth = third.turned()

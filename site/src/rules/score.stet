@@ -17,6 +17,10 @@ pub fn Score.stars(self) -> Stars {
   claim (result == 3) == (@found == @wanted and @strays == 0)
   claim if 2 * @found < @wanted { result == 0 }
 
+  // As the help says, a match of a half earns one star, and of three quarters two.
+  claim (result >= 1) == (2 * @found >= @wanted + @strays)
+  claim (result >= 2) == (4 * @found >= 3 * (@wanted + @strays))
+
   match @percent() {
     100 => 3
     75..=99 => 2

@@ -19,6 +19,7 @@ pub type Session {
   claim if @level is not none { @target is not none }
   // Free play never has more shots than a save can hold, even after an Undo.
   claim if @target is none { @game.shot_limit == recipe.most_shots }
+  claim if @target is some(target) { @game.shot_limit == target.new_game().shot_limit }
   claim if @cleared is some(earlier) { earlier.shot_limit == @game.shot_limit }
   // To play in another way takes a new session, which keeps nothing of this one.
   claim every method { @target == old @target and @level == old @level }
@@ -46,7 +47,12 @@ pub fn Session.of_level(level: Level) -> Session {
   Session { game: target.new_game(), target, level }
 }
 
-pub fn Session.is_over(self) -> Bool { @target?.is_over(@game) else (@game.shots_left() == 0) }
+pub fn Session.is_over(self) -> Bool {
+  spec is_matched = @target is some(target) and target.score(@game).stars() == 3
+  claim result == (@game.flights.size == @game.shot_limit or is_matched)
+
+  @target?.is_over(@game) else (@game.shots_left() == 0)
+}
 
 // Only free play has anything to save.
 pub fn Session.recipe_to_save(self) -> Text? {

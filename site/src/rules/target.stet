@@ -1,6 +1,7 @@
 // An outline to chase. It's made by playing a game, so it can always be matched in its shots.
 import ./bud { Bud, Frost }
 import ./flake { Flake, images }
+import ./flight { grown_by }
 import ./game { Game }
 import ./recipe
 import ./score { Score }
@@ -8,6 +9,9 @@ import ./shot { Bounces }
 
 pub type Target { model: Game, pub readonly buds: List<Bud> }
   claim @buds.size > 0
+  // The points that are scored are those of the outline that's drawn.
+  claim @buds == @model.buds()
+  claim @model.shot_limit == @model.flights.size
 
 // This is none for a recipe that's garbled or that grows nothing.
 pub fn Target.from_recipe(text: Str) -> Target? {
@@ -17,8 +21,18 @@ pub fn Target.from_recipe(text: Str) -> Target? {
   if buds.is_empty() { none } else { Target { model, buds } }
 }
 
-pub fn Target.flake(self) -> Flake { @model.flake() }
-pub fn Target.new_game(self) -> Game { Game(@model.shot_limit) }
+pub fn Target.flake(self) -> Flake {
+  claim result.outline.edges == grown_by(Flake.hexagon().outline.edges, @buds)
+
+  @model.flake()
+}
+
+// The player gets just as many shots as it took to make.
+pub fn Target.new_game(self) -> Game {
+  claim result.shot_limit == @model.flights.size and result.flights.is_empty()
+
+  Game(@model.shot_limit)
+}
 
 pub fn Target.wants(self, bud: Bud) -> Bool { has_image(@buds, bud) }
 
