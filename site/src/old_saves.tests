@@ -37,24 +37,27 @@ fn figures_of(text: Str) -> (Int, u32, u32) { figures([text]) }
 
 test figures_of {
   // The third leg gets past the corner of a bay by 0.0016, where a side is 100.
-  "star-12-152"              => (204, 0xbcae0e93, 0xdeabe049)
-  "plate-12-152"             => (276, 0x8a6d972f, 0x8ee6aa7c)
-  "needle-12-152"            => (96, 0x2870892b, 0x633b474a)
+  "star-12-152"                => (204, 0xbcae0e93, 0xdeabe049)
+  "plate-12-152"               => (276, 0x8a6d972f, 0x8ee6aa7c)
+  "needle-12-152"              => (96, 0x2870892b, 0x633b474a)
 
   // A leg meets an edge's line just before the edge begins, or just after it ends, and bounces.
-  "plate-12-60"              => (312, 0x048707c3, 0x85ba0080)
-  "star-12-286"              => (204, 0x2df93afb, 0x77b133dd)
-  "plate-12-70"              => (240, 0x047c0c03, 0x10d587bb)
+  "plate-12-60"                => (312, 0x048707c3, 0x85ba0080)
+  "star-12-286"                => (204, 0x2df93afb, 0x77b133dd)
+  "plate-12-70"                => (240, 0x047c0c03, 0x10d587bb)
 
   // Two walls are equally near, in a corner of the hexagon or the tip of a point.
-  "needle-12-300"            => (96, 0xb75495d3, 0x77b67ee7)
-  "plate-12-0"               => (96, 0x8fdcd493, 0x8cd6908c)
+  "needle-12-300"              => (96, 0xb75495d3, 0x77b67ee7)
+  "plate-12-0"                 => (96, 0x8fdcd493, 0x8cd6908c)
 
   // A leg skims a wall at under a tenth of a degree.
-  "star-9-201_needle-12-207" => (420, 0xed57065b, 0x1b9d8214)
+  "star-9-201_needle-12-207"   => (420, 0xed57065b, 0x1b9d8214)
 
   // The speck is so deep in a tip that it bounces without moving.
-  "star-1-0_star-12-0"       => (276, 0xd1b1428f, 0x34c224a1)
+  "star-1-0_star-12-0"         => (276, 0xd1b1428f, 0x34c224a1)
+
+  // A tip would just touch an edge, but rounding to the grid leaves a gap, so it grows.
+  "star-10-777_needle-12-2425" => (420, 0x7c46c28b, 0x4efa7ea8)
 }
 
 test "every first shot grows the flake that it always has" {
