@@ -17,15 +17,36 @@ It's written in Stet, whose pages are experimental. This one has only been tried
     stet prove          # proves the claims
     stet release        # writes the site to site/dist, to be served at the top of a site
 
+## Questions for the owner
+
+1. **Should a tip be allowed to touch an edge?** Touching is meant to be refused. But rounding to the
+   grid can leave a gap of about a millionth of the hexagon's side where true thirds would touch, and
+   then the point grows. About one random game in sixty has such a tip, such as
+   `star-10-777_needle-12-2425`. Nothing crosses, but it looks joined, and is too fine to cut.
+   Refusing it would change flakes that are saved or shared, unless recipes got a version.
+2. **Should a flake outlast Start over for longer?** Start over doesn't ask first. Undo brings the
+   flake back only until a reload, a look at Targets, a shot in another tab or a second Start over.
+   The page could ask, or save the swept-away flake too.
+3. **Should an attempt at a target or a dare be saved?** A reload, another level or Free play drops
+   it without asking, though a dare can be 99 shots long. The last two also take the dare out of
+   the address, so the player needs the friend's link again.
+4. **Should a link have a checksum?** One that's cut off inside an aim, or just after one, opens a
+   different target with no warning.
+
 ## How the brief was read
 
 - "Mirrored on all six sides" means six turns and their reflections, as in a real snowflake or a
   paper one. So the first strike grows six edges, and each later one grows twelve.
 - The brief doesn't say how tall a triangle is. Plate is equilateral, and Star and Needle are two and
   three times as tall. It's the taller ones that make long arms, and that can run into each other.
-- An edge is too small if it's under a fortieth of the hexagon's side. Touching counts as crossing.
+- An edge is too small if it's under a fortieth of the hexagon's side. Touching on the grid counts as
+  crossing.
 - Every shot starts from the center. The speck bounces off an edge as it was before it popped, and
   still bounces if the growth is refused.
+- If a tab has missed another tab's save, that save stands. The tab's own move is dropped, and its
+  table catches up.
+- A saved flake or stars that can't be read count as none. Before the next save they're copied to
+  `flake.unread` or `stars.unread` in the browser's storage, which the page doesn't show.
 
 ## The rules, and how they're kept
 
@@ -37,12 +58,12 @@ rounding. If site/src/old_saves.tests fails, people's flakes would come back dif
 
 **Proved about the flake**
 
-- A growth replaces one edge with exactly four. The new triangle stands on the middle third, to
-  within two steps of the grid, and points outward. On the flake, that happens to the struck edge
-  and all its images and to no other edge, or else nothing changes.
+- A growth replaces one edge with exactly four. The new triangle's base is the middle third, to
+  within two steps of the grid, and its tip is on the edge's right. On the flake, that happens to the
+  struck edge and all its images and to no other edge, or else nothing changes.
 - Every flake is the same after a sixth of a turn, and after a reflection.
 - Every outline is one closed loop, with no edge that's too small, and its edges meet only at the
-  corners that join them. Two edges are said to touch or cross just when they really do.
+  corners that join them. Two edges are said to touch or cross just when they do on the grid.
 - A growth is refused only for the reason that's given. Either a new edge would be too small, or one
   would cross the outline, as it is or as it would be. Leaving the speck outside counts as crossing.
 - However long a flake grows, its corners stay on the grid and the center stays inside it.
@@ -58,14 +79,17 @@ rounding. If site/src/old_saves.tests fails, people's flakes would come back dif
 - The same shots always make the same game, in one version of the page.
 - A game never has more shots than its limit, and Undo takes off just the last one.
 - A score counts the target's points that have grown, on any side and in the same frost, and all
-  other points as strays. It gets three stars just when none is missing and there are no strays.
+  other points as strays. It gets three stars just when none is missing and there are no strays, two
+  from a 75% match and one from 50%.
+- A target's points are just those that make its outline. An attempt gets as many shots as the
+  target took, and is over just when they've run out or it has three stars.
 
 **Proved about the page,** for every handler, including any that's added later
 
 - Playing a target or a dare never changes the saved flake. Only free play's shots are saved, and
   changing the way to play carries no shots over, even through Undo.
-- Stars are only recorded for a level whose attempt is over, and they're that attempt's. Recording
-  them never lowers that level's stars, or changes another's.
+- Stars are only recorded for a level whose attempt is over, and they're that attempt's. The rule
+  for merging them never lowers that level's stars, or changes another's.
 - Just three small functions write to storage: `save_flake`, `progress.record` and `chimes.toggle`.
 
 **Where the proofs stop**
@@ -75,8 +99,9 @@ rounding. If site/src/old_saves.tests fails, people's flakes would come back dif
 - "Inside" means on no edge, and with an odd number of edges to the right. The claims share the test
   for "to the right" with the code, and it's only tested.
 - They don't see into the browser's storage. That each of those three functions writes its own slot,
-  and that stars are merged with the newest ones saved, is only tested. Two tabs that save within a
-  few milliseconds can lose one change, and saved stars that can't be read count as none.
+  that the merged stars are what's saved, and that nothing is lost by saving over what's unheard or
+  unreadable, is only tested. A browser has no lock on its storage, so two tabs that save within a
+  few milliseconds can still lose one of the two changes.
 - Those about handlers go by what a `Session` says to save or record. That the page asks the one on
   the table, and starts free play from the saved flake, is only tested. They also rest on Stet's
   model of a page, which is experimental.
@@ -90,7 +115,9 @@ rounding. If site/src/old_saves.tests fails, people's flakes would come back dif
 - That three stars means the same outline. It's tried on every pair from some hundreds of small
   games, and on near misses of games of up to 40 shots, with all three frosts.
 - That the fold-and-cut line unfolds to the whole outline, for every level and through games of 99
-  shots. Nobody has tried it with scissors.
+  shots. That no line to cut meets itself as it's written in the file, on 300 games. Nobody has
+  tried it with scissors.
+- That an edge's right is the outside, and that a triangle's tip is over the middle of its base.
 - The heights of the three frosts, that "too small" begins at a fortieth, and that each level can be
   matched, even 0.4° off the aim.
 - That a flake and its stars do get saved, that shots read back as they were written, and what the
@@ -102,6 +129,6 @@ The page uses the starter's look, icons, and the dialog, tabs, toasts and shortc
 out three that might have fit.
 
 - extra/undo keeps whole copies in memory. Here a game is its list of shots, so Undo drops the last
-  one, and still works after a reload.
+  one, and that still works after a reload.
 - extra/zoomable pans on a drag, and here a drag aims. The table frames the flake by itself.
 - Tooltips aren't needed, since the controls have words on them, apart from a few familiar icons.
