@@ -70,6 +70,16 @@ test "play goes on when nothing can be saved" {
   expect edge_count(tab) == 60
 }
 
+test "shots that couldn't be saved are saved with the next one that can" {
+  tab = open_with_flake("needle-1-0")
+  tab.set_storage_full(true)
+  take_shot(tab, Shot { aim: 200, bounces: 1, frost: :plate })
+  expect saved_recipe(tab) == "needle-1-0"
+  tab.set_storage_full(false)
+  take_shot(tab, Shot { aim: 50, bounces: 1, frost: :plate })
+  expect saved_recipe(tab) == "needle-1-0_plate-1-200_plate-1-50"
+}
+
 test "free play says when it has run out of shots" {
   tab = open_with_flake(recipe.write(List.filled(99, arms)))
   tab.press("space")
