@@ -1,0 +1,57 @@
+// What Start over sweeps away in free play is kept until Undo brings it back.
+import test_tabs { BrowserTab, css, open_tab }
+import ./helpers { edge_count, take_shot }
+import ./rules/shot { Shot }
+
+with test_tabs
+
+// These grow 60 edges and 132.
+const stars = Shot { aim: 30, bounces: 2, frost: :star }
+const plates = Shot { aim: 240, bounces: 4, frost: :plate }
+
+fn sweep_away(tab: BrowserTab, shot: Shot) {
+  take_shot(tab, shot)
+  tab.click("Start over")
+}
+
+// The shots and the edges.
+fn figures(tab: BrowserTab) -> List<Text> { tab.texts(css(".figures dd")) }
+
+test "Undo brings back a swept-away flake after a reload, and just once" {
+  tab = open_tab("/")
+  sweep_away(tab, stars)
+  tab.reload()
+  expect edge_count(tab) == 6 and not tab.is_disabled("Undo")
+  tab.click("Undo")
+  expect figures(tab) == ["1", "60"]
+  tab.reload()
+  expect figures(tab) == ["1", "60"]
+  tab.click("Undo")
+  expect edge_count(tab) == 6 and tab.is_disabled("Undo")
+}
+
+test "a swept-away flake waits through Start over in a target, and through later shots" {
+  tab = open_tab("/")
+  sweep_away(tab, stars)
+  tab.click("Targets")
+  tab.click("Spearhead, 0 of 3 stars")
+  sweep_away(tab, Shot { aim: 230, bounces: 1, frost: :needle })
+  tab.click("Free play")
+  take_shot(tab, plates)
+  tab.reload()
+  expect edge_count(tab) == 132
+  tab.click("Undo")
+  expect edge_count(tab) == 6 and not tab.is_disabled("Undo")
+  tab.click("Undo")
+  expect edge_count(tab) == 60
+}
+
+test "another tab brings back the flake that was swept away last" {
+  first = open_tab("/")
+  sweep_away(first, stars)
+  sweep_away(first, plates)
+  second = open_tab("/")
+  expect not second.is_disabled("Undo")
+  second.click("Undo")
+  expect edge_count(second) == 132 and edge_count(first) == 132
+}
