@@ -169,6 +169,53 @@ test "in two tabs, only free play changes the saved flake, and only a level adds
   }
 }
 
+// Free play, in plain lists.
+data Model { shots: List<Shot> = [], swept: List<Shot> = [] }
+
+fn Model.follow(edit self, move: Move) {
+  match move {
+    :shoot(choice) => @shots.extend(recipe.parse(choice.recipe) else [])
+    :undo => if @shots.pop() is none { self = Model { shots: @swept } }
+    :start_over => if not @shots.is_empty() { self = Model { swept: @shots } }
+    else => {}
+  }
+}
+
+fn expect_table(tab: BrowserTab, model: Model) {
+  wanted = Game.replay(recipe.most_shots, model.shots).flake()
+  expect tab.attribute(css("#table .outline"), "d") == paths.outline(wanted)
+  expect tab.texts(css(".figures dd"))[0] == "{model.shots.size}"
+  expect tab.is_disabled("Undo") == (model == Model {})
+}
+
+test "in two tabs, Undo brings back the flake that was last swept away, whatever came between" {
+  set_time_limit(120s)
+  var dice = random.new(each(1, 2, 3, 4))
+  tabs = [open_with_flake("plate-2-200"), open_tab("/")]
+  var model = Model { shots: [Shot { aim: 200, bounces: 2, frost: :plate }] }
+  tabs[0].click("Mute")
+  for tab in tabs { tab.set_frame_rate(4) }
+
+  // These extra moves keep about half of the time in free play.
+  choices = moves + [Move.free_play, Move.start_over, Move.undo]
+  for _ in 0..60 {
+    (tab, move) = (tabs[dice.below(2)], choices[dice.below(choices.size)])
+    if not is_chasing(tab) { model.follow(move) }
+    make_move(tab, move)
+    wait(3s)
+    for other in tabs {
+      if not is_chasing(other) { expect_table(other, model) }
+    }
+  }
+
+  last = open_tab("/")
+  while model != Model {} {
+    last.click("Undo")
+    model.follow(:undo)
+    expect_table(last, model)
+  }
+}
+
 test "whatever a tab does, it keeps the shots and stars that it hasn't heard of" {
   set_time_limit(120s)
   tab = open_with_flake("plate-2-200")

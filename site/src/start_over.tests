@@ -1,6 +1,6 @@
 // What Start over sweeps away in free play is kept until Undo brings it back.
 import test_tabs { BrowserTab, css, open_tab }
-import ./helpers { edge_count, take_shot }
+import ./helpers { edge_count, open_with_flake, take_shot }
 import ./rules/shot { Shot }
 
 with test_tabs
@@ -54,4 +54,19 @@ test "another tab brings back the flake that was swept away last" {
   expect not second.is_disabled("Undo")
   second.click("Undo")
   expect edge_count(second) == 132 and edge_count(first) == 132
+}
+
+test "storage that fills up during Start over or Undo doesn't lose the flake" {
+  tab = open_with_flake("star-2-30")
+  fills_before = each("Start over", "Undo")
+  for button in ["Start over", "Undo"] {
+    tab.set_storage_full(button == fills_before)
+    tab.click(button)
+    if button == fills_before { break }
+  }
+
+  // The flake is either on the table, or one Undo away.
+  tab.reload()
+  if edge_count(tab) == 6 { tab.press("ctrl+z") }
+  expect figures(tab) == ["1", "60"]
 }
