@@ -24,13 +24,10 @@ It's written in Stet, whose pages are experimental. This one has only been tried
    then the point grows. About one random game in sixty has such a tip, such as
    `star-10-777_needle-12-2425`. Nothing crosses, but it looks joined, and is too fine to cut.
    Refusing it would change flakes that are saved or shared, unless recipes got a version.
-2. **Should a flake outlast Start over for longer?** Start over doesn't ask first. Undo brings the
-   flake back only until a reload, a look at Targets, a shot in another tab or a second Start over.
-   The page could ask, or save the swept-away flake too.
-3. **Should an attempt at a target or a dare be saved?** A reload, another level or Free play drops
+2. **Should an attempt at a target or a dare be saved?** A reload, another level or Free play drops
    it without asking, though a dare can be 99 shots long. The last two also take the dare out of
    the address, so the player needs the friend's link again.
-4. **Should a link have a checksum?** One that's cut off inside an aim, or just after one, opens a
+3. **Should a link have a checksum?** One that's cut off inside an aim, or just after one, opens a
    different target with no warning.
 
 ## How the brief was read
@@ -43,10 +40,14 @@ It's written in Stet, whose pages are experimental. This one has only been tried
   crossing.
 - Every shot starts from the center. The speck bounces off an edge as it was before it popped, and
   still bounces if the growth is refused.
+- Start over doesn't ask first. In free play, the flake that it sweeps away is kept in the browser
+  with its shots, and Undo on an empty table brings it back, in any tab. It waits through reloads,
+  targets, dares and later shots. **Just one is kept,** so the next Start over in free play replaces it.
 - If a tab has missed another tab's save, that save stands. The tab's own move is dropped, and its
   table catches up.
 - A saved flake or stars that can't be read count as none. Before the next save they're copied to
-  `flake.unread` or `stars.unread` in the browser's storage, which the page doesn't show.
+  `flake.unread` or `stars.unread` in the browser's storage, which the page doesn't show. The flake
+  and the swept-away one are a single save, so they're read or set aside together.
 
 ## The rules, and how they're kept
 
@@ -78,6 +79,8 @@ rounding. If site/src/old_saves.tests fails, people's flakes would come back dif
   arithmetic decides. If no spot passed, the speck would melt early.
 - The same shots always make the same game, in one version of the page.
 - A game never has more shots than its limit, and Undo takes off just the last one.
+- Start over keeps the shots that it sweeps away. No shot, and no Undo of one, changes them. Undo on
+  an empty table brings back just those shots, once.
 - A score counts the target's points that have grown, on any side and in the same frost, and all
   other points as strays. It gets three stars just when none is missing and there are no strays, two
   from a 75% match and one from 50%.
@@ -86,8 +89,8 @@ rounding. If site/src/old_saves.tests fails, people's flakes would come back dif
 
 **Proved about the page,** for every handler, including any that's added later
 
-- Playing a target or a dare never changes the saved flake. Only free play's shots are saved, and
-  changing the way to play carries no shots over, even through Undo.
+- Playing a target or a dare never changes the saved flake, or the swept-away one. Only free play's
+  shots are saved, and changing the way to play carries no shots over, even through Undo.
 - Stars are only recorded for a level whose attempt is over, and they're that attempt's. The rule
   for merging them never lowers that level's stars, or changes another's.
 - Just three small functions write to storage: `save_flake`, `progress.record` and `chimes.toggle`.
@@ -120,8 +123,8 @@ rounding. If site/src/old_saves.tests fails, people's flakes would come back dif
 - That an edge's right is the outside, and that a triangle's tip is over the middle of its base.
 - The heights of the three frosts, that "too small" begins at a fortieth, and that each level can be
   matched, even 0.4° off the aim.
-- That a flake and its stars do get saved, that shots read back as they were written, and what the
-  page draws and says.
+- That a flake, the swept-away one and the stars do get saved, that shots read back as they were
+  written, and what the page draws and says.
 
 ## Stet's parts
 

@@ -14,9 +14,10 @@ import ./table { Table }
 import ./targets { LevelPicker, Result, Scoreboard }
 import ./words
 
-// Whatever the player does, playing a target or a dare never changes the saved flake.
+// Whatever the player does, playing a target or a dare never changes the saved flake, or the
+// one that was swept away.
 claim before play.save_flake(text) {
-  any Session.recipe_to_save returned recipe { recipe == text }
+  any Session.text_to_save returned wanted { wanted == text }
 }
 
 // Stars are only recorded for the level that they were earned on.

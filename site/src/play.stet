@@ -7,7 +7,7 @@ import ./progress
 import ./rules/flight { Bounce, fly }
 import ./rules/levels { Level }
 import ./rules/playback { Frame, frame_at }
-import ./rules/recipe
+import ./rules/save
 import ./rules/session { Session }
 import ./rules/target { Hint, Target }
 
@@ -22,7 +22,7 @@ live saved = storage.slot(
 // The slot keeps a copy of a save that's refused here, before it writes over it.
 fn read_save(stored: Str) -> Text? {
   text = try json.try_decode<Text>(stored)
-  if recipe.parse(text) is none { none } else { text }
+  if save.parse(text) is none { none } else { text }
 }
 
 var session: Session = Session.free_play(@saved.value)
@@ -56,7 +56,7 @@ pub live preview = fly(@flake, aim.shot)
 
 pub live is_over = @session.is_over()
 pub live can_shoot = not @is_flying and not @is_over
-pub live can_undo = not @game.flights.is_empty() or @session.cleared is not none
+pub live can_undo = not @game.flights.is_empty() or not @session.cleared.is_empty()
 
 // If another tab has saved something that this one hasn't heard of, that stands. The move is
 // dropped, and the table catches up as it does for any outside change.
@@ -68,7 +68,7 @@ fn save_flake(text: Str) {
 // Everything that changes the game calls this last, since saving may lay the table afresh.
 fn record_change() {
   @advice = none
-  if @session.recipe_to_save() is some(text) { save_flake(text) }
+  if @session.text_to_save() is some(text) { save_flake(text) }
   if @session.stars_earned() is some((level, stars)) { progress.record(level, stars) }
 }
 

@@ -125,7 +125,10 @@ fn make_move(tab: BrowserTab, move: Move) {
 
 fn is_chasing(tab: BrowserTab) -> Bool { tab.count(css("#table .target")) > 0 }
 
-fn saved_recipe(tab: BrowserTab) -> Text { (tab.stored(:local, "flake") else "").replace(`"`, "") }
+// The flake that's on the table, without any that was swept away.
+fn saved_recipe(tab: BrowserTab) -> Text {
+  (tab.stored(:local, "flake") else "").replace(`"`, "").cut('/').0
+}
 
 fn saved_stars(tab: BrowserTab) -> Map<Text, Int> {
   json.try_decode<Map<Text, Int>>(tab.stored(:local, "stars") else "\{}") else panic("garbled")
@@ -240,11 +243,23 @@ test "whatever a tab does, it keeps the shots and stars that it hasn't heard of"
   expect saved_recipe(tab).starts_with("needle-1-0_plate-1-200_star-1-30")
 }
 
+test "a tab doesn't wipe out a swept-away flake that it hasn't heard of" {
+  tab = open_with_flake("plate-2-200")
+  tab.click("Mute")
+  tab.store(:local, "flake", `"plate-2-200/needle-1-0"`, is_heard: false)
+  make_move(tab, each(Move.shoot(:half), Move.undo, Move.start_over))
+  wait(3s)
+  expect tab.stored(:local, "flake") == `"plate-2-200/needle-1-0"`
+  for _ in 0..2 { tab.click("Undo") }
+  expect edge_count(tab) == 24
+}
+
 test "whatever a tab does, it keeps what's saved that it can't read" {
   set_time_limit(120s)
   (key, text) = each(
     ("flake", Text(`"needle-1-0_hail-1-30"`)),
     ("flake", json.encode(recipe.write(List.filled(100, arms)))),
+    ("flake", `"needle-1-0/hail-1-30"`),
     ("flake", `{"shots":[]}`),
     ("stars", `{"crown":3,"doily":4}`),
   )

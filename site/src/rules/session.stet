@@ -3,6 +3,7 @@
 import ./game { Game }
 import ./levels { Level }
 import ./recipe
+import ./save { Save }
 import ./score { Stars }
 import ./shot { Shot }
 import ./target { Target }
@@ -13,35 +14,37 @@ pub type Session {
   pub readonly level: Level? = none,
   pub readonly game: Game,
 
-  // What Start over swept away, so that Undo can bring it back.
-  pub readonly cleared: Game? = none,
+  // The shots that Start over last swept away, so that Undo can bring them back.
+  pub readonly cleared: List<Shot> = [],
 }
   claim if @level is not none { @target is not none }
   // Free play never has more shots than a save can hold, even after an Undo.
   claim if @target is none { @game.shot_limit == recipe.most_shots }
   claim if @target is some(target) { @game.shot_limit == target.new_game().shot_limit }
-  claim if @cleared is some(earlier) { earlier.shot_limit == @game.shot_limit }
+  claim @cleared.size <= @game.shot_limit
   // To play in another way takes a new session, which keeps nothing of this one.
   claim every method { @target == old @target and @level == old @level }
 
 // A save that's garbled gives the plain hexagon.
 pub fn Session.free_play(saved: Str) -> Session {
-  claim result.target is none and result.cleared is none
-  claim result.game.shots() == (recipe.parse(saved) else [])
+  spec wanted = save.parse(saved) else Save {}
+  claim result.target is none
+  claim result.game.shots() == wanted.shots and result.cleared == wanted.cleared
 
-  Session { game: Game.replay(recipe.most_shots, recipe.parse(saved) else []) }
+  found = save.parse(saved) else Save {}
+  Session { game: Game.replay(recipe.most_shots, found.shots), cleared: found.cleared }
 }
 
 pub fn Session.dare(take target: Target) -> Session {
   claim result.target == target and result.level is none
-  claim result.game.flights.is_empty() and result.cleared is none
+  claim result.game.flights.is_empty() and result.cleared.is_empty()
 
   Session { game: target.new_game(), target }
 }
 
 pub fn Session.of_level(level: Level) -> Session {
   claim result.target == level.target() and result.level == level
-  claim result.game.flights.is_empty() and result.cleared is none
+  claim result.game.flights.is_empty() and result.cleared.is_empty()
 
   target = level.target()
   Session { game: target.new_game(), target, level }
@@ -55,10 +58,14 @@ pub fn Session.is_over(self) -> Bool {
 }
 
 // Only free play has anything to save.
-pub fn Session.recipe_to_save(self) -> Text? {
-  claim if @target is none { result == recipe.write(@game.shots()) } else { result is none }
+pub fn Session.text_to_save(self) -> Text? {
+  claim if @target is none {
+    result == save.write(Save { shots: @game.shots(), cleared: @cleared })
+  } else {
+    result is none
+  }
 
-  if @target is none { recipe.write(@game.shots()) } else { none }
+  if @target is none { save.write(Save { shots: @game.shots(), cleared: @cleared }) } else { none }
 }
 
 // Only a level earns stars, and only once the attempt is over.
@@ -83,19 +90,24 @@ pub fn Session.shoot(edit self, shot: Shot) -> Bool {
 pub fn Session.undo(edit self) -> Shot? {
   spec before = (old @game).flights
   claim if before.is_empty() {
-    @game == (old @cleared else old @game) and @cleared is none
+    @game.shots() == old @cleared and @cleared.is_empty()
   } else {
     @game.flights == before[..before.size - 1] and @cleared == old @cleared
   }
 
   if @game.undo() is some(taken_back) { return taken_back }
-  if @cleared.take() is some(earlier) { @game = earlier }
+  @game = Game.replay(@game.shot_limit, @cleared)
+  @cleared = []
   none
 }
 
 pub fn Session.start_over(edit self) {
-  claim @game.flights.is_empty() and @cleared == old @game
+  spec shots = (old @game).shots()
+  claim @game.flights.is_empty()
+  claim @cleared == if shots.is_empty() { old @cleared } else { shots }
 
-  @cleared = @game
+  // An empty table has nothing to put in the place of the flake that's waiting.
+  if @game.flights.is_empty() { return }
+  @cleared = @game.shots()
   @game = Game(@game.shot_limit)
 }
