@@ -58,6 +58,9 @@ test figures_of {
 
   // A tip would just touch an edge, but rounding to the grid leaves a gap, so it grows.
   "star-10-777_needle-12-2425" => (420, 0x7c46c28b, 0x4efa7ea8)
+
+  // A tip leaves a true gap of under a thousandth of the side, and grows.
+  "needle-6-67_star-5-1627_needle-12-2151_plate-6-1089" => (384, 0x7c766f9f, 0x820a3f14)
 }
 
 test "every first shot grows the flake that it always has" {
@@ -82,8 +85,12 @@ fn long_recipe(stride: Int) -> Text {
 
 test "games of 99 shots grow the flakes that they always have" {
   set_time_limit(120s)
-  expect figures(List.filled_by(24, i => long_recipe(152 + 37 * i)))
-    == (24_264, 0x2c747fcb, 0xd7caec8d)
+  all = List.filled_by(24, i => long_recipe(152 + 37 * i))
+
+  // In these three, a tip comes right up to an edge.
+  close = [all[3], all[12], all[16]]
+  expect figures(close) == (4428, 0xedfe9643, 0x603b48c9)
+  expect figures(all.filter(text => not close.has(text))) == (19_836, 0x3ee8bb6f, 0x68ea8901)
 }
 
 test "the levels that stars were earned on keep their names and their outlines" {
