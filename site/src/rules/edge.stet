@@ -1,5 +1,5 @@
 // Straight pieces of an outline, and exact tests of whether two of them meet.
-import ./point { Point }
+import ./point { Point, side }
 
 part proofs/edge
 
@@ -81,6 +81,21 @@ pub proof fn clear_edges_meet_only_at_a_corner(a: Edge, b: Edge, s: Int, t: Int,
       joined_edges_meet_once(b, a, t, s, whole)
     }
   }
+}
+
+// Whether those same two points are within a hundred-thousandth of the hexagon's side.
+spec fn touch_at(a: Edge, b: Edge, s: Int, t: Int, whole: Int) -> Bool {
+  x = (whole - s) * a.from.x + s * a.to.x - (whole - t) * b.from.x - t * b.to.x
+  y = (whole - s) * a.from.y + s * a.to.y - (whole - t) * b.from.y - t * b.to.y
+  100_000 * 100_000 * (x * x + x * y + y * y) <= side * side * whole * whole
+}
+
+spec fn are_neighbors(a: Edge, b: Edge) -> Bool { a.to == b.from or b.to == a.from }
+
+// Edges that are called clear, and aren't neighbors, are nowhere close enough to look joined.
+pub proof fn clear_edges_never_touch(a: Edge, b: Edge, s: Int, t: Int, whole: Int) {
+  require whole > 0, 0 <= s <= whole, 0 <= t <= whole
+  claim if are_clear(a, b) and not are_neighbors(a, b) { not touch_at(a, b, s, t, whole) }
 }
 
 spec data Shares { s: Int, t: Int, whole: Int }

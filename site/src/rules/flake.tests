@@ -1,6 +1,11 @@
+import random
 import ./bud { is_long_enough }
 import ./edge { are_clear }
+import ./game { Game }
 import ./outline { Refusal }
+import ./recipe
+import ./shot { Shot }
+import ./vector { position }
 
 fn bud_on(flake: Flake, index: Int, frost: Frost) -> Bud {
   Bud { edge: flake.outline.edges[index % flake.outline.edges.size], frost }
@@ -23,6 +28,20 @@ test "a bud that has room by itself is refused if it would run into its own refl
   expect flake.outline.edges.size == 24
 }
 
+fn distance(point: Point, edge: Edge) -> F64 {
+  (spot, from, to) = (position(point), position(edge.from), position(edge.to))
+  share = (spot - from).dot(to - from) / (to - from).dot(to - from)
+  (spot - from.partway_to(to, share.clamp(0.0, 1.0))).length()
+}
+
+// Whether a corner is within a hundred-thousandth of the side, which is 100 long, of an edge that
+// doesn't end there. The outline is symmetric, so a sixth of the corners will do.
+fn touches_itself(edges: [Edge]) -> Bool {
+  edges[..edges.size / 6].any(own => {
+    edges.any(edge => edge != own and edge.to != own.from and distance(own.from, edge) <= 0.001)
+  })
+}
+
 // Grows every image at once, and then compares every pair of edges.
 fn plainly_grown(edges: [Edge], bud: Bud) -> List<Edge>? {
   var struck = List<Edge>(), image = bud.edge
@@ -40,7 +59,7 @@ fn plainly_grown(edges: [Edge], bud: Bud) -> List<Edge>? {
     if not is_long_enough(a) or not grown[..i].all(b => are_clear(a, b)) { return none }
   }
 
-  grown
+  if touches_itself(grown) { none } else { grown }
 }
 
 type Strikes = List<(u8, Frost)> where it.size <= 10
@@ -56,5 +75,38 @@ test "growth agrees with a plain model, on what's refused too" (strikes: Strikes
     }
 
     expect expected == flake.outline.edges
+  }
+}
+
+test "growth agrees with the plain model where a tip just touches, and where it just doesn't" {
+  text = each(
+    Text("star-9-2503_needle-9-1127"),
+    "plate-1-466_star-5-1970_plate-3-2933",
+    "needle-6-67_star-5-1627_needle-12-2151_plate-6-1089",
+    "needle-8-1171_star-8-134_needle-8-1734_star-8-374",
+  )
+
+  var edges = Flake.hexagon().outline.edges
+  for flight in Game.replay(4, recipe.parse(text) else panic("that's garbled")).flights {
+    for bounce in flight.bounces {
+      grown = plainly_grown(edges, bounce.bud)
+      expect (grown is none) == (bounce.refusal is not none)
+      edges = grown else edges
+    }
+  }
+}
+
+// About one of these games in fifty tries to grow a tip that would touch.
+test "no flake ever touches itself" {
+  set_time_limit(120s)
+  var dice = random.new(each(1, 2, 3))
+  for _ in 0..200 {
+    shots = List.filled_by(8, _ => Shot {
+      aim: dice.below(3600),
+      bounces: 12,
+      frost: Frost.all[dice.below(3)],
+    })
+
+    expect not touches_itself(Game.replay(shots.size, shots).flake().outline.edges)
   }
 }
