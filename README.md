@@ -19,15 +19,10 @@ It's written in Stet, whose pages are experimental. This one has only been tried
 
 ## Questions for the owner
 
-1. **Should a tip be allowed to touch an edge?** Touching is meant to be refused. But rounding to the
-   grid can leave a gap of about a millionth of the hexagon's side where true thirds would touch, and
-   then the point grows. About one random game in sixty has such a tip, such as
-   `star-10-777_needle-12-2425`. Nothing crosses, but it looks joined, and is too fine to cut.
-   Refusing it would change flakes that are saved or shared, unless recipes got a version.
-2. **Should an attempt at a target or a dare be saved?** A reload, another level or Free play drops
+1. **Should an attempt at a target or a dare be saved?** A reload, another level or Free play drops
    it without asking, though a dare can be 99 shots long. The last two also take the dare out of
    the address, so the player needs the friend's link again.
-3. **Should a link have a checksum?** One that's cut off inside an aim, or just after one, opens a
+2. **Should a link have a checksum?** One that's cut off inside an aim, or just after one, opens a
    different target with no warning.
 
 ## How the brief was read
@@ -36,8 +31,9 @@ It's written in Stet, whose pages are experimental. This one has only been tried
   paper one. So the first strike grows six edges, and each later one grows twelve.
 - The brief doesn't say how tall a triangle is. Plate is equilateral, and Star and Needle are two and
   three times as tall. It's the taller ones that make long arms, and that can run into each other.
-- An edge is too small if it's under a fortieth of the hexagon's side. Touching on the grid counts as
-  crossing.
+- An edge is too small if it's under a fortieth of the hexagon's side.
+- Two edges that aren't neighbors count as touching if they come within a hundred-thousandth of the
+  hexagon's side. A growth that would bring that about is refused as crossing. Wider gaps are allowed.
 - Every shot starts from the center. The speck bounces off an edge as it was before it popped, and
   still bounces if the growth is refused.
 - Start over doesn't ask first. In free play, the flake that it sweeps away is kept in the browser
@@ -52,10 +48,12 @@ It's written in Stet, whose pages are experimental. This one has only been tried
 ## The rules, and how they're kept
 
 The rules are in site/src/rules, which has no vars or views. Corners are whole numbers on a grid of
-triangles, about a million steps to the hexagon's side, so symmetry and crossing are decided exactly.
+triangles, about a million steps to the hexagon's side, so symmetry, crossing and touching are
+decided exactly.
 
-Saves and links hold only shots, so **the way that the speck flies must never change**, even in its
-rounding. If site/src/old_saves.tests fails, people's flakes would come back different.
+Saves and links hold only shots, so **the way that the speck flies and the flake grows must never
+change**, even in its rounding. If site/src/old_saves.tests fails, people's flakes would come back
+different.
 
 **Proved about the flake**
 
@@ -64,9 +62,11 @@ rounding. If site/src/old_saves.tests fails, people's flakes would come back dif
   struck edge and all its images and to no other edge, or else nothing changes.
 - Every flake is the same after a sixth of a turn, and after a reflection.
 - Every outline is one closed loop, with no edge that's too small, and its edges meet only at the
-  corners that join them. Two edges are said to touch or cross just when they do on the grid.
+  corners that join them. Edges that aren't neighbors are everywhere more than a hundred-thousandth
+  of the side apart. Two edges are said to touch or cross just when they meet or come that close.
 - A growth is refused only for the reason that's given. Either a new edge would be too small, or one
-  would cross the outline, as it is or as it would be. Leaving the speck outside counts as crossing.
+  would cross or touch the outline, as it is or as it would be. Leaving the speck outside counts as
+  crossing.
 - However long a flake grows, its corners stay on the grid and the center stays inside it.
 
 **Proved about shots and games**

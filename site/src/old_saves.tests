@@ -1,5 +1,5 @@
 // Saves and links hold only shots, so the way that the speck flies is part of their format. The
-// figures here were recorded from the first version of the page. If one changes, flakes that people
+// figures here were recorded before the page's first release. If one changes, flakes that people
 // have saved or shared change too. So undo the change, or keep the old flight for old recipes, and
 // don't record new figures.
 import fnv
@@ -56,8 +56,8 @@ test figures_of {
   // The speck is so deep in a tip that it bounces without moving.
   "star-1-0_star-12-0"         => (276, 0xd1b1428f, 0x34c224a1)
 
-  // A tip would just touch an edge, but rounding to the grid leaves a gap, so it grows.
-  "star-10-777_needle-12-2425" => (420, 0x7c46c28b, 0x4efa7ea8)
+  // A tip would just touch an edge, and is refused though rounding to the grid leaves a gap.
+  "star-10-777_needle-12-2425" => (384, 0x03e89fdb, 0x4efa7ea8)
 
   // A tip leaves a true gap of under a thousandth of the side, and grows.
   "needle-6-67_star-5-1627_needle-12-2151_plate-6-1089" => (384, 0x7c766f9f, 0x820a3f14)
@@ -87,9 +87,9 @@ test "games of 99 shots grow the flakes that they always have" {
   set_time_limit(120s)
   all = List.filled_by(24, i => long_recipe(152 + 37 * i))
 
-  // In these three, a tip comes right up to an edge.
+  // In these three, a tip is refused because it would touch an edge.
   close = [all[3], all[12], all[16]]
-  expect figures(close) == (4428, 0xedfe9643, 0x603b48c9)
+  expect figures(close) == (4320, 0x2f09a4c3, 0x0f5a0e2e)
   expect figures(all.filter(text => not close.has(text))) == (19_836, 0x3ee8bb6f, 0x68ea8901)
 }
 
@@ -102,7 +102,15 @@ test "the levels that stars were earned on keep their names and their outlines" 
 // The other tests run as native code, and the page runs as JavaScript.
 test "the page draws those same flakes from a save and from a link" with test_tabs {
   set_time_limit(120s)
-  text = each(Text("star-12-152"), "plate-12-60", "plate-12-70", "needle-12-300", long_recipe(152))
+  text = each(
+    Text("star-12-152"),
+    "plate-12-60",
+    "plate-12-70",
+    "needle-12-300",
+    long_recipe(152),
+    long_recipe(744),
+    "needle-6-67_star-5-1627_needle-12-2151_plate-6-1089",
+  )
   outline = paths.outline(loaded(text).flake())
   expect open_with_flake(text).attribute(css("#table .outline"), "d") == outline
   friend = open_tab("/?dare={text}", browser: "friend")

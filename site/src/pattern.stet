@@ -8,7 +8,7 @@ import ./sheet { Label, Sheet, Stroke }
 const paper_radius = 84.0
 const flake_radius = 80.0
 
-// A tip can end a small part of a grid step from another edge, and rounding mustn't push it
+// A tip may end under a thousandth of a millimeter from an edge, and rounding mustn't push it
 // through.
 const cut_decimals = 10
 

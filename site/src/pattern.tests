@@ -119,11 +119,12 @@ fn crossings_in_outline(flake: Flake) -> Int {
   crossings(corners + [corners[0]])
 }
 
-test "the outline that's downloaded doesn't cross itself where a tip all but touches an edge" {
-  expect crossings_in_outline(grown(recipe.parse("star-10-777_needle-12-2425") else [])) == 0
+test "the outline that's downloaded doesn't cross itself where a tip comes close to an edge" {
+  text =
+    each(Text("star-10-777_needle-12-2425"), "needle-8-1171_star-8-134_needle-8-1734_star-8-374")
+  expect crossings_in_outline(grown(recipe.parse(text) else [])) == 0
 }
 
-// About one of these games in sixty has a tip that all but touches.
 test "no line to cut ever meets itself" {
   set_time_limit(120s)
   var dice = random.new(each(1, 2))

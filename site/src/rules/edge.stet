@@ -2,6 +2,14 @@
 import ./point { Point, side }
 
 part proofs/edge
+part proofs/touch
+
+// Rounding to the grid can leave a gap of a step or two where true thirds would touch. So edges
+// that aren't neighbors count as touching if they come within one part in this many of the side.
+const touching_parts = 100_000
+
+// That's 10.6 steps, which spans at most this many along one of the grid's slanted axes.
+const touching_span = 12
 
 // An outline runs counterclockwise, so the ice is on the left of each edge.
 pub data Edge { from: Point, to: Point }
@@ -20,19 +28,47 @@ pub fn Edge.leftness(self, point: Point) -> Int {
 
 // Whether the two have no point in common, not even an end.
 pub fn are_apart(a: Edge, b: Edge) -> Bool {
-  comes_before(a, b) or comes_before(b, a) or a.passes_by(b) or b.passes_by(a)
+  comes_before(a, b, 0) or comes_before(b, a, 0) or a.passes_by(b) or b.passes_by(a)
 }
 
 // Whether both can be in one outline. They may only meet where one ends and the other begins.
 pub fn are_clear(a: Edge, b: Edge) -> Bool {
   if a.to == b.from { return not doubles_back(a, b) }
   if b.to == a.from { return not doubles_back(b, a) }
-  are_apart(a, b)
+  if comes_before(a, b, touching_span) or comes_before(b, a, touching_span) { return true }
+
+  // Two edges that are apart come closest at an end of one of them.
+  are_apart(a, b) and not an_end_touches(a, b) and not an_end_touches(b, a)
 }
 
-// Whether, along one of the axes, all of `a` comes before all of `b`.
-fn comes_before(a: Edge, b: Edge) -> Bool {
-  max(a.from.x, a.to.x) < min(b.from.x, b.to.x) or max(a.from.y, a.to.y) < min(b.from.y, b.to.y)
+// Whether, along one of the axes, all of `a` comes more than `steps` before all of `b`.
+fn comes_before(a: Edge, b: Edge, steps: u8) -> Bool {
+  max(a.from.x, a.to.x) + steps < min(b.from.x, b.to.x)
+    or max(a.from.y, a.to.y) + steps < min(b.from.y, b.to.y)
+}
+
+// Whether an end of `a` touches `b`.
+fn an_end_touches(a: Edge, b: Edge) -> Bool { b.touches(a.from) or b.touches(a.to) }
+
+fn Edge.touches(self, point: Point) -> Bool {
+  progress = @progress(point)
+  if progress <= 0 { return is_touching(@from.squared_distance(point), 1) }
+  if progress >= 2 * @squared_length() { return is_touching(@to.squared_distance(point), 1) }
+
+  // On this grid, the distance to the edge's line is √3 / 2 of the leftness over the length.
+  leftness = i128(@leftness(point))
+  is_touching(3 * leftness * leftness, 4 * @squared_length())
+}
+
+// This is zero for a point that's level with the edge's start, and twice the squared length for one
+// that's level with its end.
+fn Edge.progress(self, point: Point) -> Int {
+  @squared_length() + @from.squared_distance(point) - @to.squared_distance(point)
+}
+
+// Whether a gap counts as touching, given its square as a fraction.
+fn is_touching(numerator: i128, denominator: Int) -> Bool {
+  numerator <= i128(denominator) * (side * side) / (touching_parts * touching_parts)
 }
 
 // Whether all of `other` is on one side of this edge's line.
@@ -87,6 +123,10 @@ pub proof fn clear_edges_meet_only_at_a_corner(a: Edge, b: Edge, s: Int, t: Int,
 spec fn touch_at(a: Edge, b: Edge, s: Int, t: Int, whole: Int) -> Bool {
   x = (whole - s) * a.from.x + s * a.to.x - (whole - t) * b.from.x - t * b.to.x
   y = (whole - s) * a.from.y + s * a.to.y - (whole - t) * b.from.y - t * b.to.y
+  is_tiny(x, y, whole)
+}
+
+spec fn is_tiny(x: Int, y: Int, whole: Int) -> Bool {
   100_000 * 100_000 * (x * x + x * y + y * y) <= side * side * whole * whole
 }
 
@@ -96,6 +136,12 @@ spec fn are_neighbors(a: Edge, b: Edge) -> Bool { a.to == b.from or b.to == a.fr
 pub proof fn clear_edges_never_touch(a: Edge, b: Edge, s: Int, t: Int, whole: Int) {
   require whole > 0, 0 <= s <= whole, 0 <= t <= whole
   claim if are_clear(a, b) and not are_neighbors(a, b) { not touch_at(a, b, s, t, whole) }
+
+  if touch_at(a, b, s, t, whole) {
+    at = Shares { s, t, whole }
+    a_touch_spans_few_steps(a, b, at)
+    if are_apart(a, b) { a_touch_slides_to_an_end(a, b, at) }
+  }
 }
 
 spec data Shares { s: Int, t: Int, whole: Int }
@@ -110,10 +156,17 @@ spec fn is_crossing(a: Edge, b: Edge, at: Shares) -> Bool {
   is_meeting(a, b, at) and not is_joint
 }
 
+spec fn is_touch(a: Edge, b: Edge, at: Shares) -> Bool {
+  Shares { s, t, whole } = at
+  whole > 0 and 0 <= s <= whole and 0 <= t <= whole and touch_at(a, b, s, t, whole)
+}
+
 // Nor are the two tests too strict, which would refuse a growth or a move for no reason.
-pub proof fn only_edges_that_meet_are_refused(a: Edge, b: Edge) {
+pub proof fn only_edges_that_meet_or_touch_are_refused(a: Edge, b: Edge) {
   claim are_apart(a, b) or any at: Shares { is_meeting(a, b, at) }
-  claim are_clear(a, b) or any at: Shares { is_crossing(a, b, at) }
+  claim are_clear(a, b) or any at: Shares {
+    is_crossing(a, b, at) or (is_touch(a, b, at) and not are_neighbors(a, b))
+  }
 
   if not are_apart(a, b) {
     prove is_meeting(a, b, meeting(a, b)) by { the_meeting_is_real(a, b) }
@@ -125,8 +178,12 @@ pub proof fn only_edges_that_meet_are_refused(a: Edge, b: Edge) {
     } else if b.to == a.from {
       // It's the same with the two exchanged.
       prove is_crossing(a, b, swapped(overlap(b, a))) by { the_overlap_is_real(b, a) }
-    } else {
+    } else if not are_apart(a, b) {
       prove is_crossing(a, b, meeting(a, b))
+    } else if an_end_touches(a, b) {
+      prove is_touch(a, b, touching_end(a, b)) by { the_touching_end_is_real(a, b) }
+    } else {
+      prove is_touch(a, b, swapped(touching_end(b, a))) by { the_touching_end_is_real(b, a) }
     }
   }
 }

@@ -20,6 +20,29 @@ test "an edge may lead into the next, unless that runs back along it" {
   expect not are_clear(floor, between(0, 0, 0, 5))
 }
 
+// A hundred-thousandth of the side is 10.63 steps, and the square of that is 112.97.
+test "edges that aren't neighbors touch within a hundred-thousandth of the side, and no further" {
+  // The rows of the grid are 0.866 apart, so these tips are 10.39 and 11.26 above the floor.
+  floor = between(-900, 0, 900, 0)
+  expect not are_clear(floor, between(0, 12, 0, 900))
+  expect are_clear(floor, between(0, 13, 0, 900))
+
+  // From end to end, these gaps have squares of 112 and 117, the nearest that the grid allows.
+  expect not are_clear(floor, between(908, 4, 2000, 4))
+  expect are_clear(floor, between(909, 3, 2000, 3))
+
+  // Beside a slanting edge, these have squares of 112.96 and 112.98.
+  slope = between(0, 0, 1001, 37)
+  expect not are_clear(slope, between(825, 43, 500, 900))
+  expect are_clear(slope, between(338, 25, 500, 900))
+}
+
+test "the longest edges on the grid are measured without overflow" {
+  across = between(-16_000_000, 16_000_000, 16_000_000, -16_000_000)
+  expect are_clear(across, between(13, 0, 16_000_000, 0))
+  expect not are_clear(across, between(12, 0, 16_000_000, 0))
+}
+
 type Small = Int where 0 <= it <= 3
 
 // On so small a grid, two edges can only cross at a fraction whose denominator is 18 or less.

@@ -14,7 +14,7 @@ proof fn blend_keeps_sign(a: Int, b: Int, share: Int, whole: Int) {
 
 proof fn meeting_rules_out_a_gap(a: Edge, b: Edge, s: Int, t: Int, whole: Int) {
   require whole > 0, 0 <= s <= whole, 0 <= t <= whole, meet_at(a, b, s, t, whole)
-  claim not comes_before(a, b) and not a.passes_by(b)
+  claim not comes_before(a, b, 0) and not a.passes_by(b)
 
   // A point of an edge lies between its ends, along each axis and across the other edge's line.
   blends_keep_order(a.from.x, a.to.x, b.from.x, b.to.x, s, t, whole)

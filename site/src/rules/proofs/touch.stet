@@ -1,0 +1,321 @@
+// Why it's enough to measure from the ends of two edges, and why that measure is exact.
+part of edge
+
+spec fn squared(x: Int, y: Int) -> Int { x * x + x * y + y * y }
+
+// Twice the dot product, on this grid.
+spec fn dot(ux: Int, uy: Int, x: Int, y: Int) -> Int { 2 * ux * x + ux * y + uy * x + 2 * uy * y }
+
+proof fn lengths_multiply(ux: Int, uy: Int, x: Int, y: Int) {
+  spec cross = ux * y - uy * x
+  claim 4 * squared(ux, uy) * squared(x, y)
+    == 3 * cross * cross + dot(ux, uy, x, y) * dot(ux, uy, x, y)
+}
+
+proof fn tiny_gaps_span_few_steps(x: Int, y: Int, whole: Int) {
+  require whole > 0, is_tiny(x, y, whole)
+  claim x.abs() < 13 * whole and y.abs() < 13 * whole
+
+  lengths_multiply(1, 0, x, y)
+  lengths_multiply(0, 1, x, y)
+}
+
+proof fn a_touch_spans_few_steps(a: Edge, b: Edge, at: Shares) {
+  require is_touch(a, b, at)
+  claim not comes_before(a, b, touching_span) and not comes_before(b, a, touching_span)
+
+  Shares { s, t, whole } = at
+  x = (whole - s) * a.from.x + s * a.to.x - (whole - t) * b.from.x - t * b.to.x
+  y = (whole - s) * a.from.y + s * a.to.y - (whole - t) * b.from.y - t * b.to.y
+  tiny_gaps_span_few_steps(x, y, whole)
+  blends_keep_their_gap(a.from.x, a.to.x, b.from.x, b.to.x, s, t, whole)
+  blends_keep_their_gap(a.from.y, a.to.y, b.from.y, b.to.y, s, t, whole)
+  blends_keep_their_gap(b.from.x, b.to.x, a.from.x, a.to.x, t, s, whole)
+  blends_keep_their_gap(b.from.y, b.to.y, a.from.y, a.to.y, t, s, whole)
+}
+
+proof fn blends_keep_their_gap(a: Int, b: Int, c: Int, d: Int, s: Int, t: Int, whole: Int) {
+  require whole > 0, 0 <= s <= whole, 0 <= t <= whole
+  claim if max(a, b) + 13 <= min(c, d) {
+    (whole - s) * a + s * b + 13 * whole <= (whole - t) * c + t * d
+  }
+}
+
+// Whether the point touches the spot that's `t / whole` of the way along the edge.
+spec fn touches_at(edge: Edge, point: Point, t: Int, whole: Int) -> Bool {
+  Edge { from, to } = edge
+  is_tiny(
+    whole * (point.x - from.x) - t * (to.x - from.x),
+    whole * (point.y - from.y) - t * (to.y - from.y),
+    whole,
+  )
+}
+
+// If (x, y) is behind the start of (ux, uy), no spot along that is nearer than the start.
+proof fn the_start_is_nearest(ux: Int, uy: Int, x: Int, y: Int, t: Int, whole: Int) {
+  require whole > 0, t >= 0, dot(ux, uy, x, y) <= 0
+  require is_tiny(whole * x - t * ux, whole * y - t * uy, whole)
+  claim is_tiny(x, y, 1)
+
+  prove squared(whole * x - t * ux, whole * y - t * uy)
+    == whole * whole * squared(x, y) - whole * t * dot(ux, uy, x, y) + squared(t * ux, t * uy)
+  prove squared(t * ux, t * uy) >= 0
+  prove whole * t * dot(ux, uy, x, y) <= 0
+
+  squares_cancel(100_000 * 100_000 * squared(x, y), side * side, whole)
+}
+
+proof fn squares_cancel(a: Int, b: Int, whole: Int) {
+  require whole > 0, whole * whole * a <= whole * whole * b
+  claim a <= b
+}
+
+proof fn products_keep_order(a: Int, b: Int, factor: Int) {
+  require a <= b, factor >= 0
+  claim factor * a <= factor * b
+}
+
+// No spot on a line is nearer to (x, y) than the one that's level with it.
+proof fn the_foot_is_nearest(ux: Int, uy: Int, x: Int, y: Int, t: Int, whole: Int) {
+  require whole > 0, is_tiny(whole * x - t * ux, whole * y - t * uy, whole)
+
+  spec cross = ux * y - uy * x
+  claim 100_000 * 100_000 * 3 * cross * cross <= side * side * 4 * squared(ux, uy)
+
+  (gap_x, gap_y) = (whole * x - t * ux, whole * y - t * uy)
+  lengths_multiply(ux, uy, gap_x, gap_y)
+  prove ux * gap_y - uy * gap_x == whole * cross
+  prove 3 * whole * whole * cross * cross <= 4 * squared(ux, uy) * squared(gap_x, gap_y)
+  products_keep_order(
+    100_000 * 100_000 * squared(gap_x, gap_y),
+    side * side * whole * whole,
+    4 * squared(ux, uy),
+  )
+  squares_cancel(100_000 * 100_000 * 3 * cross * cross, side * side * 4 * squared(ux, uy), whole)
+}
+
+proof fn every_touch_of_a_point_is_found(edge: Edge, point: Point, t: Int, whole: Int) {
+  require whole > 0, 0 <= t <= whole, touches_at(edge, point, t, whole)
+  claim edge.touches(point)
+
+  (ux, uy) = (edge.to.x - edge.from.x, edge.to.y - edge.from.y)
+  (x, y) = (point.x - edge.from.x, point.y - edge.from.y)
+  prove edge.progress(point) == dot(ux, uy, x, y)
+  if edge.progress(point) <= 0 {
+    the_start_is_nearest(ux, uy, x, y, t, whole)
+  } else if edge.progress(point) >= 2 * edge.squared_length() {
+    the_start_is_nearest(-ux, -uy, x - ux, y - uy, whole - t, whole)
+  } else {
+    the_foot_is_nearest(ux, uy, x, y, t, whole)
+  }
+}
+
+// How far along the edge its nearest spot to the point is, as `t` and `whole`.
+spec fn nearest(edge: Edge, point: Point) -> (Int, Int) {
+  (progress, whole) = (edge.progress(point), 2 * edge.squared_length())
+  if progress <= 0 { (0, 1) } else if progress >= whole { (1, 1) } else { (progress, whole) }
+}
+
+proof fn the_foot_is_that_near(ux: Int, uy: Int, x: Int, y: Int) {
+  spec (cross, t, whole) = (ux * y - uy * x, dot(ux, uy, x, y), 2 * squared(ux, uy))
+
+  require 100_000 * 100_000 * 3 * cross * cross <= side * side * 4 * squared(ux, uy)
+
+  claim is_tiny(whole * x - t * ux, whole * y - t * uy, whole)
+
+  prove squared(whole * x - t * ux, whole * y - t * uy) == squared(ux, uy) * 3 * cross * cross
+  products_keep_order(
+    100_000 * 100_000 * 3 * cross * cross,
+    side * side * 4 * squared(ux, uy),
+    squared(ux, uy),
+  )
+}
+
+proof fn the_nearest_spot_touches(edge: Edge, point: Point) {
+  require edge.touches(point)
+
+  spec (t, whole) = (nearest(edge, point).0, nearest(edge, point).1)
+  claim whole > 0 and 0 <= t <= whole and touches_at(edge, point, t, whole)
+
+  (ux, uy) = (edge.to.x - edge.from.x, edge.to.y - edge.from.y)
+  (x, y) = (point.x - edge.from.x, point.y - edge.from.y)
+  prove edge.progress(point) == dot(ux, uy, x, y)
+  if 0 < edge.progress(point) < 2 * edge.squared_length() { the_foot_is_that_near(ux, uy, x, y) }
+}
+
+// Where an end of `a` touches `b`.
+spec fn touching_end(a: Edge, b: Edge) -> Shares {
+  (t, whole) = nearest(b, if b.touches(a.from) { a.from } else { a.to })
+  Shares { s: if b.touches(a.from) { 0 } else { whole }, t, whole }
+}
+
+proof fn a_touch_at_an_end_is_of_a_point(a: Edge, b: Edge, t: Int, whole: Int) {
+  claim touch_at(a, b, 0, t, whole) == touches_at(b, a.from, t, whole)
+  claim touch_at(a, b, whole, t, whole) == touches_at(b, a.to, t, whole)
+}
+
+proof fn touching_is_mutual(a: Edge, b: Edge, at: Shares) {
+  claim touch_at(a, b, at.s, at.t, at.whole) == touch_at(b, a, at.t, at.s, at.whole)
+}
+
+proof fn the_touching_end_is_real(a: Edge, b: Edge) {
+  require an_end_touches(a, b)
+
+  spec at = touching_end(a, b)
+  claim is_touch(a, b, at) and is_touch(b, a, swapped(at))
+
+  the_nearest_spot_touches(b, if b.touches(a.from) { a.from } else { a.to })
+  a_touch_at_an_end_is_of_a_point(a, b, at.t, at.whole)
+  touching_is_mutual(a, b, at)
+}
+
+proof fn tiny_gaps_add_up(ux: Int, uy: Int, first: Int, x: Int, y: Int, second: Int) {
+  require first >= 0, second >= 0, is_tiny(ux, uy, first), is_tiny(x, y, second)
+  claim is_tiny(ux + x, uy + y, first + second)
+
+  parts = 100_000 * 100_000
+  (u, v) = (parts * squared(ux, uy), parts * squared(x, y))
+  (along, most) = (parts * dot(ux, uy, x, y), 2 * side * side * first * second)
+  lengths_multiply(ux, uy, x, y)
+  prove along * along <= 4 * u * v
+  products_keep_order(v, side * side * second * second, u)
+  products_keep_order(u, side * side * first * first, side * side * second * second)
+  roots_keep_order(along, most)
+}
+
+proof fn roots_keep_order(a: Int, b: Int) {
+  require b >= 0, a * a <= b * b
+  claim a <= b
+}
+
+proof fn tiny_gaps_scale(x: Int, y: Int, whole: Int, factor: Int) {
+  require is_tiny(x, y, whole)
+  claim is_tiny(factor * x, factor * y, factor * whole)
+
+  products_keep_order(
+    100_000 * 100_000 * squared(x, y),
+    side * side * whole * whole,
+    factor * factor,
+  )
+}
+
+spec fn blend(at: Shares, stay: Int, goal: Shares, go: Int) -> Shares {
+  Shares {
+    s: stay * at.s + go * goal.s,
+    t: stay * at.t + go * goal.t,
+    whole: stay * at.whole + go * goal.whole,
+  }
+}
+
+// Whether the edges' lines touch there, which may be beyond the ends of the edges.
+spec fn lines_touch(a: Edge, b: Edge, at: Shares) -> Bool {
+  at.whole >= 0 and touch_at(a, b, at.s, at.t, at.whole)
+}
+
+spec fn gap(a: Edge, b: Edge, at: Shares) -> (Int, Int) {
+  Shares { s, t, whole } = at
+  (
+    (whole - s) * a.from.x + s * a.to.x - (whole - t) * b.from.x - t * b.to.x,
+    (whole - s) * a.from.y + s * a.to.y - (whole - t) * b.from.y - t * b.to.y,
+  )
+}
+
+proof fn lines_touch_all_the_way(a: Edge, b: Edge, at: Shares, stay: Int, goal: Shares, go: Int) {
+  require stay >= 0, go >= 0, lines_touch(a, b, at), lines_touch(a, b, goal)
+  claim lines_touch(a, b, blend(at, stay, goal, go))
+
+  ((ux, uy), (x, y)) = (gap(a, b, at), gap(a, b, goal))
+  prove gap(a, b, blend(at, stay, goal, go)) == (stay * ux + go * x, stay * uy + go * y)
+  tiny_gaps_scale(ux, uy, at.whole, stay)
+  tiny_gaps_scale(x, y, goal.whole, go)
+  tiny_gaps_add_up(stay * ux, stay * uy, stay * at.whole, go * x, go * y, go * goal.whole)
+}
+
+// Where the way from `at` to `goal` passes an end of the first edge.
+spec fn slid(at: Shares, goal: Shares) -> Shares {
+  if goal.s < 0 { return blend(at, -goal.s, goal, at.s) }
+  blend(at, goal.s - goal.whole, goal, at.whole - at.s)
+}
+
+proof fn sliding_reaches_an_end(at: Shares, goal: Shares) {
+  require at.whole > 0, 0 <= at.s <= at.whole, 0 <= at.t <= at.whole
+  require goal.whole >= 0, not (0 <= goal.s <= goal.whole)
+
+  spec end = slid(at, goal)
+  claim end.whole > 0 and (end.s == 0 or end.s == end.whole)
+  claim if 0 <= goal.t <= goal.whole { 0 <= end.t <= end.whole }
+}
+
+proof fn sliding_keeps_the_touch(a: Edge, b: Edge, at: Shares, goal: Shares) {
+  require is_touch(a, b, at), lines_touch(a, b, goal), not (0 <= goal.s <= goal.whole)
+
+  spec end = slid(at, goal)
+  claim lines_touch(a, b, end) and 0 <= end.s <= end.whole
+  claim if 0 <= goal.t <= goal.whole or 0 <= end.t <= end.whole { an_end_touches(a, b) }
+
+  sliding_reaches_an_end(at, goal)
+  if goal.s < 0 {
+    lines_touch_all_the_way(a, b, at, -goal.s, goal, at.s)
+  } else {
+    lines_touch_all_the_way(a, b, at, goal.s - goal.whole, goal, at.whole - at.s)
+  }
+
+  a_touch_at_an_end_is_of_a_point(a, b, end.t, end.whole)
+  if 0 <= end.t <= end.whole {
+    every_touch_of_a_point_is_found(b, if end.s == 0 { a.from } else { a.to }, end.t, end.whole)
+  }
+}
+
+// Where the edges' lines meet. For parallel ones, it's just a direction, with a `whole` of zero.
+spec fn vanishing_point(a: Edge, b: Edge) -> Shares {
+  (s, t) = (b.leftness(a.from), -a.leftness(b.from))
+  whole = a.leftness(b.to) - a.leftness(b.from)
+  if whole > 0 { return Shares { s, t, whole } }
+  if whole < 0 { return Shares { s: -s, t: -t, whole: -whole } }
+  if a.from.x != a.to.x {
+    return Shares { s: b.to.x - b.from.x, t: a.to.x - a.from.x, whole }
+  }
+
+  if a.from.y != a.to.y {
+    return Shares { s: b.to.y - b.from.y, t: a.to.y - a.from.y, whole }
+  }
+
+  Shares { s: 1, t: 0, whole }
+}
+
+proof fn the_gap_vanishes(a: Edge, b: Edge) {
+  spec at = vanishing_point(a, b)
+  claim meet_at(a, b, at.s, at.t, at.whole)
+  claim at.whole > 0 or (at.whole == 0 and (at.s != 0 or at.t != 0))
+
+  lines_meet(a, b)
+}
+
+proof fn meeting_is_touching(a: Edge, b: Edge, at: Shares) {
+  require meet_at(a, b, at.s, at.t, at.whole)
+  claim touch_at(a, b, at.s, at.t, at.whole)
+
+  prove gap(a, b, at) == (0, 0)
+}
+
+// The lines of two edges that are apart meet beyond an end, and the gap never widens on the way.
+proof fn a_touch_slides_to_an_end(a: Edge, b: Edge, at: Shares) {
+  require are_apart(a, b), is_touch(a, b, at)
+  claim an_end_touches(a, b) or an_end_touches(b, a)
+
+  goal = vanishing_point(a, b)
+  the_gap_vanishes(a, b)
+  meeting_is_touching(a, b, goal)
+  if goal.whole > 0 and 0 <= goal.s <= goal.whole and 0 <= goal.t <= goal.whole {
+    apart_edges_never_meet(a, b, goal.s, goal.t, goal.whole)
+  }
+
+  // It slides to an end of `a`, unless it would pass an end of `b` first.
+  if not (0 <= goal.s <= goal.whole) { sliding_keeps_the_touch(a, b, at, goal) }
+  next = if 0 <= goal.s <= goal.whole { goal } else { slid(at, goal) }
+  if not (0 <= next.t <= next.whole) {
+    touching_is_mutual(a, b, at)
+    touching_is_mutual(a, b, next)
+    sliding_keeps_the_touch(b, a, swapped(at), swapped(next))
+  }
+}
