@@ -137,6 +137,7 @@ pub proof fn clear_edges_never_touch(a: Edge, b: Edge, s: Int, t: Int, whole: In
   require whole > 0, 0 <= s <= whole, 0 <= t <= whole
   claim if are_clear(a, b) and not are_neighbors(a, b) { not touch_at(a, b, s, t, whole) }
 
+  // A touch anywhere gets past the quick test, and shows at one of the four ends.
   if touch_at(a, b, s, t, whole) {
     at = Shares { s, t, whole }
     a_touch_spans_few_steps(a, b, at)

@@ -141,6 +141,8 @@ proof fn what_stops_one_stops_them_all(outline: Outline, partial: Outline, index
   prove next == early + pieces + grown_late
   prove partial.edges == early + [edges[index]] + grown_late
   if not stands_in_the_way(:would_cross, edges, bud) {
+    prove never_crosses(sprouted(edges, index, bud.frost))
+    prove sprouted(edges, index, bud.frost) == early + pieces + late
     pieces_fit_halfway(early, grown_early, edges[index], pieces, late, grown_late)
   }
 }

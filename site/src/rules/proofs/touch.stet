@@ -6,6 +6,15 @@ spec fn squared(x: Int, y: Int) -> Int { x * x + x * y + y * y }
 // Twice the dot product, on this grid.
 spec fn dot(ux: Int, uy: Int, x: Int, y: Int) -> Int { 2 * ux * x + ux * y + uy * x + 2 * uy * y }
 
+// The way from the spot on `b` to the one on `a`, times `whole`.
+spec fn gap(a: Edge, b: Edge, at: Shares) -> (Int, Int) {
+  Shares { s, t, whole } = at
+  (
+    (whole - s) * a.from.x + s * a.to.x - (whole - t) * b.from.x - t * b.to.x,
+    (whole - s) * a.from.y + s * a.to.y - (whole - t) * b.from.y - t * b.to.y,
+  )
+}
+
 proof fn lengths_multiply(ux: Int, uy: Int, x: Int, y: Int) {
   spec cross = ux * y - uy * x
   claim 4 * squared(ux, uy) * squared(x, y)
@@ -25,8 +34,7 @@ proof fn a_touch_spans_few_steps(a: Edge, b: Edge, at: Shares) {
   claim not comes_before(a, b, touching_span) and not comes_before(b, a, touching_span)
 
   Shares { s, t, whole } = at
-  x = (whole - s) * a.from.x + s * a.to.x - (whole - t) * b.from.x - t * b.to.x
-  y = (whole - s) * a.from.y + s * a.to.y - (whole - t) * b.from.y - t * b.to.y
+  (x, y) = gap(a, b, at)
   tiny_gaps_span_few_steps(x, y, whole)
   blends_keep_their_gap(a.from.x, a.to.x, b.from.x, b.to.x, s, t, whole)
   blends_keep_their_gap(a.from.y, a.to.y, b.from.y, b.to.y, s, t, whole)
@@ -60,14 +68,6 @@ proof fn the_start_is_nearest(ux: Int, uy: Int, x: Int, y: Int, t: Int, whole: I
   prove squared(whole * x - t * ux, whole * y - t * uy)
     == whole * whole * squared(x, y) - whole * t * dot(ux, uy, x, y) + squared(t * ux, t * uy)
   prove squared(t * ux, t * uy) >= 0
-  prove whole * t * dot(ux, uy, x, y) <= 0
-
-  squares_cancel(100_000 * 100_000 * squared(x, y), side * side, whole)
-}
-
-proof fn squares_cancel(a: Int, b: Int, whole: Int) {
-  require whole > 0, whole * whole * a <= whole * whole * b
-  claim a <= b
 }
 
 proof fn products_keep_order(a: Int, b: Int, factor: Int) {
@@ -84,14 +84,11 @@ proof fn the_foot_is_nearest(ux: Int, uy: Int, x: Int, y: Int, t: Int, whole: In
 
   (gap_x, gap_y) = (whole * x - t * ux, whole * y - t * uy)
   lengths_multiply(ux, uy, gap_x, gap_y)
-  prove ux * gap_y - uy * gap_x == whole * cross
-  prove 3 * whole * whole * cross * cross <= 4 * squared(ux, uy) * squared(gap_x, gap_y)
   products_keep_order(
     100_000 * 100_000 * squared(gap_x, gap_y),
     side * side * whole * whole,
     4 * squared(ux, uy),
   )
-  squares_cancel(100_000 * 100_000 * 3 * cross * cross, side * side * 4 * squared(ux, uy), whole)
 }
 
 proof fn every_touch_of_a_point_is_found(edge: Edge, point: Point, t: Int, whole: Int) {
@@ -100,7 +97,6 @@ proof fn every_touch_of_a_point_is_found(edge: Edge, point: Point, t: Int, whole
 
   (ux, uy) = (edge.to.x - edge.from.x, edge.to.y - edge.from.y)
   (x, y) = (point.x - edge.from.x, point.y - edge.from.y)
-  prove edge.progress(point) == dot(ux, uy, x, y)
   if edge.progress(point) <= 0 {
     the_start_is_nearest(ux, uy, x, y, t, whole)
   } else if edge.progress(point) >= 2 * edge.squared_length() {
@@ -177,7 +173,6 @@ proof fn tiny_gaps_add_up(ux: Int, uy: Int, first: Int, x: Int, y: Int, second: 
   (u, v) = (parts * squared(ux, uy), parts * squared(x, y))
   (along, most) = (parts * dot(ux, uy, x, y), 2 * side * side * first * second)
   lengths_multiply(ux, uy, x, y)
-  prove along * along <= 4 * u * v
   products_keep_order(v, side * side * second * second, u)
   products_keep_order(u, side * side * first * first, side * side * second * second)
   roots_keep_order(along, most)
@@ -191,12 +186,6 @@ proof fn roots_keep_order(a: Int, b: Int) {
 proof fn tiny_gaps_scale(x: Int, y: Int, whole: Int, factor: Int) {
   require is_tiny(x, y, whole)
   claim is_tiny(factor * x, factor * y, factor * whole)
-
-  products_keep_order(
-    100_000 * 100_000 * squared(x, y),
-    side * side * whole * whole,
-    factor * factor,
-  )
 }
 
 spec fn blend(at: Shares, stay: Int, goal: Shares, go: Int) -> Shares {
@@ -210,14 +199,6 @@ spec fn blend(at: Shares, stay: Int, goal: Shares, go: Int) -> Shares {
 // Whether the edges' lines touch there, which may be beyond the ends of the edges.
 spec fn lines_touch(a: Edge, b: Edge, at: Shares) -> Bool {
   at.whole >= 0 and touch_at(a, b, at.s, at.t, at.whole)
-}
-
-spec fn gap(a: Edge, b: Edge, at: Shares) -> (Int, Int) {
-  Shares { s, t, whole } = at
-  (
-    (whole - s) * a.from.x + s * a.to.x - (whole - t) * b.from.x - t * b.to.x,
-    (whole - s) * a.from.y + s * a.to.y - (whole - t) * b.from.y - t * b.to.y,
-  )
 }
 
 proof fn lines_touch_all_the_way(a: Edge, b: Edge, at: Shares, stay: Int, goal: Shares, go: Int) {
@@ -287,15 +268,11 @@ proof fn the_gap_vanishes(a: Edge, b: Edge) {
   spec at = vanishing_point(a, b)
   claim meet_at(a, b, at.s, at.t, at.whole)
   claim at.whole > 0 or (at.whole == 0 and (at.s != 0 or at.t != 0))
-
-  lines_meet(a, b)
 }
 
 proof fn meeting_is_touching(a: Edge, b: Edge, at: Shares) {
   require meet_at(a, b, at.s, at.t, at.whole)
   claim touch_at(a, b, at.s, at.t, at.whole)
-
-  prove gap(a, b, at) == (0, 0)
 }
 
 // The lines of two edges that are apart meet beyond an end, and the gap never widens on the way.
@@ -314,8 +291,8 @@ proof fn a_touch_slides_to_an_end(a: Edge, b: Edge, at: Shares) {
   if not (0 <= goal.s <= goal.whole) { sliding_keeps_the_touch(a, b, at, goal) }
   next = if 0 <= goal.s <= goal.whole { goal } else { slid(at, goal) }
   if not (0 <= next.t <= next.whole) {
+    // It's the same with the two exchanged.
     touching_is_mutual(a, b, at)
-    touching_is_mutual(a, b, next)
     sliding_keeps_the_touch(b, a, swapped(at), swapped(next))
   }
 }
