@@ -1,8 +1,17 @@
-import test_tabs { css, open_tab }
+import test_tabs { BrowserTab, css, open_tab }
 import ./helpers { drawn, edge_count, open_with_flake, take_shot }
 import ./rules/shot { Shot }
 
 with test_tabs
+
+const damaged = "That link is damaged, so here's your own table."
+
+// What follows `dare=` in the link to the flake on the table.
+fn copy_dare(tab: BrowserTab) -> Text {
+  tab.click("Dare a friend")
+  (_, some(text)) = (tab.copied() else "").cut_text("/?dare=") else panic("that isn't a dare")
+  text
+}
 
 test "a friend gets the flake as a target, without the shots that were wasted" {
   tab = open_with_flake("needle-1-0_needle-1-50_plate-1-200")
@@ -31,6 +40,19 @@ test "taking a dare leaves the player's own flake alone" {
 
 test "a damaged link says so, and there's no dare to send until something has grown" {
   tab = open_tab("/?dare={each("", "star-4-75_pla")}")
-  expect tab.is_visible("That link is damaged, so here's your own table.")
+  expect tab.is_visible(damaged)
   expect tab.is_disabled("Dare a friend")
+}
+
+test "a link that has lost its last character doesn't open another target" {
+  text = copy_dare(open_with_flake("needle-1-0_star-4-75"))
+  friend = open_tab("/?dare={text}", browser: "friend")
+  expect drawn(friend, ".target").size == 168 and friend.is_visible("2 shots left")
+  friend.visit("/?dare={text[..text.size - 1]}")
+  expect friend.is_visible(damaged) and friend.count(css(".target")) == 0
+}
+
+test "a whole link in the first form, which is just a recipe, still opens" {
+  tab = open_tab("/?dare=needle-1-0_star-4-75")
+  expect drawn(tab, ".target").size == 168 and tab.is_visible("2 shots left")
 }
