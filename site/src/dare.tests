@@ -56,3 +56,27 @@ test "a whole link in the first form, which is just a recipe, still opens" {
   tab = open_tab("/?dare=needle-1-0_star-4-75")
   expect drawn(tab, ".target").size == 168 and tab.is_visible("2 shots left")
 }
+
+test "a link that's cut short anywhere opens the player's own table, and says so" {
+  set_time_limit(120s)
+
+  // These have aims of one to four digits, and run from under ten characters to over a hundred.
+  sender = open_with_flake(
+    each(
+      Text("star-1-0"),
+      "needle-1-0_star-4-75",
+      "plate-2-3599_star-12-152_plate-10-777_needle-12-2425_plate-11-1089_plate-12-1970_plate-12-466_plate-12-60",
+    )
+  )
+  text = copy_dare(sender)
+  friend = open_tab("/", browser: "friend")
+  friend.store(:local, "flake", `"plate-2-200"`)
+  for size in 0..text.size {
+    friend.visit("/?dare={text[..size]}")
+    expect friend.count(css(".target")) == 0 and edge_count(friend) == 60
+    expect friend.is_visible(damaged)
+  }
+
+  friend.visit("/?dare={text}")
+  expect drawn(friend, ".target") == drawn(sender, ".outline") and not friend.is_visible(damaged)
+}
