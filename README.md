@@ -22,8 +22,6 @@ It's written in Stet, whose pages are experimental. This one has only been tried
 1. **Should an attempt at a target or a dare be saved?** A reload, another level or Free play drops
    it without asking, though a dare can be 99 shots long. The last two also take the dare out of
    the address, so the player needs the friend's link again.
-2. **Should a link have a checksum?** One that's cut off inside an aim, or just after one, opens a
-   different target with no warning.
 
 ## How the brief was read
 
@@ -39,6 +37,9 @@ It's written in Stet, whose pages are experimental. This one has only been tried
 - Start over doesn't ask first. In free play, the flake that it sweeps away is kept in the browser
   with its shots, and Undo on an empty table brings it back, in any tab. It waits through reloads,
   targets, dares and later shots. **Just one is kept,** so the next Start over in free play replaces it.
+- A dare's link has its recipe's length in front, as in `/?dare=9.star-2-30`. If it's cut short, it
+  opens the player's own table and says that it's damaged. A link in the first form, such as
+  `/?dare=star-2-30`, still opens, but there a cut can go unnoticed.
 - If a tab has missed another tab's save, that save stands. The tab's own move is dropped, and its
   table catches up.
 - A saved flake or stars that can't be read count as none. Before the next save they're copied to
@@ -86,6 +87,8 @@ different.
   from a 75% match and one from 50%.
 - A target's points are just those that make its outline. An attempt gets as many shots as the
   target took, and is over just when they've run out or it has three stars.
+- A link that's whole gives back its recipe, and one that's cut short anywhere after `dare=` gives
+  none. That the page writes and reads its links that way is only tested.
 
 **Proved about the page,** for every handler, including any that's added later
 

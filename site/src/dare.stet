@@ -4,12 +4,13 @@ import icons { Icon }
 import router
 import widgets/toasts
 import ./play
+import ./rules/link
 import ./rules/recipe
 import ./rules/target { Target }
 
 task open_dare {
   text = router.query("dare") else return
-  if Target.from_recipe(text) is some(target) {
+  if link.recipe_in(text) is some(shots) and Target.from_recipe(shots) is some(target) {
     play.chase(target)
   } else {
     toasts.show("That link is damaged, so here's your own table.", kind: :warning)
@@ -30,14 +31,14 @@ action copy_link() {
   // A shot that grew nothing makes no difference to the flake, so the friend isn't given it.
   shots =
     play.game.flights.filter(flight => not flight.buds().is_empty()).map(flight => flight.shot)
-  link = "{window.origin}/?dare={recipe.write(shots)}"
-  if await Clipboard.write(link) {
+  address = "{window.origin}/?dare={link.write(recipe.write(shots))}"
+  if await Clipboard.write(address) {
     toasts.show(
       "Link copied. Can they match it in {shots.size.with_noun("shot", "shots")}?",
       kind: :success,
     )
   } else {
-    toasts.show("Copy this link: {link}", duration: 0s)
+    toasts.show("Copy this link: {address}", duration: 0s)
   }
 }
 
