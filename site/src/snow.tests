@@ -1,5 +1,12 @@
-import test_tabs { BrowserTab, css }
+import random
+import test_tabs { BrowserTab, css, open_tab }
 import ./helpers { drawn, edge_count, open_with_flake, points_of }
+import ./rules/bud { Frost }
+import ./rules/flight { fly }
+import ./rules/game { Game }
+import ./rules/levels { Level }
+import ./rules/recipe
+import ./rules/shot { Shot }
 import ./rules/vector { Vector }
 
 with test_tabs
@@ -28,4 +35,44 @@ test "the falling copies of a very large flake keep their tips" {
   tab = open_with_flake("star-1-3559_needle-11-961")
   expect edge_count(tab) == 312
   expect_whole_copies(tab)
+}
+
+// Few flakes are very large by chance, so each shot here is the furthest-reaching of forty.
+fn sprawling_game(seed: Int) -> Game {
+  var dice = random.new(seed), game = Game.replay(6, [Shot { aim: 0, bounces: 1, frost: :star }])
+  while game.shots_left() > 0 {
+    tries = List.filled_by(40, _ => Shot {
+      aim: dice.below(3600),
+      bounces: 12,
+      frost: Frost.all[dice.below(3)],
+    })
+
+    best = tries.max_by(shot => paths.reach(fly(game.flake(), shot).flake)) else break
+    expect game.shoot(best)
+  }
+
+  game
+}
+
+test "each falling copy shows the whole flake, from the largest down to the hexagon" {
+  set_time_limit(120s)
+  game = sprawling_game(each(1, 2, 4))
+  expect paths.reach(game.flake()) > 200.0
+  tab = open_with_flake(recipe.write(game.shots()))
+  for _ in game.flights {
+    expect_whole_copies(tab)
+    tab.click("Undo")
+  }
+
+  expect_whole_copies(tab)
+}
+
+// These are the only other copies that have a box of a fixed size.
+test "each level's picture shows its whole target" {
+  tab = open_tab("/")
+  tab.click("Targets")
+  for i, level in Level.all {
+    shown = shown_corners(tab, ".levels button:nth-child({i + 1}) svg")
+    expect shown.size == level.target().flake().outline.edges.size
+  }
 }
