@@ -1,6 +1,8 @@
 // What Start over sweeps away in free play is kept until Undo brings it back.
 import test_tabs { BrowserTab, css, open_tab }
-import ./helpers { edge_count, open_with_flake, take_shot }
+import ./helpers { drawn, edge_count, open_with_flake, take_shot }
+import ./rules/bud { Frost }
+import ./rules/recipe
 import ./rules/shot { Shot }
 
 with test_tabs
@@ -69,4 +71,34 @@ test "storage that fills up during Start over or Undo doesn't lose the flake" {
   tab.reload()
   if edge_count(tab) == 6 { tab.press("ctrl+z") }
   expect figures(tab) == ["1", "60"]
+}
+
+test "a flake of 99 shots comes back whole, and can then be sent as a dare" {
+  set_time_limit(120s)
+  tab = open_with_flake(recipe.write(List.filled_by(99, i => Shot {
+    aim: 337 * i % 3600,
+    bounces: 12,
+    frost: Frost.all[i % 3],
+  })))
+
+  outline = drawn(tab, ".outline")
+  tab.click("Start over")
+  tab.reload()
+  tab.click("Undo")
+  expect drawn(tab, ".outline") == outline and figures(tab)[0] == "99"
+  tab.click("Dare a friend")
+  friend = open_tab("/?{(tab.copied() else "").cut('?').1 else ""}", browser: "friend")
+  expect drawn(friend, ".target") == outline
+}
+
+test "in a target, Undo brings back a swept-away attempt, but a reload drops it" {
+  tab = open_tab("/?dare=needle-1-0_star-4-75")
+  sweep_away(tab, stars)
+  tab.click("Undo")
+  expect edge_count(tab) == 60
+  tab.click("Start over")
+  tab.reload()
+  expect edge_count(tab) == 6 and tab.is_disabled("Undo")
+  tab.click("Free play")
+  expect tab.is_disabled("Undo")
 }
