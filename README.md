@@ -8,7 +8,8 @@ shot you choose how many times it bounces, and a frost: Plate, Star or Needle, f
 
 - **Free play** keeps your flake in the browser, for up to 99 shots. Print it as a pattern to fold
   and cut, download it as SVG, or copy a link that dares a friend to match it.
-- **Targets** has twelve outlines to match in one to four shots, with hints and stars.
+- **Targets** has twelve outlines to match in one to four shots, with hints and stars. An attempt at
+  a target or a dare isn't saved. Attempts are short, and can be played again.
 
 It's written in Stet, whose pages are experimental. This one has only been tried in Chromium.
 
@@ -16,12 +17,6 @@ It's written in Stet, whose pages are experimental. This one has only been tried
     stet test           # runs the tests, some of them in Chromium
     stet prove          # proves the claims
     stet release        # writes the site to site/dist, to be served at the top of a site
-
-## Questions for the owner
-
-1. **Should an attempt at a target or a dare be saved?** A reload, another level or Free play drops
-   it without asking, though a dare can be 99 shots long. The last two also take the dare out of
-   the address, so the player needs the friend's link again.
 
 ## How the brief was read
 
@@ -31,12 +26,14 @@ It's written in Stet, whose pages are experimental. This one has only been tried
   three times as tall. It's the taller ones that make long arms, and that can run into each other.
 - An edge is too small if it's under a fortieth of the hexagon's side.
 - Two edges that aren't neighbors count as touching if they come within a hundred-thousandth of the
-  hexagon's side. A growth that would bring that about is refused as crossing. Wider gaps are allowed.
+  hexagon's side. A growth that would bring that about is refused as crossing. Wider gaps are
+  allowed.
 - Every shot starts from the center. The speck bounces off an edge as it was before it popped, and
   still bounces if the growth is refused.
 - Start over doesn't ask first. In free play, the flake that it sweeps away is kept in the browser
   with its shots, and Undo on an empty table brings it back, in any tab. It waits through reloads,
-  targets, dares and later shots. **Just one is kept,** so the next Start over in free play replaces it.
+  targets, dares and later shots. **Just one is kept,** so the next Start over in free play
+  replaces it.
 - A dare's link has its recipe's length in front, as in `/?dare=9.star-2-30`. If it's cut short, it
   opens the player's own table and says that it's damaged. A link in the first form, such as
   `/?dare=star-2-30`, still opens, but there a cut can go unnoticed.
@@ -104,6 +101,8 @@ different.
   one exception: that a spot which the floats propose is on the grid is checked at run time.
 - "Inside" means on no edge, and with an odd number of edges to the right. The claims share the test
   for "to the right" with the code, and it's only tested.
+- Gaps are measured on the grid, and not between true thirds. That rounding never turns a true touch
+  into a gap that's allowed isn't proved. In some 17,000 games it left at most a fifth of that.
 - They don't see into the browser's storage. That each of those three functions writes its own slot,
   that the merged stars are what's saved, and that nothing is lost by saving over what's unheard or
   unreadable, is only tested. A browser has no lock on its storage, so two tabs that save within a
@@ -127,7 +126,7 @@ different.
 - The heights of the three frosts, that "too small" begins at a fortieth, and that each level can be
   matched, even 0.4° off the aim.
 - That a flake, the swept-away one and the stars do get saved, that shots read back as they were
-  written, and what the page draws and says.
+  written, and what the page draws and says, such as that each falling copy shows the whole flake.
 
 ## Stet's parts
 

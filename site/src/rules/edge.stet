@@ -1,4 +1,4 @@
-// Straight pieces of an outline, and exact tests of whether two of them meet.
+// Straight pieces of an outline, and exact tests of whether two of them meet or touch.
 import ./point { Point, side }
 
 part proofs/edge
@@ -31,7 +31,8 @@ pub fn are_apart(a: Edge, b: Edge) -> Bool {
   comes_before(a, b, 0) or comes_before(b, a, 0) or a.passes_by(b) or b.passes_by(a)
 }
 
-// Whether both can be in one outline. They may only meet where one ends and the other begins.
+// Whether both can be in one outline. They may only meet where one ends and the other begins, and
+// if they aren't neighbors like that, they mustn't come close enough to count as touching.
 pub fn are_clear(a: Edge, b: Edge) -> Bool {
   if a.to == b.from { return not doubles_back(a, b) }
   if b.to == a.from { return not doubles_back(b, a) }
