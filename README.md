@@ -9,7 +9,8 @@ shot you choose how many times it bounces, and a frost: Plate, Star or Needle, f
 - **Free play** keeps your flake in the browser, for up to 99 shots. Print it as a pattern to fold
   and cut, download it as SVG, or copy a link that dares a friend to match it.
 - **Targets** has twelve outlines to match in one to four shots, with hints and stars. An attempt at
-  a target or a dare isn't saved. Attempts are short, and can be played again.
+  a target or a dare isn't saved. Attempts are short, and can be played again. One that has just been
+  matched exactly offers a cutting pattern too.
 
 It's written in Stet, whose pages are experimental. This one has only been tried in Chromium.
 
@@ -42,6 +43,40 @@ It's written in Stet, whose pages are experimental. This one has only been tried
 - A saved flake or stars that can't be read count as none. Before the next save they're copied to
   `flake.unread` or `stars.unread` in the browser's storage, which the page doesn't show. The flake
   and the swept-away one are a single save, so they're read or set aside together.
+
+## Cutting patterns
+
+Two choices apply to both previews, to printing and to both downloads. The browser remembers them,
+and if they can't be read, both are as at first.
+
+- **Size** is from a furthest tip to the opposite one, in whole centimeters from 6 to 40. At first
+  it's 16.
+- **Tool** sets a limit: none for Every point, 1 mm for Knife or machine, 2 mm for Scissors and 4 mm
+  for Child's scissors. At first it's Scissors.
+
+**Which points are kept.** Scale the whole flake to the size. Start from its hexagon, and take its
+points in the order that they grew, counted as a score counts them. Keep a point, with all its
+images, if both of these hold:
+
+- The edge that it grew on is in the pattern so far.
+- With it added, any two edges that aren't neighbors are at least the limit apart, whether across
+  paper or across a gap.
+
+Otherwise leave it out, and go on to the next. A point that clears the limit by less than 0.01 mm
+may be left out too. Last, if the furthest tips were left out, enlarge what remains to the size. For
+a matched target or dare, the order is the one in which the player grew the points.
+
+The dialog says how many points are kept and how narrow the narrowest place is. The outline's
+preview shows the left-out points in pink, and they're never printed or downloaded. If there are
+any, a button offers the smallest size that keeps them all with this tool, or the dialog says that
+none does.
+
+Up to 16 cm, the folding sheet is a disc that reaches 4 mm beyond the tips. Above that, it's one
+wedge of such a disc, at true size, to lay on paper that you've cut and folded yourself. Either is
+one page on A4 and on US Letter, names its size and tool, and has a 5 cm bar to check the printer by.
+The outline's download is one closed path and nothing else.
+
+Making a pattern never changes the flake on the table, a saved flake, a link or a star.
 
 ## The rules, and how they're kept
 
