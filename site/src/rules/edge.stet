@@ -4,12 +4,16 @@ import ./point { Point, side }
 part proofs/edge
 part proofs/touch
 
-// Rounding to the grid can leave a gap of a step or two where true thirds would touch. So edges
-// that aren't neighbors count as touching if they come within one part in this many of the side.
-const touching_parts = 100_000
+// A distance between two edges, in hundred-thousandths of the hexagon's side.
+pub type Gap = Int where 1 <= it < side_parts
+pub const side_parts = 100_000
 
-// That's 10.6 steps, which spans at most this many along one of the grid's slanted axes.
-const touching_span = 12
+// Each of those parts is 10.6 steps, which spans under this many along one of the slanted axes.
+const part_span = 13
+
+// Rounding to the grid can leave a gap of a step or two where true thirds would touch. So edges
+// that aren't neighbors count as touching if they come this close.
+const touching = 1
 
 // An outline runs counterclockwise, so the ice is on the left of each edge.
 pub data Edge { from: Point, to: Point }
@@ -36,29 +40,41 @@ pub fn are_apart(a: Edge, b: Edge) -> Bool {
 pub fn are_clear(a: Edge, b: Edge) -> Bool {
   if a.to == b.from { return not doubles_back(a, b) }
   if b.to == a.from { return not doubles_back(b, a) }
-  if comes_before(a, b, touching_span) or comes_before(b, a, touching_span) { return true }
-
-  // Two edges that are apart come closest at an end of one of them.
-  are_apart(a, b) and not an_end_touches(a, b) and not an_end_touches(b, a)
+  not come_within(a, b, touching)
 }
 
+pub fn are_neighbors(a: Edge, b: Edge) -> Bool { a.to == b.from or b.to == a.from }
+
+// Whether some spot on one is at most `gap` from some spot on the other.
+pub fn come_within(a: Edge, b: Edge, gap: Gap) -> Bool {
+  span = part_span * gap - 1
+  if comes_before(a, b, span) or comes_before(b, a, span) { return false }
+
+  // Two edges that are apart come closest at an end of one of them.
+  not are_apart(a, b) or an_end_is_within(a, b, gap) or an_end_is_within(b, a, gap)
+}
+
+type Span = Int where 0 <= it < part_span * side_parts
+
 // Whether, along one of the axes, all of `a` comes more than `steps` before all of `b`.
-fn comes_before(a: Edge, b: Edge, steps: u8) -> Bool {
+fn comes_before(a: Edge, b: Edge, steps: Span) -> Bool {
   max(a.from.x, a.to.x) + steps < min(b.from.x, b.to.x)
     or max(a.from.y, a.to.y) + steps < min(b.from.y, b.to.y)
 }
 
-// Whether an end of `a` touches `b`.
-fn an_end_touches(a: Edge, b: Edge) -> Bool { b.touches(a.from) or b.touches(a.to) }
+// Whether an end of `a` is within `gap` of `b`.
+fn an_end_is_within(a: Edge, b: Edge, gap: Gap) -> Bool {
+  b.is_within(a.from, gap) or b.is_within(a.to, gap)
+}
 
-fn Edge.touches(self, point: Point) -> Bool {
+fn Edge.is_within(self, point: Point, gap: Gap) -> Bool {
   progress = @progress(point)
-  if progress <= 0 { return is_touching(@from.squared_distance(point), 1) }
-  if progress >= 2 * @squared_length() { return is_touching(@to.squared_distance(point), 1) }
+  if progress <= 0 { return is_at_most(@from.squared_distance(point), 1, gap) }
+  if progress >= 2 * @squared_length() { return is_at_most(@to.squared_distance(point), 1, gap) }
 
   // On this grid, the distance to the edge's line is √3 / 2 of the leftness over the length.
   leftness = i128(@leftness(point))
-  is_touching(3 * leftness * leftness, 4 * @squared_length())
+  is_at_most(3 * leftness * leftness, 4 * @squared_length(), gap)
 }
 
 // This is zero for a point that's level with the edge's start, and twice the squared length for one
@@ -67,9 +83,9 @@ fn Edge.progress(self, point: Point) -> Int {
   @squared_length() + @from.squared_distance(point) - @to.squared_distance(point)
 }
 
-// Whether a gap counts as touching, given its square as a fraction.
-fn is_touching(numerator: i128, denominator: Int) -> Bool {
-  numerator <= i128(denominator) * (side * side) / (touching_parts * touching_parts)
+// Whether a distance is at most `gap`, given its square as a fraction.
+fn is_at_most(numerator: i128, denominator: Int, gap: Gap) -> Bool {
+  numerator <= i128(denominator) * (gap * gap) * (side * side) / (side_parts * side_parts)
 }
 
 // Whether all of `other` is on one side of this edge's line.
@@ -120,30 +136,23 @@ pub proof fn clear_edges_meet_only_at_a_corner(a: Edge, b: Edge, s: Int, t: Int,
   }
 }
 
-// Whether those same two points are within a hundred-thousandth of the hexagon's side.
-spec fn touch_at(a: Edge, b: Edge, s: Int, t: Int, whole: Int) -> Bool {
+// Whether those same two points are within `gap` hundred-thousandths of the hexagon's side.
+spec fn touch_at(a: Edge, b: Edge, s: Int, t: Int, whole: Int, gap: Int) -> Bool {
   x = (whole - s) * a.from.x + s * a.to.x - (whole - t) * b.from.x - t * b.to.x
   y = (whole - s) * a.from.y + s * a.to.y - (whole - t) * b.from.y - t * b.to.y
-  is_tiny(x, y, whole)
+  is_tiny(x, y, whole * gap)
 }
 
-spec fn is_tiny(x: Int, y: Int, whole: Int) -> Bool {
-  100_000 * 100_000 * (x * x + x * y + y * y) <= side * side * whole * whole
+spec fn is_tiny(x: Int, y: Int, parts: Int) -> Bool {
+  100_000 * 100_000 * (x * x + x * y + y * y) <= side * side * parts * parts
 }
-
-spec fn are_neighbors(a: Edge, b: Edge) -> Bool { a.to == b.from or b.to == a.from }
 
 // Edges that are called clear, and aren't neighbors, are nowhere close enough to look joined.
 pub proof fn clear_edges_never_touch(a: Edge, b: Edge, s: Int, t: Int, whole: Int) {
   require whole > 0, 0 <= s <= whole, 0 <= t <= whole
-  claim if are_clear(a, b) and not are_neighbors(a, b) { not touch_at(a, b, s, t, whole) }
+  claim if are_clear(a, b) and not are_neighbors(a, b) { not touch_at(a, b, s, t, whole, 1) }
 
-  // A touch anywhere gets past the quick test, and shows at one of the four ends.
-  if touch_at(a, b, s, t, whole) {
-    at = Shares { s, t, whole }
-    a_touch_spans_few_steps(a, b, at)
-    if are_apart(a, b) { a_touch_slides_to_an_end(a, b, at) }
-  }
+  if touch_at(a, b, s, t, whole, 1) { every_touch_is_found(a, b, Shares { s, t, whole }, 1) }
 }
 
 spec data Shares { s: Int, t: Int, whole: Int }
@@ -158,16 +167,16 @@ spec fn is_crossing(a: Edge, b: Edge, at: Shares) -> Bool {
   is_meeting(a, b, at) and not is_joint
 }
 
-spec fn is_touch(a: Edge, b: Edge, at: Shares) -> Bool {
+spec fn is_touch(a: Edge, b: Edge, at: Shares, gap: Int) -> Bool {
   Shares { s, t, whole } = at
-  whole > 0 and 0 <= s <= whole and 0 <= t <= whole and touch_at(a, b, s, t, whole)
+  whole > 0 and 0 <= s <= whole and 0 <= t <= whole and touch_at(a, b, s, t, whole, gap)
 }
 
 // Nor are the two tests too strict, which would refuse a growth or a move for no reason.
 pub proof fn only_edges_that_meet_or_touch_are_refused(a: Edge, b: Edge) {
   claim are_apart(a, b) or any at: Shares { is_meeting(a, b, at) }
   claim are_clear(a, b) or any at: Shares {
-    is_crossing(a, b, at) or (is_touch(a, b, at) and not are_neighbors(a, b))
+    is_crossing(a, b, at) or (is_touch(a, b, at, 1) and not are_neighbors(a, b))
   }
 
   if not are_apart(a, b) {
@@ -182,10 +191,12 @@ pub proof fn only_edges_that_meet_or_touch_are_refused(a: Edge, b: Edge) {
       prove is_crossing(a, b, swapped(overlap(b, a))) by { the_overlap_is_real(b, a) }
     } else if not are_apart(a, b) {
       prove is_crossing(a, b, meeting(a, b))
-    } else if an_end_touches(a, b) {
-      prove is_touch(a, b, touching_end(a, b)) by { the_touching_end_is_real(a, b) }
+    } else if an_end_is_within(a, b, 1) {
+      prove is_touch(a, b, touching_end(a, b, 1), 1) by { the_touching_end_is_real(a, b, 1) }
     } else {
-      prove is_touch(a, b, swapped(touching_end(b, a))) by { the_touching_end_is_real(b, a) }
+      prove is_touch(a, b, swapped(touching_end(b, a, 1)), 1) by {
+        the_touching_end_is_real(b, a, 1)
+      }
     }
   }
 }

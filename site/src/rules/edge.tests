@@ -37,10 +37,24 @@ test "edges that aren't neighbors touch within a hundred-thousandth of the side,
   expect are_clear(slope, between(338, 25, 500, 900))
 }
 
+// A hundredth of the side is 10,628.82 steps, or 12,273.1 rows.
+test "a wider gap is measured just as exactly" {
+  floor = between(-90_000, 0, 90_000, 0)
+  expect come_within(floor, between(0, 12_273, 0, 90_000), 1000)
+  expect not come_within(floor, between(0, 12_274, 0, 90_000), 1000)
+  expect come_within(floor, between(100_628, 0, 200_000, 0), 1000)
+  expect not come_within(floor, between(100_629, 0, 200_000, 0), 1000)
+
+  // Edges that cross have no gap at all, however far off their ends are.
+  expect come_within(floor, between(0, -90_000, 0, 90_000), 1000)
+}
+
 test "the longest edges on the grid are measured without overflow" {
   across = between(-16_000_000, 16_000_000, 16_000_000, -16_000_000)
   expect are_clear(across, between(13, 0, 16_000_000, 0))
   expect not are_clear(across, between(12, 0, 16_000_000, 0))
+  expect come_within(across, between(1_227_000, 0, 16_000_000, 0), 99_999)
+  expect not come_within(across, between(1_228_000, 0, 16_000_000, 0), 99_999)
 }
 
 type Small = Int where 0 <= it <= 3

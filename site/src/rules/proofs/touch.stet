@@ -1,4 +1,5 @@
-// Why it's enough to measure from the ends of two edges, and why that measure is exact.
+// Why it's enough to measure from the ends of two edges, and why that measure is exact. Here two
+// spots "touch" if they're within a given gap.
 part of edge
 
 spec fn squared(x: Int, y: Int) -> Int { x * x + x * y + y * y }
@@ -7,7 +8,7 @@ spec fn squared(x: Int, y: Int) -> Int { x * x + x * y + y * y }
 spec fn dot(ux: Int, uy: Int, x: Int, y: Int) -> Int { 2 * ux * x + ux * y + uy * x + 2 * uy * y }
 
 // The way from the spot on `b` to the one on `a`, times `whole`.
-spec fn gap(a: Edge, b: Edge, at: Shares) -> (Int, Int) {
+spec fn way(a: Edge, b: Edge, at: Shares) -> (Int, Int) {
   Shares { s, t, whole } = at
   (
     (whole - s) * a.from.x + s * a.to.x - (whole - t) * b.from.x - t * b.to.x,
@@ -29,41 +30,50 @@ proof fn tiny_gaps_span_few_steps(x: Int, y: Int, whole: Int) {
   lengths_multiply(0, 1, x, y)
 }
 
-proof fn a_touch_spans_few_steps(a: Edge, b: Edge, at: Shares) {
-  require is_touch(a, b, at)
-  claim not comes_before(a, b, touching_span) and not comes_before(b, a, touching_span)
+proof fn a_touch_spans_few_steps(a: Edge, b: Edge, at: Shares, gap: Gap) {
+  require is_touch(a, b, at, gap)
+  claim not comes_before(a, b, 13 * gap - 1) and not comes_before(b, a, 13 * gap - 1)
 
   Shares { s, t, whole } = at
-  (x, y) = gap(a, b, at)
-  tiny_gaps_span_few_steps(x, y, whole)
-  blends_keep_their_gap(a.from.x, a.to.x, b.from.x, b.to.x, s, t, whole)
-  blends_keep_their_gap(a.from.y, a.to.y, b.from.y, b.to.y, s, t, whole)
-  blends_keep_their_gap(b.from.x, b.to.x, a.from.x, a.to.x, t, s, whole)
-  blends_keep_their_gap(b.from.y, b.to.y, a.from.y, a.to.y, t, s, whole)
+  (x, y) = way(a, b, at)
+  tiny_gaps_span_few_steps(x, y, whole * gap)
+  blends_keep_their_gap(a.from.x, a.to.x, b.from.x, b.to.x, s, t, whole, gap)
+  blends_keep_their_gap(a.from.y, a.to.y, b.from.y, b.to.y, s, t, whole, gap)
+  blends_keep_their_gap(b.from.x, b.to.x, a.from.x, a.to.x, t, s, whole, gap)
+  blends_keep_their_gap(b.from.y, b.to.y, a.from.y, a.to.y, t, s, whole, gap)
 }
 
-proof fn blends_keep_their_gap(a: Int, b: Int, c: Int, d: Int, s: Int, t: Int, whole: Int) {
+proof fn blends_keep_their_gap(
+  a: Int,
+  b: Int,
+  c: Int,
+  d: Int,
+  s: Int,
+  t: Int,
+  whole: Int,
+  gap: Gap,
+) {
   require whole > 0, 0 <= s <= whole, 0 <= t <= whole
-  claim if max(a, b) + 13 <= min(c, d) {
-    (whole - s) * a + s * b + 13 * whole <= (whole - t) * c + t * d
+  claim if max(a, b) + 13 * gap <= min(c, d) {
+    (whole - s) * a + s * b + 13 * whole * gap <= (whole - t) * c + t * d
   }
 }
 
 // Whether the point touches the spot that's `t / whole` of the way along the edge.
-spec fn touches_at(edge: Edge, point: Point, t: Int, whole: Int) -> Bool {
+spec fn touches_at(edge: Edge, point: Point, t: Int, whole: Int, gap: Gap) -> Bool {
   Edge { from, to } = edge
   is_tiny(
     whole * (point.x - from.x) - t * (to.x - from.x),
     whole * (point.y - from.y) - t * (to.y - from.y),
-    whole,
+    whole * gap,
   )
 }
 
 // If (x, y) is behind the start of (ux, uy), no spot along that is nearer than the start.
-proof fn the_start_is_nearest(ux: Int, uy: Int, x: Int, y: Int, t: Int, whole: Int) {
+proof fn the_start_is_nearest(ux: Int, uy: Int, x: Int, y: Int, t: Int, whole: Int, gap: Gap) {
   require whole > 0, t >= 0, dot(ux, uy, x, y) <= 0
-  require is_tiny(whole * x - t * ux, whole * y - t * uy, whole)
-  claim is_tiny(x, y, 1)
+  require is_tiny(whole * x - t * ux, whole * y - t * uy, whole * gap)
+  claim is_tiny(x, y, gap)
 
   prove squared(whole * x - t * ux, whole * y - t * uy)
     == whole * whole * squared(x, y) - whole * t * dot(ux, uy, x, y) + squared(t * ux, t * uy)
@@ -76,33 +86,33 @@ proof fn products_keep_order(a: Int, b: Int, factor: Int) {
 }
 
 // No spot on a line is nearer to (x, y) than the one that's level with it.
-proof fn the_foot_is_nearest(ux: Int, uy: Int, x: Int, y: Int, t: Int, whole: Int) {
-  require whole > 0, is_tiny(whole * x - t * ux, whole * y - t * uy, whole)
+proof fn the_foot_is_nearest(ux: Int, uy: Int, x: Int, y: Int, t: Int, whole: Int, gap: Gap) {
+  require whole > 0, is_tiny(whole * x - t * ux, whole * y - t * uy, whole * gap)
 
   spec cross = ux * y - uy * x
-  claim 100_000 * 100_000 * 3 * cross * cross <= side * side * 4 * squared(ux, uy)
+  claim 100_000 * 100_000 * 3 * cross * cross <= side * side * gap * gap * 4 * squared(ux, uy)
 
   (gap_x, gap_y) = (whole * x - t * ux, whole * y - t * uy)
   lengths_multiply(ux, uy, gap_x, gap_y)
   products_keep_order(
     100_000 * 100_000 * squared(gap_x, gap_y),
-    side * side * whole * whole,
+    side * side * whole * gap * whole * gap,
     4 * squared(ux, uy),
   )
 }
 
-proof fn every_touch_of_a_point_is_found(edge: Edge, point: Point, t: Int, whole: Int) {
-  require whole > 0, 0 <= t <= whole, touches_at(edge, point, t, whole)
-  claim edge.touches(point)
+proof fn every_touch_of_a_point_is_found(edge: Edge, point: Point, t: Int, whole: Int, gap: Gap) {
+  require whole > 0, 0 <= t <= whole, touches_at(edge, point, t, whole, gap)
+  claim edge.is_within(point, gap)
 
   (ux, uy) = (edge.to.x - edge.from.x, edge.to.y - edge.from.y)
   (x, y) = (point.x - edge.from.x, point.y - edge.from.y)
   if edge.progress(point) <= 0 {
-    the_start_is_nearest(ux, uy, x, y, t, whole)
+    the_start_is_nearest(ux, uy, x, y, t, whole, gap)
   } else if edge.progress(point) >= 2 * edge.squared_length() {
-    the_start_is_nearest(-ux, -uy, x - ux, y - uy, whole - t, whole)
+    the_start_is_nearest(-ux, -uy, x - ux, y - uy, whole - t, whole, gap)
   } else {
-    the_foot_is_nearest(ux, uy, x, y, t, whole)
+    the_foot_is_nearest(ux, uy, x, y, t, whole, gap)
   }
 }
 
@@ -112,57 +122,59 @@ spec fn nearest(edge: Edge, point: Point) -> (Int, Int) {
   if progress <= 0 { (0, 1) } else if progress >= whole { (1, 1) } else { (progress, whole) }
 }
 
-proof fn the_foot_is_that_near(ux: Int, uy: Int, x: Int, y: Int) {
+proof fn the_foot_is_that_near(ux: Int, uy: Int, x: Int, y: Int, gap: Gap) {
   spec (cross, t, whole) = (ux * y - uy * x, dot(ux, uy, x, y), 2 * squared(ux, uy))
 
-  require 100_000 * 100_000 * 3 * cross * cross <= side * side * 4 * squared(ux, uy)
+  require 100_000 * 100_000 * 3 * cross * cross <= side * side * gap * gap * 4 * squared(ux, uy)
 
-  claim is_tiny(whole * x - t * ux, whole * y - t * uy, whole)
+  claim is_tiny(whole * x - t * ux, whole * y - t * uy, whole * gap)
 
   prove squared(whole * x - t * ux, whole * y - t * uy) == squared(ux, uy) * 3 * cross * cross
   products_keep_order(
     100_000 * 100_000 * 3 * cross * cross,
-    side * side * 4 * squared(ux, uy),
+    side * side * gap * gap * 4 * squared(ux, uy),
     squared(ux, uy),
   )
 }
 
-proof fn the_nearest_spot_touches(edge: Edge, point: Point) {
-  require edge.touches(point)
+proof fn the_nearest_spot_touches(edge: Edge, point: Point, gap: Gap) {
+  require edge.is_within(point, gap)
 
   spec (t, whole) = (nearest(edge, point).0, nearest(edge, point).1)
-  claim whole > 0 and 0 <= t <= whole and touches_at(edge, point, t, whole)
+  claim whole > 0 and 0 <= t <= whole and touches_at(edge, point, t, whole, gap)
 
   (ux, uy) = (edge.to.x - edge.from.x, edge.to.y - edge.from.y)
   (x, y) = (point.x - edge.from.x, point.y - edge.from.y)
   prove edge.progress(point) == dot(ux, uy, x, y)
-  if 0 < edge.progress(point) < 2 * edge.squared_length() { the_foot_is_that_near(ux, uy, x, y) }
+  if 0 < edge.progress(point) < 2 * edge.squared_length() {
+    the_foot_is_that_near(ux, uy, x, y, gap)
+  }
 }
 
 // Where an end of `a` touches `b`.
-spec fn touching_end(a: Edge, b: Edge) -> Shares {
-  (t, whole) = nearest(b, if b.touches(a.from) { a.from } else { a.to })
-  Shares { s: if b.touches(a.from) { 0 } else { whole }, t, whole }
+spec fn touching_end(a: Edge, b: Edge, gap: Gap) -> Shares {
+  (t, whole) = nearest(b, if b.is_within(a.from, gap) { a.from } else { a.to })
+  Shares { s: if b.is_within(a.from, gap) { 0 } else { whole }, t, whole }
 }
 
-proof fn a_touch_at_an_end_is_of_a_point(a: Edge, b: Edge, t: Int, whole: Int) {
-  claim touch_at(a, b, 0, t, whole) == touches_at(b, a.from, t, whole)
-  claim touch_at(a, b, whole, t, whole) == touches_at(b, a.to, t, whole)
+proof fn a_touch_at_an_end_is_of_a_point(a: Edge, b: Edge, t: Int, whole: Int, gap: Gap) {
+  claim touch_at(a, b, 0, t, whole, gap) == touches_at(b, a.from, t, whole, gap)
+  claim touch_at(a, b, whole, t, whole, gap) == touches_at(b, a.to, t, whole, gap)
 }
 
-proof fn touching_is_mutual(a: Edge, b: Edge, at: Shares) {
-  claim touch_at(a, b, at.s, at.t, at.whole) == touch_at(b, a, at.t, at.s, at.whole)
+proof fn touching_is_mutual(a: Edge, b: Edge, at: Shares, gap: Gap) {
+  claim touch_at(a, b, at.s, at.t, at.whole, gap) == touch_at(b, a, at.t, at.s, at.whole, gap)
 }
 
-proof fn the_touching_end_is_real(a: Edge, b: Edge) {
-  require an_end_touches(a, b)
+proof fn the_touching_end_is_real(a: Edge, b: Edge, gap: Gap) {
+  require an_end_is_within(a, b, gap)
 
-  spec at = touching_end(a, b)
-  claim is_touch(a, b, at) and is_touch(b, a, swapped(at))
+  spec at = touching_end(a, b, gap)
+  claim is_touch(a, b, at, gap) and is_touch(b, a, swapped(at), gap)
 
-  the_nearest_spot_touches(b, if b.touches(a.from) { a.from } else { a.to })
-  a_touch_at_an_end_is_of_a_point(a, b, at.t, at.whole)
-  touching_is_mutual(a, b, at)
+  the_nearest_spot_touches(b, if b.is_within(a.from, gap) { a.from } else { a.to }, gap)
+  a_touch_at_an_end_is_of_a_point(a, b, at.t, at.whole, gap)
+  touching_is_mutual(a, b, at, gap)
 }
 
 proof fn tiny_gaps_add_up(ux: Int, uy: Int, first: Int, x: Int, y: Int, second: Int) {
@@ -197,19 +209,34 @@ spec fn blend(at: Shares, stay: Int, goal: Shares, go: Int) -> Shares {
 }
 
 // Whether the edges' lines touch there, which may be beyond the ends of the edges.
-spec fn lines_touch(a: Edge, b: Edge, at: Shares) -> Bool {
-  at.whole >= 0 and touch_at(a, b, at.s, at.t, at.whole)
+spec fn lines_touch(a: Edge, b: Edge, at: Shares, gap: Gap) -> Bool {
+  at.whole >= 0 and touch_at(a, b, at.s, at.t, at.whole, gap)
 }
 
-proof fn lines_touch_all_the_way(a: Edge, b: Edge, at: Shares, stay: Int, goal: Shares, go: Int) {
-  require stay >= 0, go >= 0, lines_touch(a, b, at), lines_touch(a, b, goal)
-  claim lines_touch(a, b, blend(at, stay, goal, go))
+proof fn lines_touch_all_the_way(
+  a: Edge,
+  b: Edge,
+  at: Shares,
+  stay: Int,
+  goal: Shares,
+  go: Int,
+  gap: Gap,
+) {
+  require stay >= 0, go >= 0, lines_touch(a, b, at, gap), lines_touch(a, b, goal, gap)
+  claim lines_touch(a, b, blend(at, stay, goal, go), gap)
 
-  ((ux, uy), (x, y)) = (gap(a, b, at), gap(a, b, goal))
-  prove gap(a, b, blend(at, stay, goal, go)) == (stay * ux + go * x, stay * uy + go * y)
-  tiny_gaps_scale(ux, uy, at.whole, stay)
-  tiny_gaps_scale(x, y, goal.whole, go)
-  tiny_gaps_add_up(stay * ux, stay * uy, stay * at.whole, go * x, go * y, go * goal.whole)
+  ((ux, uy), (x, y)) = (way(a, b, at), way(a, b, goal))
+  prove way(a, b, blend(at, stay, goal, go)) == (stay * ux + go * x, stay * uy + go * y)
+  tiny_gaps_scale(ux, uy, at.whole * gap, stay)
+  tiny_gaps_scale(x, y, goal.whole * gap, go)
+  tiny_gaps_add_up(
+    stay * ux,
+    stay * uy,
+    stay * at.whole * gap,
+    go * x,
+    go * y,
+    go * goal.whole * gap,
+  )
 }
 
 // Where the way from `at` to `goal` passes an end of the first edge.
@@ -227,23 +254,29 @@ proof fn sliding_reaches_an_end(at: Shares, goal: Shares) {
   claim if 0 <= goal.t <= goal.whole { 0 <= end.t <= end.whole }
 }
 
-proof fn sliding_keeps_the_touch(a: Edge, b: Edge, at: Shares, goal: Shares) {
-  require is_touch(a, b, at), lines_touch(a, b, goal), not (0 <= goal.s <= goal.whole)
+proof fn sliding_keeps_the_touch(a: Edge, b: Edge, at: Shares, goal: Shares, gap: Gap) {
+  require is_touch(a, b, at, gap), lines_touch(a, b, goal, gap), not (0 <= goal.s <= goal.whole)
 
   spec end = slid(at, goal)
-  claim lines_touch(a, b, end) and 0 <= end.s <= end.whole
-  claim if 0 <= goal.t <= goal.whole or 0 <= end.t <= end.whole { an_end_touches(a, b) }
+  claim lines_touch(a, b, end, gap) and 0 <= end.s <= end.whole
+  claim if 0 <= goal.t <= goal.whole or 0 <= end.t <= end.whole { an_end_is_within(a, b, gap) }
 
   sliding_reaches_an_end(at, goal)
   if goal.s < 0 {
-    lines_touch_all_the_way(a, b, at, -goal.s, goal, at.s)
+    lines_touch_all_the_way(a, b, at, -goal.s, goal, at.s, gap)
   } else {
-    lines_touch_all_the_way(a, b, at, goal.s - goal.whole, goal, at.whole - at.s)
+    lines_touch_all_the_way(a, b, at, goal.s - goal.whole, goal, at.whole - at.s, gap)
   }
 
-  a_touch_at_an_end_is_of_a_point(a, b, end.t, end.whole)
+  a_touch_at_an_end_is_of_a_point(a, b, end.t, end.whole, gap)
   if 0 <= end.t <= end.whole {
-    every_touch_of_a_point_is_found(b, if end.s == 0 { a.from } else { a.to }, end.t, end.whole)
+    every_touch_of_a_point_is_found(
+      b,
+      if end.s == 0 { a.from } else { a.to },
+      end.t,
+      end.whole,
+      gap,
+    )
   }
 }
 
@@ -270,29 +303,38 @@ proof fn the_gap_vanishes(a: Edge, b: Edge) {
   claim at.whole > 0 or (at.whole == 0 and (at.s != 0 or at.t != 0))
 }
 
-proof fn meeting_is_touching(a: Edge, b: Edge, at: Shares) {
+proof fn meeting_is_touching(a: Edge, b: Edge, at: Shares, gap: Gap) {
   require meet_at(a, b, at.s, at.t, at.whole)
-  claim touch_at(a, b, at.s, at.t, at.whole)
+  claim touch_at(a, b, at.s, at.t, at.whole, gap)
 }
 
 // The lines of two edges that are apart meet beyond an end, and the gap never widens on the way.
-proof fn a_touch_slides_to_an_end(a: Edge, b: Edge, at: Shares) {
-  require are_apart(a, b), is_touch(a, b, at)
-  claim an_end_touches(a, b) or an_end_touches(b, a)
+proof fn a_touch_slides_to_an_end(a: Edge, b: Edge, at: Shares, gap: Gap) {
+  require are_apart(a, b), is_touch(a, b, at, gap)
+  claim an_end_is_within(a, b, gap) or an_end_is_within(b, a, gap)
 
   goal = vanishing_point(a, b)
   the_gap_vanishes(a, b)
-  meeting_is_touching(a, b, goal)
+  meeting_is_touching(a, b, goal, gap)
   if goal.whole > 0 and 0 <= goal.s <= goal.whole and 0 <= goal.t <= goal.whole {
     apart_edges_never_meet(a, b, goal.s, goal.t, goal.whole)
   }
 
   // It slides to an end of `a`, unless it would pass an end of `b` first.
-  if not (0 <= goal.s <= goal.whole) { sliding_keeps_the_touch(a, b, at, goal) }
+  if not (0 <= goal.s <= goal.whole) { sliding_keeps_the_touch(a, b, at, goal, gap) }
   next = if 0 <= goal.s <= goal.whole { goal } else { slid(at, goal) }
   if not (0 <= next.t <= next.whole) {
     // It's the same with the two exchanged.
-    touching_is_mutual(a, b, at)
-    sliding_keeps_the_touch(b, a, swapped(at), swapped(next))
+    touching_is_mutual(a, b, at, gap)
+    sliding_keeps_the_touch(b, a, swapped(at), swapped(next), gap)
   }
+}
+
+// A touch anywhere gets past the quick test, and shows at one of the four ends.
+proof fn every_touch_is_found(a: Edge, b: Edge, at: Shares, gap: Gap) {
+  require is_touch(a, b, at, gap)
+  claim come_within(a, b, gap)
+
+  a_touch_spans_few_steps(a, b, at, gap)
+  if are_apart(a, b) { a_touch_slides_to_an_end(a, b, at, gap) }
 }
