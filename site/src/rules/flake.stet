@@ -3,7 +3,7 @@
 import ./bud { Bud, Frost, a_bud_stays_on_the_grid, is_long_enough }
 import ./edge { Edge, are_clear }
 import ./outline { Outline, Refusal, never_crosses, sprouted }
-import ./point { Point, side }
+import ./point { Point, center, side }
 
 part proofs/flake
 
@@ -21,6 +21,11 @@ pub fn Flake.hexagon() -> Flake {
   claim result.outline.edges.size == 6
 
   Flake { outline: Outline.hexagon() }
+}
+
+// The square of the distance from the center to a furthest tip.
+pub fn Flake.squared_reach(self) -> Int {
+  @outline.edges.map(edge => center.squared_distance(edge.from)).max() else panic("it has no edges")
 }
 
 // A side of the first hexagon is its own reflection, so it's listed twice.
