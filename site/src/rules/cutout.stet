@@ -1,6 +1,6 @@
 // The part of a flake that can really be cut, at some size and with some tool.
 import ./bud { Bud }
-import ./choices { Choices }
+import ./choices { Centimeters, Choices, Tool, smallest_size }
 import ./edge { Edge, Gap, are_neighbors, come_within }
 import ./flake { Flake }
 import ./game { Game }
@@ -21,6 +21,21 @@ pub fn Cutout.new(game: Game, choices: Choices) -> Cutout {
   }
 
   Cutout { choices, flake, kept, left_out }
+}
+
+// The smallest size that keeps every point, or none if no size does.
+pub fn size_for_all(game: Game, tool: Tool) -> Centimeters? {
+  squared_reach = game.flake().squared_reach()
+  var flake = Flake.hexagon(), choices = Choices { size: smallest_size, tool }
+
+  // A point that fits at one size fits at every larger one, so there's no need to start again.
+  for bud in game.buds() {
+    while not add_if_it_fits(edit flake, bud, choices.gap(squared_reach)) {
+      choices.size = try Centimeters.of(choices.size + 1)
+    }
+  }
+
+  choices.size
 }
 
 fn add_if_it_fits(edit flake: Flake, bud: Bud, gap: Gap) -> Bool {

@@ -138,3 +138,22 @@ test "they agree for games of 99 shots" {
     for size in [6, 16, 40] { check_against_model(game, Choices { size, tool }) }
   }
 }
+
+expect size_for_all(played("star-4-280_star-4-70"), :scissors) == 17
+expect size_for_all(played("star-2-30"), :childs_scissors) == 11
+expect size_for_all(played("plate-4-240"), :childs_scissors) == 29
+expect size_for_all(played(Level.blizzard.recipe), each(Tool.all[1..])) is none
+
+test "the size that keeps every point is the first that's found by trying them all" {
+  set_time_limit(120s)
+  tool = each(Tool.all)
+  for seed in 0..150 {
+    game = drawn_game(seed, seed % 4)
+    var first: Centimeters? = none
+    for size in reverse 6..=40 {
+      if Cutout(game, Choices { size, tool }).left_out.is_empty() { first = size }
+    }
+
+    expect size_for_all(game, tool) == first
+  }
+}
