@@ -107,5 +107,5 @@ view Keepsakes() {
     <div><dt>"Shots"</dt><dd>"{play.game.flights.size}"</dd></div>
     <div><dt>"Edges"</dt><dd>{play.shown.flake().outline.edges.size.with_commas()}</dd></div>
   </dl>
-  <div class="keepsakes"><PatternButton flake={play.flake}/><DareButton/></div>
+  <div class="keepsakes"><PatternButton game={play.game}/><DareButton/></div>
 }

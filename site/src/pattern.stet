@@ -1,12 +1,13 @@
 // The two cutting patterns for a flake.
 import ./paths
-import ./rules/flake { Flake }
+import ./rules/choices { Choices }
+import ./rules/cutout { Cutout }
 import ./rules/vector { Vector, toward }
 import ./sheet { Label, Sheet, Stroke }
 
-// In millimeters. With this much paper, a sheet fits on both A4 and US Letter.
-const paper_radius = 84.0
-const flake_radius = 80.0
+// In millimeters. A sheet of this size fits within the margins of both A4 and US Letter.
+const sheet_width = 186.0
+const sheet_height = 240.0
 
 // A tip may end under a thousandth of a millimeter from an edge, and rounding mustn't push it
 // through.
@@ -15,42 +16,58 @@ const cut_decimals = 10
 // The first fold halves the disc, the second quarters it, and the last two fold that in thirds.
 const fold_bearings = [0.0, 90.0, 60.0, 30.0]
 
-const instructions = [
+const instructions: List<Text> = [
   "Cut out the circle.",
   "Fold the paper back along lines 1, 2, 3 and 4, keeping the shaded wedge on top.",
   "Cut along the black line through all twelve layers, and drop the shaded part.",
   "Unfold your snowflake.",
 ]
 
+fn flake_radius(choices: Choices) -> F64 { 5.0 * F64(choices.size) }
+fn paper_radius(choices: Choices) -> F64 { flake_radius(choices) + 4.0 }
+
 // The whole outline as one closed path, for a cutting machine or a stencil.
-pub fn whole_outline(flake: Flake) -> Sheet {
+pub fn whole_outline(cutout: Cutout) -> Sheet {
+  half = flake_radius(cutout.choices) + 10.0
   Sheet {
-    width: 180.0,
-    height: 180.0,
+    corner: Vector { x: -half, y: -half },
+    width: 2.0 * half,
+    height: 2.0 * half,
     strokes: [
-      Stroke { pen: :cut, path: paths.polygon(scaled_corners(flake), decimals: cut_decimals) },
+      Stroke { pen: :cut, path: paths.polygon(scaled_corners(cutout), decimals: cut_decimals) },
     ],
   }
 }
 
 // A disc to fold into twelve layers, with the one line to cut on the top layer.
-pub fn folding_sheet(flake: Flake) -> Sheet {
-  corners = scaled_corners(flake)
+pub fn folding_sheet(cutout: Cutout) -> Sheet {
+  radius = paper_radius(cutout.choices)
+  corners = scaled_corners(cutout)
   cut = top_wedge(corners)
-  strokes: List<Stroke> = [
-    Stroke { pen: :faint, path: paths.polygon(corners) },
-    Stroke { pen: :waste, path: paths.polygon(cut + rim(0, 30)) },
-    Stroke { pen: :rim, path: paths.polygon(rim(0, 359)) },
-    Stroke { pen: :fold, path: fold_lines() },
-    Stroke { pen: :cut, path: paths.line(cut, decimals: cut_decimals) },
-  ]
+  var sheet = Sheet {
+    corner: Vector { x: -sheet_width / 2.0, y: -sheet_width / 2.0 },
+    width: sheet_width,
+    height: sheet_height,
+    strokes: [
+      Stroke { pen: :faint, path: paths.polygon(corners) },
+      Stroke { pen: :waste, path: paths.polygon(cut + rim(30, radius)) },
+      Stroke { pen: :rim, path: paths.polygon(rim(359, radius)) },
+      Stroke { pen: :fold, path: fold_lines(radius) },
+      Stroke { pen: :cut, path: paths.line(cut, decimals: cut_decimals) },
+    ],
+    labels: fold_numbers(radius),
+  }
 
-  Sheet { width: 186.0, height: 230.0, strokes, labels: labels() }
+  add_notes(edit sheet, Vector { y: 98.0 }, cutout.choices, instructions)
+  sheet
 }
 
-fn scaled_corners(flake: Flake) -> List<Vector> {
-  scale = flake_radius / paths.reach(flake)
-  paths.corners(flake).map(corner => corner * scale)
+// This goes by the tips that are kept, so a flake that has lost its furthest ones is enlarged.
+fn scale(cutout: Cutout) -> F64 { flake_radius(cutout.choices) / paths.reach(cutout.flake) }
+
+fn scaled_corners(cutout: Cutout) -> List<Vector> {
+  factor = scale(cutout)
+  paths.corners(cutout.flake).map(corner => corner * factor)
 }
 
 // The twelfth of the outline that runs from a bearing of 30 degrees to straight up. The outline
@@ -61,33 +78,47 @@ fn top_wedge(corners: [Vector]) -> List<Vector> {
   corners[2 * twelfth..3 * twelfth + 1]
 }
 
-// The paper's edge between two bearings.
-fn rim(from: Int, to: Int) -> List<Vector> {
-  List.filled_by(to - from + 1, i => toward(F64(from + i)) * paper_radius)
+// The paper's edge from straight up to a bearing.
+fn rim(to: Int, radius: F64) -> List<Vector> {
+  List.filled_by(to + 1, degrees => toward(F64(degrees)) * radius)
 }
 
 // Only the first fold goes right across the disc.
-fn fold_lines() -> Text {
+fn fold_lines(radius: F64) -> Text {
   fold_bearings
     .map(bearing => {
-      end = toward(bearing) * paper_radius
+      end = toward(bearing) * radius
       paths.line([if bearing == 0.0 { -end } else { Vector {} }, end])
     })
     .join("")
 }
 
-fn labels() -> List<Label> {
-  var all: List<Label> = [Label { text: "Bounce a Snowflake", at: Vector { y: 100.0 }, size: 7.0 }]
-  for i, bearing in fold_bearings {
-    all.push(Label {
-      text: "{i + 1}",
-      at: toward(bearing) * (paper_radius + 4.0) + Vector { y: 1.5 },
-    })
+fn fold_numbers(radius: F64) -> List<Label> {
+  List.filled_by(fold_bearings.size, i => Label {
+    text: "{i + 1}",
+    at: toward(fold_bearings[i]) * (radius + 4.0) + Vector { y: 1.5 },
+  })
+}
+
+// Writes the title at `top`, and under it the choices, the lines and a bar to check the scale by.
+fn add_notes(edit sheet: Sheet, top: Vector, choices: Choices, lines: [Text]) {
+  sheet.labels.push(Label { text: "Bounce a Snowflake", at: top, size: 7.0 })
+  sheet.labels.push(Label {
+    text: "Size: {choices.size} cm · Tool: {choices.tool.label}",
+    at: top + Vector { y: 7.0 },
+  })
+
+  var at = top + Vector { y: 15.0 }
+  for text in lines {
+    sheet.labels.push(Label { text, at })
+    at.y += 6.0
   }
 
-  for i, text in instructions {
-    all.push(Label { text, at: Vector { y: 110.0 + 7.0 * F64(i) } })
-  }
-
-  all
+  (half, drop) = (Vector { x: 25.0 }, Vector { y: 6.0 })
+  sheet.strokes.push(Stroke { pen: :bar, path: paths.line([at - half, at + half]) })
+  sheet.labels.push(Label {
+    text: "This bar should be 5 cm long. If it isn't, print at 100%.",
+    at: at + drop,
+    size: 3.6,
+  })
 }

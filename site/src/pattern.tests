@@ -2,17 +2,27 @@ import random
 import ./helpers { points_of, rounded }
 import ./rules/game { Game }
 import ./rules/bud { Frost }
+import ./rules/choices { Centimeters, Tool }
+import ./rules/cutout { drawn_game, least_gap, limit_of, played }
 import ./rules/levels { Level }
 import ./rules/recipe
 import ./rules/shot { Shot }
 import ./rules/vector { position }
 
-pub fn cut_line(file: Str) -> List<Vector> {
-  (_, some(rest)) = file.cut_text(`class="cut" d="`) else panic("there's no line to cut")
+pub fn line_in(file: Str, pen: Str) -> List<Vector> {
+  (_, some(rest)) = file.cut_text("class=\"{pen}\" d=\"") else panic("there's no such line")
   points_of(rest.cut('"').0)
 }
 
-fn grown(shots: [Shot]) -> Flake { Game.replay(shots.size, shots).flake() }
+pub fn cut_line(file: Str) -> List<Vector> { line_in(file, "cut") }
+
+// Twice the distance to the furthest point, to a tenth of a millimeter.
+pub fn across(line: [Vector]) -> F64 {
+  (2.0 * (line.map(point => point.length()).max() else 0.0)).round_to(1)
+}
+
+fn in_full(game: Game) -> Cutout { Cutout(game, Choices { size: 16, tool: :every_point }) }
+fn grown(shots: [Shot]) -> Cutout { in_full(Game.replay(shots.size, shots)) }
 
 test "a six-pointed star is cut from the hexagon's corner to the tip of a point" {
   // The tip is 173.2 from the center and is drawn at 80, so the corner at (50, -86.6) is at
@@ -22,7 +32,7 @@ test "a six-pointed star is cut from the hexagon's corner to the tip of a point"
 }
 
 test "a plain hexagon is one straight cut" {
-  expect rounded(cut_line(folding_sheet(Flake.hexagon()).svg())) == [(40.0, -69.0), (0.0, -69.0)]
+  expect rounded(cut_line(folding_sheet(grown([])).svg())) == [(40.0, -69.0), (0.0, -69.0)]
 }
 
 // The line that the cut leaves once the paper is opened, counterclockwise from a bearing of 90
@@ -33,8 +43,8 @@ fn unfolded(cut: [Vector]) -> List<Vector> {
     is_face_up = layer % 2 == 0
     points = if is_face_up { cut[..cut.size - 1] } else { cut[1..].reversed() }
     for point in points {
-      across = if is_face_up { 30.0 - point.bearing() } else { point.bearing() }
-      line.push(toward(90.0 - 30.0 * F64(layer) - across) * point.length())
+      angle = if is_face_up { 30.0 - point.bearing() } else { point.bearing() }
+      line.push(toward(90.0 - 30.0 * F64(layer) - angle) * point.length())
     }
   }
 
@@ -47,27 +57,42 @@ fn expect_same_line(line: [Vector], wanted: [Vector]) {
   for i, point in line { expect (point - wanted[i]).length() < 0.03 }
 }
 
-fn check_patterns(flake: Flake) {
-  corners = flake.outline.edges.map(edge => position(edge.from))
-  scale = 80.0 / (corners.map(corner => corner.length()).max() else 0.0)
-  wanted = corners.map(corner => corner * scale)
-  expect_same_line(cut_line(whole_outline(flake).svg()), wanted)
+fn check_patterns(cutout: Cutout) {
+  radius = 10.0 * F64(cutout.choices.size) / 2.0
+  corners = cutout.flake.outline.edges.map(edge => position(edge.from))
+  factor = radius / (corners.map(corner => corner.length()).max() else 0.0)
+  wanted = corners.map(corner => corner * factor)
+  outline = cut_line(whole_outline(cutout).svg())
+  expect_same_line(outline, wanted)
+  expect least_gap(outline) > limit_of(cutout.choices.tool)
 
   // The cut runs from one fold to the other, or the flake wouldn't come free.
-  cut = cut_line(folding_sheet(flake).svg())
-  expect cut.all(point => -0.02 < point.bearing() < 30.02 and point.length() < 80.02)
+  cut = cut_line(folding_sheet(cutout).svg())
+  expect cut.all(point => -0.02 < point.bearing() < 30.02 and point.length() < radius + 0.02)
   expect cut[0].bearing() > 29.98 and cut[cut.size - 1].bearing() < 0.02
-  expect_same_line(unfolded(cut), wanted)
+
+  // Only the plain hexagon has folds that cross the middle of an edge.
+  var stops = List<Vector>()
+  for i, corner in wanted {
+    stops.push(corner)
+    if wanted.size == 6 { stops.push((corner + wanted[(i + 1) % 6]) / 2.0) }
+  }
+
+  expect_same_line(unfolded(cut), stops)
 }
 
 type Shots = List<Shot> where 1 <= it.size <= 8
 
-test "the cut stays on its wedge, and unfolds to the whole outline" (shots: Shots) {
+test "the cut stays on its wedge, and unfolds to the whole outline" (
+  shots: Shots,
+  choices: Choices,
+) {
   check_patterns(grown(shots))
+  check_patterns(Cutout(Game.replay(shots.size, shots), choices))
 }
 
 test "the cut unfolds to the outline of every level" {
-  for level in Level.all { check_patterns(level.target().flake()) }
+  for level in Level.all { check_patterns(in_full(played(level.recipe))) }
 }
 
 test "the cut unfolds to the outline all through a game of 99 shots" {
@@ -76,14 +101,14 @@ test "the cut unfolds to the outline all through a game of 99 shots" {
   var game = Game(99)
   for i in 1..=99 {
     expect game.shoot(Shot { aim: stride * i % 3600, bounces: 12, frost: Frost.all[i % 3] })
-    check_patterns(game.flake())
+    check_patterns(in_full(game))
   }
 
   expect game.flake().outline.edges.size > 500
 }
 
 test "the folds halve the disc, quarter it and then narrow it to the top wedge" {
-  expect rounded(points_of(fold_lines()).filter(point => point != Vector {}))
+  expect rounded(points_of(fold_lines(84.0)).filter(point => point != Vector {}))
     == [(0.0, 84.0), (0.0, -84.0), (84.0, 0.0), (73.0, -42.0), (42.0, -73.0)]
 }
 
@@ -114,8 +139,8 @@ fn crossings(line: [Vector]) -> Int {
   count
 }
 
-fn crossings_in_outline(flake: Flake) -> Int {
-  corners = cut_line(whole_outline(flake).svg())
+fn crossings_in_outline(cutout: Cutout) -> Int {
+  corners = cut_line(whole_outline(cutout).svg())
   crossings(corners + [corners[0]])
 }
 
@@ -129,13 +154,47 @@ test "no line to cut ever meets itself" {
   set_time_limit(120s)
   var dice = random.new(each(1, 2))
   for _ in 0..150 {
-    flake = grown(List.filled_by(8, _ => Shot {
+    cutout = grown(List.filled_by(8, _ => Shot {
       aim: dice.below(3600),
       bounces: 12,
       frost: Frost.all[dice.below(3)],
     }))
 
-    expect crossings_in_outline(flake) == 0
-    expect crossings(cut_line(folding_sheet(flake).svg())) == 0
+    expect crossings_in_outline(cutout) == 0
+    expect crossings(cut_line(folding_sheet(cutout).svg())) == 0
   }
+}
+
+test "at every size, each tool's files keep its limit and unfold to the same outline" {
+  set_time_limit(120s)
+  game = drawn_game(4, each(0, 1, 3, 8, 99))
+  for tool in Tool.all {
+    for size in 6..=40 { check_patterns(Cutout(game, Choices { size, tool })) }
+  }
+}
+
+test "with Every point at 16 cm, the outline is where it was before there were choices" {
+  game = played(Level.blizzard.recipe)
+  factor = 80.0 / paths.reach(game.flake())
+  path = paths.polygon(paths.corners(game.flake()).map(corner => corner * factor), decimals: 10)
+  file = whole_outline(in_full(game)).svg()
+  expect cut_line(file).size == 600 and file.contains(path)
+  expect file.contains(`width="180mm" height="180mm" viewBox="-90 -90 180 180"`)
+}
+
+test "a flake that loses its furthest tips is enlarged, and is still one closed path" {
+  cutout = Cutout(played("star-1-3559_needle-11-961"), Choices { size: 16, tool: :scissors })
+  file = whole_outline(cutout).svg()
+  expect cut_line(file).size == 60 and across(cut_line(file)) == 160.0
+  expect file.split('<').list().map(tag => tag.first_bytes(4)) == ["", "svg ", "path", "/svg"]
+  expect file.bytes.count(byte => byte == 'M') == 1 and file.contains(`Z"`)
+}
+
+test "a small disc reaches 4 mm beyond the tips, and has its size, its tool and a bar" {
+  cutout = Cutout(played("star-2-30"), Choices { size: 6, tool: :childs_scissors })
+  sheet = folding_sheet(cutout)
+  expect line_in(sheet.svg(), "rim").size == 360 and across(line_in(sheet.svg(), "rim")) == 68.0
+  expect line_in(sheet.svg(), "faint").size == 24
+  expect sheet.labels.any(label => label.text == "Size: 6 cm · Tool: Child's scissors")
+  expect rounded(line_in(sheet.svg(), "bar")) == [(-25.0, 137.0), (25.0, 137.0)]
 }

@@ -2,7 +2,9 @@
 import icons { Icon }
 import widgets/dialog
 import ./pattern
-import ./rules/flake { Flake }
+import ./rules/choices { first_choices }
+import ./rules/cutout { Cutout }
+import ./rules/game { Game }
 import ./sheet { Sheet }
 
 pub var is_open = false
@@ -11,9 +13,10 @@ fn download(sheet: Sheet, name: Str) {
   Files.download(Files.from_bytes(name, "image/svg+xml", sheet.svg()))
 }
 
-pub view PatternButton(flake: Flake) {
+pub view PatternButton(game: Game) {
   <button on.click={@is_open = true}><Icon name={icons.scissors}/>"Cutting pattern"</button>
   if @is_open {
+    cutout = Cutout(game, first_choices)
     <dialog.Dialog class="patterns" aria-label="Cutting pattern" on.close={@is_open = false}>
       <header>
         <h2>"Cut it out of paper"</h2>
@@ -22,8 +25,8 @@ pub view PatternButton(flake: Flake) {
         </button>
       </header>
       <div class="sheets">
-        <Folding sheet={pattern.folding_sheet(flake)}/>
-        <Whole sheet={pattern.whole_outline(flake)}/>
+        <Folding sheet={pattern.folding_sheet(cutout)}/>
+        <Whole sheet={pattern.whole_outline(cutout)}/>
       </div>
     </dialog.Dialog>
   }

@@ -8,6 +8,7 @@ pub table Pen | fill: Literal | color: Literal | width: F64 | dashes: Literal {
   fold        | "none"        | "#556677"      | 0.25       | "2 1.5"
   faint       | "none"        | "#9cc4e4"      | 0.25       | "none"
   waste       | "#c9dcec"     | "none"         | 0.0        | "none"
+  bar | "none" | "black" | 1.0 | "none"
 }
 
 pub data Stroke { pen: Pen, path: Text }
@@ -15,10 +16,10 @@ pub data Stroke { pen: Pen, path: Text }
 // A label is centered on `at`.
 pub data Label { text: Text, at: Vector, size: F64 = 4.4 }
 
-// The origin is in the middle of the square at the top of the sheet.
-pub data Sheet { width: F64, height: F64, strokes: List<Stroke>, labels: List<Label> = [] }
+// `corner` is the sheet's top left, measured from the flake's center.
+pub data Sheet { corner: Vector, width: F64, height: F64, strokes: List<Stroke>, labels: List<Label> = [] }
 
-pub fn Sheet.view_box(self) -> Text { "{-@width / 2.0} {-@width / 2.0} {@width} {@height}" }
+pub fn Sheet.view_box(self) -> Text { "{@corner.x} {@corner.y} {@width} {@height}" }
 
 pub fn Sheet.svg(self) -> Text {
   file: Html = """

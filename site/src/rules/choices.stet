@@ -18,6 +18,8 @@ pub table Tool | label: Str | limit: u8 {
 
 pub data Choices { size: Centimeters, tool: Tool }
 
+pub const first_choices = Choices { size: 16, tool: :scissors }
+
 // The tool's limit as a gap on the grid, for a flake whose furthest tips have this squared distance
 // from its center. It's rounded up and has a part to spare, so that the rounding in a file can't
 // take a gap under the limit.
