@@ -9,6 +9,9 @@ import ./sheet { Label, Sheet, Stroke }
 const sheet_width = 186.0
 const sheet_height = 240.0
 
+// The largest size whose disc fits on that sheet, in centimeters.
+const largest_disc = 16
+
 // A tip may end under a thousandth of a millimeter from an edge, and rounding mustn't push it
 // through.
 const cut_decimals = 10
@@ -16,7 +19,7 @@ const cut_decimals = 10
 // The first fold halves the disc, the second quarters it, and the last two fold that in thirds.
 const fold_bearings = [0.0, 90.0, 60.0, 30.0]
 
-const instructions: List<Text> = [
+const disc_instructions: List<Text> = [
   "Cut out the circle.",
   "Fold the paper back along lines 1, 2, 3 and 4, keeping the shaded wedge on top.",
   "Cut along the black line through all twelve layers, and drop the shaded part.",
@@ -39,8 +42,14 @@ pub fn whole_outline(cutout: Cutout) -> Sheet {
   }
 }
 
-// A disc to fold into twelve layers, with the one line to cut on the top layer.
+pub fn needs_template(choices: Choices) -> Bool { choices.size > largest_disc }
+
 pub fn folding_sheet(cutout: Cutout) -> Sheet {
+  if needs_template(cutout.choices) { template(cutout) } else { disc(cutout) }
+}
+
+// A disc to fold into twelve layers, with the one line to cut on the top layer.
+fn disc(cutout: Cutout) -> Sheet {
   radius = paper_radius(cutout.choices)
   corners = scaled_corners(cutout)
   cut = top_wedge(corners)
@@ -58,8 +67,48 @@ pub fn folding_sheet(cutout: Cutout) -> Sheet {
     labels: fold_numbers(radius),
   }
 
-  add_notes(edit sheet, Vector { y: 98.0 }, cutout.choices, instructions)
+  add_notes(edit sheet, Vector { y: 98.0 }, cutout.choices, disc_instructions)
   sheet
+}
+
+// Just that top layer, to lay on a disc that's too large to print.
+fn template(cutout: Cutout) -> Sheet {
+  radius = paper_radius(cutout.choices)
+  cut = top_wedge(scaled_corners(cutout))
+
+  // The wedge is half as wide as it's long, and hangs from the middle of the sheet's top.
+  corner = Vector { x: radius / 4.0 - sheet_width / 2.0, y: -radius - 6.0 }
+  var sheet = Sheet {
+    corner,
+    width: sheet_width,
+    height: sheet_height,
+    strokes: [
+      Stroke { pen: :waste, path: paths.polygon(cut + rim(30, radius)) },
+      Stroke { pen: :rim, path: paths.polygon([Vector {}] + rim(30, radius)) },
+      Stroke { pen: :cut, path: paths.line(cut, decimals: cut_decimals) },
+    ],
+  }
+
+  // The notes are off center, so that the point of the longest wedge can pass on their left.
+  add_notes(
+    edit sheet,
+    corner + Vector { x: 118.0, y: 164.0 },
+    cutout.choices,
+    template_instructions(radius),
+  )
+  sheet
+}
+
+fn template_instructions(radius: F64) -> List<Text> {
+  [
+    "Cut a circle of thin paper that's {(2.0 * radius / 10.0).to_fixed(1)} cm across.",
+    "Fold it in half, in half again and then in thirds,",
+    "to make a wedge of twelve layers.",
+    "Cut out this template. Clip it on top, with its point at",
+    "the paper's center and its straight sides on the folds.",
+    "Cut along the thick black line through every layer.",
+    "Drop the shaded part, and unfold your snowflake.",
+  ]
 }
 
 // This goes by the tips that are kept, so a flake that has lost its furthest ones is enlarged.

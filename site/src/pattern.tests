@@ -198,3 +198,32 @@ test "a small disc reaches 4 mm beyond the tips, and has its size, its tool and 
   expect sheet.labels.any(label => label.text == "Size: 6 cm · Tool: Child's scissors")
   expect rounded(line_in(sheet.svg(), "bar")) == [(-25.0, 137.0), (25.0, 137.0)]
 }
+
+test "above 16 cm, the sheet has just the wedge, and says how large a circle to cut" {
+  (size, length, circle) = each((17, 89.0, "17.8"), (40, 204.0, "40.8"))
+  sheet = folding_sheet(Cutout(played(Level.blizzard.recipe), Choices { size, tool: :scissors }))
+  expect sheet.strokes.map(stroke => stroke.pen) == [:waste, :rim, :cut, :bar]
+  expect sheet.labels.any(
+    label => label.text == "Cut a circle of thin paper that's {circle} cm across."
+  )
+
+  wedge = line_in(sheet.svg(), "rim")
+  expect wedge[0] == Vector {} and wedge[1..].all(point => point.length().round_to(1) == length)
+  expect wedge[1].bearing() == 0.0 and wedge[wedge.size - 1].bearing().round_to(1) == 30.0
+}
+
+test "at every size, each line is on its sheet, and the bar is 50 mm long" {
+  size: Centimeters = each(6..=40)
+  cutout = Cutout(played(Level.blizzard.recipe), Choices { size, tool: :knife })
+  for sheet in [folding_sheet(cutout), whole_outline(cutout)] {
+    for point in sheet.strokes.flat_map(stroke => points_of(stroke.path)) {
+      at = point - sheet.corner
+      expect 5.0 < at.x < sheet.width - 5.0 and 5.0 < at.y < sheet.height - 5.0
+    }
+  }
+
+  file = folding_sheet(cutout).svg()
+  bar = line_in(file, "bar")
+  expect bar[1] - bar[0] == Vector { x: 50.0 }
+  expect line_in(file, "rim").size == (if size <= 16 { 360 } else { 32 })
+}
