@@ -1,11 +1,12 @@
 import widgets/tabs
 import widgets/toasts
 import ./chimes { SoundButton }
+import ./chosen
 import ./controls { Controls }
 import ./dare { DareButton }
 import ./help { Help }
 import ./keys
-import ./pattern_dialog { PatternButton }
+import ./pattern_dialog { PatternButton, PatternDialog }
 import ./play
 import ./progress
 import ./rules/session { Session }
@@ -25,8 +26,8 @@ claim before progress.record(level, stars) {
   any Session.stars_earned returned earned { earned == (level, stars) }
 }
 
-// Only these three write to storage, and each writes just its own slot.
-claim never uses Storage.set except [play.save_flake, progress.record, chimes.toggle]
+// Only these four write to storage, and each writes just its own slot.
+claim never uses Storage.set except [play.save_flake, progress.record, chimes.toggle, chosen.choose]
 
 table Mode | label: Str {
   free     | "Free play"
@@ -79,6 +80,7 @@ view Page() {
       }
     </div>
     <div class="panel"><Panel/></div>
+    if pattern_dialog.is_open { <PatternDialog game={play.game}/> }
     <toasts.ToastList/>
   </main>
 }
@@ -107,5 +109,5 @@ view Keepsakes() {
     <div><dt>"Shots"</dt><dd>"{play.game.flights.size}"</dd></div>
     <div><dt>"Edges"</dt><dd>{play.shown.flake().outline.edges.size.with_commas()}</dd></div>
   </dl>
-  <div class="keepsakes"><PatternButton game={play.game}/><DareButton/></div>
+  <div class="keepsakes"><PatternButton/><DareButton/></div>
 }

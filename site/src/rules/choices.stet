@@ -1,4 +1,5 @@
 // What people choose for a cutting pattern: how large it is, and what they'll cut it with.
+import json { Json }
 import ./edge { Gap, side_parts }
 import ./point { side }
 
@@ -17,6 +18,7 @@ pub table Tool | label: Str | limit: u8 {
 }
 
 pub data Choices { size: Centimeters, tool: Tool }
+pub Choices is Json
 
 pub const first_choices = Choices { size: 16, tool: :scissors }
 
