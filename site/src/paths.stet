@@ -42,9 +42,9 @@ pub fn all_around(bud: Bud) -> List<Bud> {
   buds
 }
 
-pub fn triangles(buds: [Bud]) -> Text {
+pub fn triangles(buds: [Bud], scale: F64 = 1.0) -> Text {
   buds.flat_map(all_around)
-    .map(bud => polygon([position(bud.start()), position(bud.tip()), position(bud.end())]))
+    .map(bud => polygon([bud.start(), bud.tip(), bud.end()].map(point => position(point) * scale)))
     .join("")
 }
 

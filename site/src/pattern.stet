@@ -2,7 +2,7 @@
 import ./paths
 import ./rules/choices { Choices }
 import ./rules/cutout { Cutout }
-import ./rules/vector { Vector, toward }
+import ./rules/vector { Vector, position, toward }
 import ./sheet { Label, Sheet, Stroke }
 
 // In millimeters. A sheet of this size fits within the margins of both A4 and US Letter.
@@ -31,15 +31,45 @@ fn paper_radius(choices: Choices) -> F64 { flake_radius(choices) + 4.0 }
 
 // The whole outline as one closed path, for a cutting machine or a stencil.
 pub fn whole_outline(cutout: Cutout) -> Sheet {
-  half = flake_radius(cutout.choices) + 10.0
-  Sheet {
-    corner: Vector { x: -half, y: -half },
-    width: 2.0 * half,
-    height: 2.0 * half,
-    strokes: [
-      Stroke { pen: :cut, path: paths.polygon(scaled_corners(cutout), decimals: cut_decimals) },
-    ],
+  path = paths.polygon(scaled_corners(cutout), decimals: cut_decimals)
+  square_sheet(flake_radius(cutout.choices), [Stroke { pen: :cut, path }])
+}
+
+// That outline with the points that are left out, which may reach beyond it. It's only for the
+// screen.
+pub fn outline_preview(cutout: Cutout) -> Sheet {
+  factor = scale(cutout)
+  lost_reach = cutout.left_out.map(bud => position(bud.tip()).length() * factor).max() else 0.0
+  lost = Stroke { pen: :lost, path: paths.triangles(cutout.left_out, scale: factor) }
+  square_sheet(
+    max(flake_radius(cutout.choices), lost_reach),
+    [lost] + whole_outline(cutout).strokes,
+  )
+}
+
+fn square_sheet(reach: F64, take strokes: List<Stroke>) -> Sheet {
+  half = reach + 10.0
+  Sheet { corner: Vector { x: -half, y: -half }, width: 2.0 * half, height: 2.0 * half, strokes }
+}
+
+// The least distance between two edges that aren't neighbors. That's always at a corner of one of
+// them, and each corner has an image in the first twelfth of the outline.
+pub fn narrowest_place(cutout: Cutout) -> F64 {
+  corners = scaled_corners(cutout)
+  var least = (corners[1] - corners[0]).length()
+  for i, from in corners {
+    to = corners[(i + 1) % corners.size]
+    for corner in corners[..corners.size / 12 + 1] {
+      if corner != from and corner != to { least = min(least, distance_to_edge(corner, from, to)) }
+    }
   }
+
+  least
+}
+
+fn distance_to_edge(point: Vector, from: Vector, to: Vector) -> F64 {
+  share = (point - from).dot(to - from) / (to - from).dot(to - from)
+  (point - from.partway_to(to, share.clamp(0.0, 1.0))).length()
 }
 
 pub fn needs_template(choices: Choices) -> Bool { choices.size > largest_disc }
@@ -106,7 +136,7 @@ fn template_instructions(radius: F64) -> List<Text> {
     "to make a wedge of twelve layers.",
     "Cut out this template. Clip it on top, with its point at",
     "the paper's center and its straight sides on the folds.",
-    "Cut along the thick black line through every layer.",
+    "Cut along the line below the shading, through every layer.",
     "Drop the shaded part, and unfold your snowflake.",
   ]
 }

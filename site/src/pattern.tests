@@ -64,7 +64,8 @@ fn check_patterns(cutout: Cutout) {
   wanted = corners.map(corner => corner * factor)
   outline = cut_line(whole_outline(cutout).svg())
   expect_same_line(outline, wanted)
-  expect least_gap(outline) > limit_of(cutout.choices.tool)
+  gap = least_gap(outline)
+  expect gap > limit_of(cutout.choices.tool) and (narrowest_place(cutout) - gap).abs() < 0.000_001
 
   // The cut runs from one fold to the other, or the flake wouldn't come free.
   cut = cut_line(folding_sheet(cutout).svg())
@@ -226,4 +227,17 @@ test "at every size, each line is on its sheet, and the bar is 50 mm long" {
   bar = line_in(file, "bar")
   expect bar[1] - bar[0] == Vector { x: 50.0 }
   expect line_in(file, "rim").size == (if size <= 16 { 360 } else { 32 })
+}
+
+test "the preview has each corner that's left out, even beyond the enlarged pattern" {
+  game = played("star-1-3559_needle-11-961")
+  cutout = Cutout(game, Choices { size: 16, tool: :scissors })
+  preview = outline_preview(cutout)
+  (cut, lost) = (cut_line(preview.svg()), line_in(preview.svg(), "lost"))
+  expect lost.size == 7 * 12 * 3 and 200.0 < across(lost) < preview.width
+
+  // Both outlines begin at the same corner of the hexagon, which is 100 from the center.
+  for corner in paths.corners(game.flake()) {
+    expect (cut + lost).any(point => (point - corner * (cut[0].x / 100.0)).length() < 0.01)
+  }
 }

@@ -4,9 +4,28 @@ header { display: flex; align-items: center; justify-content: space-between }
 h2 { margin: 0; font-family: var(--font-heading); font-size: 1.4rem; font-weight: 500 }
 p { margin: 0; color: var(--mist) }
 
-.sheets { display: grid; grid-template-columns: repeat(auto-fit, minmax(15rem, 1fr)); gap: 1.5rem }
-section { display: grid; grid-template-rows: auto 1fr auto; gap: 0.75rem }
+.summary { display: grid; grid-template-columns: 1fr auto; align-items: center; gap: 0.25rem 1rem; margin-top: 0.5rem }
+.summary > p { color: var(--frost) }
+.offer { display: grid; align-items: center; min-height: 2.6rem }
+
+.sheets { display: grid; grid-template-columns: repeat(2, minmax(0, 1fr)); gap: 0.75rem 1.5rem }
+section { display: grid; grid-row: span 3; grid-template-rows: subgrid; align-items: start }
 .paper { width: 100%; height: auto; aspect-ratio: 186 / 240; font-family: Georgia, serif; background: white; border-radius: 6px }
+figure { position: relative; margin: 0 }
+figcaption { position: absolute; inset: auto 0 2%; text-align: center; font-size: 0.8rem; color: #b02a42 }
+
+@media screen {
+  /* It hangs from the top, so that the slider stays under the pointer as the words below it change. */
+  .patterns { margin-top: 1rem }
+  .whole path { vector-effect: non-scaling-stroke; stroke-width: 0.8 }
+}
+
+@media (max-width: 40rem) {
+  .patterns { padding: 0.75rem }
+  .summary { grid-template-columns: 1fr }
+  .sheets { column-gap: 0.75rem; font-size: 0.85rem }
+  .row button { width: 100%; padding-inline: 0 }
+}
 
 @media print {
   header, p, .options, .row, .whole { display: none }

@@ -3,7 +3,8 @@ import icons { Icon }
 import widgets/dialog
 import ./chosen { ChoiceFields }
 import ./pattern
-import ./rules/cutout { Cutout }
+import ./rules/choices { Centimeters }
+import ./rules/cutout { Cutout, size_for_all }
 import ./rules/game { Game }
 import ./sheet { Sheet }
 
@@ -27,12 +28,40 @@ pub view PatternDialog(game: Game) {
         <Icon name={icons.x}/>
       </button>
     </header>
-    <div class="options"><ChoiceFields/></div>
+    <div class="options"><ChoiceFields/><Summary game={game} cutout={@cutout}/></div>
     <div class="sheets">
       <Folding cutout={@cutout}/>
       <Whole cutout={@cutout}/>
     </div>
   </dialog.Dialog>
+}
+
+view Summary(game: Game, cutout: Cutout) {
+  live tool = cutout.choices.tool
+  live offer = size_for_all(game, @tool)
+  live points = (cutout.kept.size + cutout.left_out.size).with_noun("point", "points")
+
+  <div class="summary">
+    <p role="status">
+      "Keeps {cutout.kept.size} of {@points}. "
+      "The narrowest place is {pattern.narrowest_place(cutout).to_fixed(2)} mm."
+    </p>
+    <div class="offer">
+      if not cutout.left_out.is_empty() {
+        if @offer is some(size) {
+          <button on.click={take_offer(size)}>"Keep them all at {size} cm"</button>
+        } else {
+          <p>"No size keeps them all with this tool."</p>
+        }
+      }
+    </div>
+  </div>
+}
+
+// The button goes once it's pressed, so the focus moves to the field that it changed.
+fn take_offer(size: Centimeters) {
+  chosen.choose(size: size)
+  Window.focus("size")
 }
 
 view Folding(cutout: Cutout) {
@@ -54,13 +83,16 @@ view Folding(cutout: Cutout) {
 }
 
 view Whole(cutout: Cutout) {
-  live sheet = pattern.whole_outline(cutout)
-
   <section class="whole">
-    <Paper sheet={@sheet} label="The flake's whole outline"/>
+    <figure>
+      <Paper sheet={pattern.outline_preview(cutout)} label="The flake's whole outline"/>
+      if not cutout.left_out.is_empty() { <figcaption>"Pink is left out."</figcaption> }
+    </figure>
     <p>"One closed path, {cutout.choices.size} cm across, for a cutting machine or a stencil."</p>
     <div class="row">
-      <button on.click={download(@sheet, "snowflake-outline.svg")}>"Download outline"</button>
+      <button on.click={download(pattern.whole_outline(cutout), "snowflake-outline.svg")}>
+        "Download outline"
+      </button>
     </div>
   </section>
 }

@@ -1,7 +1,8 @@
-import test_tabs { BrowserTab, css, open_tab }
-import ./chosen { pick }
-import ./helpers { open_with_flake, points_of, rounded }
+import test_tabs { BrowserTab, css, open_tab, wait }
+import ./chosen { pick, picked }
+import ./helpers { edge_count, is_flying, open_with_flake, points_of, rounded }
 import ./pattern { across, cut_line, line_in }
+import ./rules/cutout { least_gap }
 import ./rules/levels { Level }
 import ./rules/vector { Vector }
 
@@ -67,5 +68,103 @@ test "each choice applies at once to both previews and both downloads" {
     expect cut_line(sheet).size == edges / 12 + 1
       and across(line_in(sheet, "rim")) == 10.0 * F64(size) + 8.0
     expect previewed(tab, ".folding .cut") == cut_line(sheet)
+  }
+}
+
+pub fn summary(tab: BrowserTab) -> List<Text> { tab.texts(css(".summary p, .summary button")) }
+
+test "the dialog says what's lost, and offers the smallest size that loses nothing" {
+  tab = open_with_flake("star-4-280_star-4-70")
+  tab.click("Cutting pattern")
+  expect picked(tab) == "16 scissors" and edge_count(tab) == 240
+  expect summary(tab)
+    == ["Keeps 5 of 7 points. The narrowest place is 2.09 mm.", "Keep them all at 17 cm"]
+  expect previewed(tab, ".whole .lost").size == 2 * 12 * 3 and tab.is_visible("Pink is left out.")
+  (outline, sheet) = (downloaded(tab, "Download outline"), downloaded(tab, "Download sheet"))
+  expect cut_line(outline).size == 168 and line_in(sheet, "faint").size == 168
+  expect not outline.contains("lost") and not sheet.contains("lost")
+
+  tab.click("Keep them all at 17 cm")
+  expect picked(tab) == "17 scissors"
+    and summary(tab) == ["Keeps 7 of 7 points. The narrowest place is 2.05 mm."]
+  expect previewed(tab, ".whole .lost") == [] and not tab.is_visible("Pink is left out.")
+  larger = cut_line(downloaded(tab, "Download outline"))
+  expect larger.size == 240 and across(larger) == 170.0 and least_gap(larger).round_to(2) == 2.05
+  expect tab.attribute(css(".folding .paper"), "aria-label") == "A template of one wedge to cut"
+  expect edge_count(tab) == 240 and tab.stored(:local, "flake") == `"star-4-280_star-4-70"`
+}
+
+test "the dialog says so if no size keeps every point" {
+  tab = open_with_flake(Level.blizzard.recipe)
+  tab.click("Cutting pattern")
+  tab.type("Tool", "Every point")
+  expect summary(tab) == ["Keeps 17 of 17 points. The narrowest place is 0.28 mm."]
+  for (tool, kept) in [(Text("Knife or machine"), 12), ("Scissors", 5), ("Child's scissors", 3)] {
+    tab.type("Tool", tool)
+    expect summary(tab)[0].starts_with("Keeps {kept} of 17 points.")
+    expect summary(tab)[1..] == ["No size keeps them all with this tool."]
+  }
+}
+
+test "the narrowest place is measured after the pattern has been enlarged" {
+  tab = open_with_flake("star-1-3559_needle-11-961")
+  tab.click("Cutting pattern")
+  expect summary(tab)[0] == "Keeps 2 of 9 points. The narrowest place is 6.05 mm."
+}
+
+test "a card for a child loses a point, and an empty table has none to lose" {
+  tab = open_with_flake("star-2-30")
+  tab.click("Cutting pattern")
+  pick(tab, 6, "Child's scissors")
+
+  // The point's base is 6.93 mm, and its sides lean in at 73.9 degrees.
+  expect summary(tab)
+    == ["Keeps 1 of 2 points. The narrowest place is 6.66 mm.", "Keep them all at 11 cm"]
+  expect previewed(tab, ".whole .cut").size == 24 and across(previewed(tab, ".rim")) == 68.0
+
+  for button in ["Close", "Start over", "Cutting pattern"] { tab.click(button) }
+  expect summary(tab) == ["Keeps 0 of 0 points. The narrowest place is 30.00 mm."]
+  expect rounded(cut_line(downloaded(tab, "Download outline")))
+    == [(30.0, 0.0), (15.0, -26.0), (-15.0, -26.0), (-30.0, 0.0), (-15.0, 26.0), (15.0, 26.0)]
+}
+
+test "the keys work the dialog, and never reach the table, even once the offer has gone" {
+  tab = open_with_flake("star-4-280_star-4-70")
+  tab.press_in("Cutting pattern", "enter")
+  for control in ["Size", "Tool", "Keep them all at 17 cm"] {
+    tab.press("tab")
+    expect tab.is_focused(control)
+  }
+
+  // The offer goes when it's taken, or when another tab chooses that size.
+  if each(true, false) {
+    tab.press("enter")
+    expect tab.is_focused("Size")
+  } else {
+    tab.store(:local, "pattern", `{"size":17,"tool":"scissors"}`)
+  }
+
+  expect picked(tab) == "17 scissors"
+  for key in ["space", "ctrl+z"] {
+    tab.press(key)
+    expect not is_flying(tab) and edge_count(tab) == 240
+  }
+
+  tab.press("escape")
+  expect tab.is_focused("Cutting pattern")
+}
+
+test "on a phone, the choices, both previews and every button are on one screen" {
+  (width, height) = each((375, 740), (320, 640))
+  tab = open_with_flake("star-4-280_star-4-70")
+  tab.resize(width, height)
+  tab.click("Cutting pattern")
+  wait(1s)
+  boxes = tab.bounding_boxes(css(".patterns :is(input, select, button, .paper)"))
+  expect boxes.size == 9 and not tab.overflows_horizontally(css(".patterns"))
+  for i, box in boxes {
+    expect box.x >= 0.0 and box.x + box.width <= F64(width)
+    expect box.y >= 0.0 and box.y + box.height <= F64(height)
+    expect box.height >= 30.0 and not boxes[..i].any(other => other.overlaps(box))
   }
 }
