@@ -1,9 +1,10 @@
 import test_tabs { BrowserTab, css, open_tab, wait }
 import ./chosen { pick, picked }
-import ./helpers { edge_count, is_flying, open_with_flake, points_of, rounded }
+import ./helpers { edge_count, is_flying, open_with_flake, points_of, rounded, take_shot }
 import ./pattern { across, cut_line, line_in }
 import ./rules/cutout { least_gap }
 import ./rules/levels { Level }
+import ./rules/shot { Shot }
 import ./rules/vector { Vector }
 
 with test_tabs
@@ -167,4 +168,49 @@ test "on a phone, the choices, both previews and every button are on one screen"
     expect box.y >= 0.0 and box.y + box.height <= F64(height)
     expect box.height >= 30.0 and not boxes[..i].any(other => other.overlaps(box))
   }
+}
+
+test "a target offers a pattern only once it's matched, and making that changes nothing" {
+  tab = open_with_flake("star-2-30")
+  tab.click("Targets")
+  tab.click("Doily, 0 of 3 stars")
+  expect not tab.is_visible("Cutting pattern")
+  take_shot(tab, Shot { aim: 240, bounces: 3, frost: :plate })
+  expect tab.is_visible("Very nearly") and not tab.is_visible("Cutting pattern")
+  tab.click("Try again")
+  take_shot(tab, Shot { aim: 240, bounces: 4, frost: :plate })
+
+  tab.click("Cutting pattern")
+  tab.type("Tool", "Child's scissors")
+  expect summary(tab)[0].starts_with("Keeps 3 of 4 points.")
+  expect cut_line(downloaded(tab, "Download outline")).size == 96
+  tab.click("Keep them all at 29 cm")
+  tab.click("Close")
+  expect edge_count(tab) == 132 and tab.is_visible("A perfect match")
+
+  tab.click("Free play")
+  expect edge_count(tab) == 60 and tab.stored(:local, "flake") == `"star-2-30"`
+  expect tab.stored(:local, "stars") == `{"doily":3}`
+}
+
+test "a dare that's matched offers its pattern, which prints alone" {
+  tab = open_tab("/?dare=9.star-2-30")
+  expect not tab.is_visible("Cutting pattern")
+  take_shot(tab, Shot { aim: 30, bounces: 2, frost: :star })
+  tab.click("Cutting pattern")
+  pick(tab, 6, "Child's scissors")
+  expect previewed(tab, ".whole .cut").size == 24 and tab.address() == "/?dare=9.star-2-30"
+
+  unprinted = [css(".result"), css(".lost"), css(".summary")]
+  expect unprinted.all(part => tab.is_visible(part))
+  tab.set_printing(true)
+  expect tab.is_visible(css(".folding .cut")) and not unprinted.any(part => tab.is_visible(part))
+}
+
+test "the link to a flake is the same after a pattern has left points out" {
+  tab = open_with_flake("star-2-30")
+  tab.click("Cutting pattern")
+  pick(tab, 6, "Child's scissors")
+  for button in ["Download sheet", "Close", "Dare a friend"] { tab.click(button) }
+  expect (tab.copied() else "").ends_with("/?dare=9.star-2-30")
 }

@@ -24,6 +24,7 @@ h2 { font-family: var(--font-heading); font-size: 1.25rem; font-weight: 500 }
 
 .result .stars { font-size: 1.9rem; line-height: 1.2 }
 .result p { margin-bottom: 0.5rem; color: var(--mist) }
+.keepsake { margin-top: 0.3rem }
 
 .levels { display: grid; grid-template-columns: repeat(6, 1fr); gap: 0.25rem }
 .levels button { display: grid; justify-items: center; gap: 0; padding: 0.3rem 0.3rem 0.2rem; border-radius: var(--radius) }

@@ -1,5 +1,6 @@
 // The views for chasing a target: the score so far, the result, and the choice of levels.
 import ./paths
+import ./pattern_dialog { PatternButton }
 import ./play
 import ./progress
 import ./rules/levels { Level }
@@ -44,6 +45,7 @@ pub view Result(score: Score) {
     } else {
       <button class="primary" on.click={play.play_freely()}>"Grow your own"</button>
     }
+    if score.is_exact() { <div class="keepsake"><PatternButton/></div> }
   </section>
 }
 
