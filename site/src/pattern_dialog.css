@@ -30,5 +30,8 @@ figcaption { position: absolute; inset: auto 0 2%; text-align: center; font-size
 @media print {
   header, p, .options, .row, .whole { display: none }
   .patterns, .sheets { display: block; width: auto; padding: 0; background: white; border-radius: 0; box-shadow: none }
-  .paper { width: 186mm; max-width: 100% }
+
+  /* Wide margins trim the sheet's blank sides, since shrinking it would narrow every gap. */
+  .folding { display: flex; justify-content: center; overflow: hidden }
+  .paper { flex: none; width: 186mm; max-width: none }
 }
