@@ -8,8 +8,8 @@ pub table Pen | fill: Literal | color: Literal | width: F64 | dashes: Literal {
   fold        | "none"        | "#556677"      | 0.25       | "2 1.5"
   faint       | "none"        | "#9cc4e4"      | 0.25       | "none"
   waste       | "#c9dcec"     | "none"         | 0.0        | "none"
-  lost | "#ffb3bd" | "#d6455d" | 0.2 | "none"
-  bar | "none" | "black" | 1.0 | "none"
+  lost        | "#ffb3bd"     | "#d6455d"      | 0.2        | "none"
+  bar         | "none"        | "black"        | 1.0        | "none"
 }
 
 pub data Stroke { pen: Pen, path: Text }
@@ -18,7 +18,13 @@ pub data Stroke { pen: Pen, path: Text }
 pub data Label { text: Text, at: Vector, size: F64 = 4.4 }
 
 // `corner` is the sheet's top left, measured from the flake's center.
-pub data Sheet { corner: Vector, width: F64, height: F64, strokes: List<Stroke>, labels: List<Label> = [] }
+pub data Sheet {
+  corner: Vector,
+  width: F64,
+  height: F64,
+  strokes: List<Stroke>,
+  labels: List<Label> = [],
+}
 
 pub fn Sheet.view_box(self) -> Text { "{@corner.x} {@corner.y} {@width} {@height}" }
 

@@ -10,10 +10,10 @@ pub const largest_size = 40
 pub type Centimeters = Int where smallest_size <= it <= largest_size
 
 // `limit` is the narrowest strip or gap that the tool can cut, in millimeters.
-pub table Tool | label: Str | limit: u8 {
-  every_point | "Every point" | 0
-  knife | "Knife or machine" | 1
-  scissors | "Scissors" | 2
+pub table Tool    | label: Str         | limit: u8 {
+  every_point     | "Every point"      | 0
+  knife           | "Knife or machine" | 1
+  scissors        | "Scissors"         | 2
   childs_scissors | "Child's scissors" | 4
 }
 
@@ -26,6 +26,35 @@ pub const first_choices = Choices { size: 16, tool: :scissors }
 // from its center. It's rounded up and has a part to spare, so that the rounding in a file can't
 // take a gap under the limit.
 pub fn Choices.gap(self, squared_reach: Int) -> Gap {
+  spec squared_limit = 100_000 * 100_000 * @tool.limit * @tool.limit * squared_reach
+  spec squared_part = side * side * 25 * @size * @size
+  claim squared_limit <= result * result * squared_part
+
+  // It's at most three parts over, and even at 40 cm those are only 0.006 mm.
+  claim result <= 3 or (result - 3) * (result - 3) * squared_part <= squared_limit
+
   (reach, radius) = (squared_reach.isqrt() + 1, 5 * @size)
-  (Int(@tool.limit) * reach * side_parts).ceil_div(radius * side) + 1
+  gap = (Int(@tool.limit) * reach * side_parts).ceil_div(radius * side) + 1
+  proof bounds_can_be_squared(squared_reach, @tool.limit * side_parts, gap, radius * side)
+  gap
+}
+
+proof fn bounds_can_be_squared(square: Int, factor: Int, gap: Int, part: Int) {
+  require 0 <= square <= Int.max_value(), factor >= 0, part > 0
+
+  spec root = square.isqrt()
+
+  require (gap - 3) * part <= factor * root, factor * (root + 1) <= gap * part
+
+  claim factor * factor * square <= gap * gap * part * part
+  claim gap <= 3 or (gap - 3) * (gap - 3) * part * part <= factor * factor * square
+
+  prove root * root <= square < (root + 1) * (root + 1)
+  squares_keep_order(factor * (root + 1), gap * part)
+  if gap > 3 { squares_keep_order((gap - 3) * part, factor * root) }
+}
+
+proof fn squares_keep_order(a: Int, b: Int) {
+  require 0 <= a <= b
+  claim a * a <= b * b
 }

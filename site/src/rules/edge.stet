@@ -200,3 +200,49 @@ pub proof fn only_edges_that_meet_or_touch_are_refused(a: Edge, b: Edge) {
     }
   }
 }
+
+// Two edges are said to come within a gap just when some two spots on them do.
+pub proof fn gaps_are_measured_exactly(a: Edge, b: Edge, gap: Gap) {
+  claim come_within(a, b, gap) == any at: Shares { is_touch(a, b, at, gap) }
+
+  if come_within(a, b, gap) { the_touch_is_real(a, b, gap) }
+  prove every at: Shares { come_within(a, b, gap) or not is_touch(a, b, at, gap) } by {
+    if is_touch(a, b, at, gap) { every_touch_is_found(a, b, at, gap) }
+  }
+}
+
+pub proof fn gaps_are_the_same_on_every_side(a: Edge, b: Edge, gap: Gap) {
+  require come_within(a, b, gap)
+  claim come_within(a.turned(), b.turned(), gap) and come_within(a.mirrored(), b.mirrored(), gap)
+
+  at = touch(a, b, gap)
+  the_touch_is_real(a, b, gap)
+  touches_follow_their_edges(a, b, at, gap)
+  every_touch_is_found(a.turned(), b.turned(), at, gap)
+  every_touch_is_found(a.mirrored(), b.mirrored(), reversed(at), gap)
+}
+
+// Whether the square of the distance between any two spots on them is at least this fraction.
+pub spec fn keep_their_distance(a: Edge, b: Edge, numerator: Int, denominator: Int) -> Bool {
+  every at: Shares { is_far_enough(a, b, at, numerator, denominator) }
+}
+
+spec fn is_far_enough(a: Edge, b: Edge, at: Shares, numerator: Int, denominator: Int) -> Bool {
+  Shares { s, t, whole } = at
+  (x, y) = way(a, b, at)
+  if whole > 0 and 0 <= s <= whole and 0 <= t <= whole {
+    squared(x, y) * denominator >= numerator * whole * whole
+  }
+}
+
+pub proof fn a_gap_keeps_them_apart(a: Edge, b: Edge, gap: Gap, numerator: Int, denominator: Int) {
+  require not come_within(a, b, gap), denominator > 0
+  require 100_000 * 100_000 * numerator <= side * side * gap * gap * denominator
+  claim keep_their_distance(a, b, numerator, denominator)
+
+  prove every at: Shares { is_far_enough(a, b, at, numerator, denominator) } by {
+    if is_touch(a, b, at, gap) { every_touch_is_found(a, b, at, gap) }
+    (x, y) = way(a, b, at)
+    a_wider_gap_is_enough(x, y, at.whole, gap, numerator, denominator)
+  }
+}

@@ -25,6 +25,9 @@ pub fn Flake.hexagon() -> Flake {
 
 // The square of the distance from the center to a furthest tip.
 pub fn Flake.squared_reach(self) -> Int {
+  claim every edge in @outline.edges { center.squared_distance(edge.from) <= result }
+  claim any edge in @outline.edges { center.squared_distance(edge.from) == result }
+
   @outline.edges.map(edge => center.squared_distance(edge.from)).max() else panic("it has no edges")
 }
 
@@ -89,4 +92,37 @@ pub fn Flake.grow(edit self, bud: Bud) {
 
   proof growth_keeps_symmetry(@outline.edges, bud)
   @outline = grown
+}
+
+pub proof fn each_new_edge_is_an_image(flake: Flake, bud: Bud, piece: Edge) {
+  spec edges = flake.outline.edges
+
+  require edges.has(bud.edge), budded(edges, images(bud.edge), bud.frost).has(piece)
+
+  claim edges.has(piece) or any image in images(piece) { bud.edges().has(image) }
+
+  all_tips_fit(flake.outline, images(bud.edge), bud.frost)
+  each_piece_has_a_source(edges, images(bud.edge), bud.frost, piece)
+  prove every edge in edges {
+    if images(bud.edge).has(edge) and Bud { edge, frost: bud.frost }.edges().has(piece) {
+      any image in images(piece) { bud.edges().has(image) }
+    }
+  } by {
+    if images(bud.edge).has(edge) and Bud { edge, frost: bud.frost }.edges().has(piece) {
+      pieces_lead_back_to_the_bud(bud, edge, piece)
+    }
+  }
+}
+
+pub proof fn a_bud_is_on_the_grown_flake(flake: Flake, bud: Bud) {
+  spec (edges, struck) = (flake.outline.edges, images(bud.edge))
+
+  require edges.has(bud.edge)
+
+  claim every piece in bud.edges() { budded(edges, struck, bud.frost).has(piece) }
+
+  all_tips_fit(flake.outline, struck, bud.frost)
+  prove every piece in bud.edges() { budded(edges, struck, bud.frost).has(piece) } by {
+    each_piece_has_a_source(edges, struck, bud.frost, piece)
+  }
 }

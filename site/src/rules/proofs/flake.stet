@@ -146,3 +146,53 @@ proof fn what_stops_one_stops_them_all(outline: Outline, partial: Outline, index
     pieces_fit_halfway(early, grown_early, edges[index], pieces, late, grown_late)
   }
 }
+
+spec fn is_piece_of(edge: Edge, frost: Frost, piece: Edge) -> Bool {
+  Bud { edge, frost }.tip() returns _ and Bud { edge, frost }.edges().has(piece)
+}
+
+proof fn pieces_follow_their_edges(edge: Edge, frost: Frost, piece: Edge) {
+  require is_piece_of(edge, frost, piece)
+  claim is_piece_of(edge.turned(), frost, piece.turned())
+  claim is_piece_of(edge.mirrored(), frost, piece.mirrored())
+
+  tips_follow_their_edges(edge, frost)
+  buds_follow_their_edges(edge, frost, piece)
+}
+
+// Each image after the first is a turn or a reflection of an earlier one.
+pub proof fn images_come_in_order(edge: Edge, i: Int) {
+  require 0 <= i < 12
+
+  spec all = images(edge)
+  claim all[i]
+    == if i == 0 { edge } else if i < 6 { all[i - 1].turned() } else { all[i - 6].mirrored() }
+}
+
+proof fn pieces_follow_each_image(edge: Edge, frost: Frost, piece: Edge, i: Int) {
+  require is_piece_of(edge, frost, piece), 0 <= i < 12
+  decreases i
+  claim is_piece_of(images(edge)[i], frost, images(piece)[i])
+
+  images_come_in_order(edge, i)
+  images_come_in_order(piece, i)
+  if i > 0 {
+    earlier = if i < 6 { i - 1 } else { i - 6 }
+    pieces_follow_each_image(edge, frost, piece, earlier)
+    pieces_follow_their_edges(images(edge)[earlier], frost, images(piece)[earlier])
+  }
+}
+
+proof fn images_are_mutual(a: Edge, b: Edge) {
+  require images(a).has(b)
+  claim images(b).has(a)
+}
+
+proof fn pieces_lead_back_to_the_bud(bud: Bud, edge: Edge, piece: Edge) {
+  require images(bud.edge).has(edge), is_piece_of(edge, bud.frost, piece)
+  claim any image in images(piece) { bud.edges().has(image) }
+
+  images_are_mutual(bud.edge, edge)
+  i = images(edge).find(bud.edge) else 0
+  pieces_follow_each_image(edge, bud.frost, piece, i)
+}

@@ -338,3 +338,68 @@ proof fn every_touch_is_found(a: Edge, b: Edge, at: Shares, gap: Gap) {
   a_touch_spans_few_steps(a, b, at, gap)
   if are_apart(a, b) { a_touch_slides_to_an_end(a, b, at, gap) }
 }
+
+// Where two edges come within the gap.
+spec fn touch(a: Edge, b: Edge, gap: Gap) -> Shares {
+  if not are_apart(a, b) { return meeting(a, b) }
+  if an_end_is_within(a, b, gap) {
+    touching_end(a, b, gap)
+  } else {
+    swapped(touching_end(b, a, gap))
+  }
+}
+
+proof fn the_touch_is_real(a: Edge, b: Edge, gap: Gap) {
+  require come_within(a, b, gap)
+  claim is_touch(a, b, touch(a, b, gap), gap)
+
+  if not are_apart(a, b) {
+    the_meeting_is_real(a, b)
+    meeting_is_touching(a, b, meeting(a, b), gap)
+  } else if an_end_is_within(a, b, gap) {
+    the_touching_end_is_real(a, b, gap)
+  } else {
+    the_touching_end_is_real(b, a, gap)
+  }
+}
+
+// The same two spots, counted from the other ends.
+spec fn reversed(at: Shares) -> Shares {
+  Shares { s: at.whole - at.s, t: at.whole - at.t, whole: at.whole }
+}
+
+proof fn touches_follow_their_edges(a: Edge, b: Edge, at: Shares, gap: Gap) {
+  require is_touch(a, b, at, gap)
+  claim is_touch(a.turned(), b.turned(), at, gap)
+  claim is_touch(a.mirrored(), b.mirrored(), reversed(at), gap)
+
+  (x, y) = way(a, b, at)
+  prove way(a.turned(), b.turned(), at) == (-y, x + y)
+  prove way(a.mirrored(), b.mirrored(), reversed(at)) == (x + y, -y)
+  a_touch_goes_by_the_way(a, b, at, x, y, gap)
+  a_touch_goes_by_the_way(a.turned(), b.turned(), at, -y, x + y, gap)
+  a_touch_goes_by_the_way(a.mirrored(), b.mirrored(), reversed(at), x + y, -y, gap)
+  ways_keep_their_length(x, y, at.whole * gap)
+}
+
+proof fn a_touch_goes_by_the_way(a: Edge, b: Edge, at: Shares, x: Int, y: Int, gap: Gap) {
+  require way(a, b, at) == (x, y)
+  claim touch_at(a, b, at.s, at.t, at.whole, gap) == is_tiny(x, y, at.whole * gap)
+}
+
+proof fn ways_keep_their_length(x: Int, y: Int, parts: Int) {
+  claim is_tiny(-y, x + y, parts) == is_tiny(x, y, parts)
+  claim is_tiny(x + y, -y, parts) == is_tiny(x, y, parts)
+}
+
+proof fn a_wider_gap_is_enough(
+  x: Int,
+  y: Int,
+  whole: Int,
+  gap: Gap,
+  numerator: Int,
+  denominator: Int,
+) {
+  require denominator > 0, 100_000 * 100_000 * numerator <= side * side * gap * gap * denominator
+  claim is_tiny(x, y, whole * gap) or squared(x, y) * denominator >= numerator * whole * whole
+}
