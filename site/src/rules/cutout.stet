@@ -6,11 +6,11 @@ import ./edge {
   keep_their_distance,
 }
 import ./flake {
-  Flake, a_bud_is_on_the_grown_flake, budded, each_new_edge_is_an_image, images,
-  images_come_in_order, is_symmetric, stands_in_the_way,
+  Flake, a_bud_is_on_the_grown_flake, are_in_reach, budded, each_new_edge_is_an_image, images,
+  images_come_in_order, is_symmetric, only_a_bud_adds_to_the_reach, stands_in_the_way,
 }
 import ./flight { grown_by }
-import ./game { Game }
+import ./game { Game, no_part_reaches_beyond_the_flake }
 import ./point { side }
 
 part proofs/cutout
@@ -23,6 +23,8 @@ pub type Cutout {
   pub readonly left_out: List<Bud>,
 }
   claim @flake.outline.edges == grown_by(Flake.hexagon().outline.edges, @kept)
+  // Once its own furthest tips are scaled to the size, nothing is narrower than the tool's limit.
+  claim is_cuttable(@flake.outline.edges, @choices, @flake.squared_reach())
 
 // Whether any two edges that aren't neighbors are at least the tool's limit apart, at the scale
 // that makes this reach half of the size.
@@ -42,17 +44,23 @@ pub fn Cutout.new(game: Game, choices: Choices) -> Cutout {
   claim is_cuttable(result.flake.outline.edges, choices, game.flake().squared_reach())
 
   gap = choices.gap(game.flake().squared_reach())
+  spec full_reach = game.flake().squared_reach()
   proof the_hexagon_is_spaced(gap)
+  proof no_part_reaches_beyond_the_flake(game)
   var flake = Flake.hexagon(), kept = List<Bud>(), left_out = List<Bud>()
   for i, bud in game.buds() {
     invariant is_permutation(kept + left_out, game.buds()[..i])
     invariant flake.outline.edges == grown_by(Flake.hexagon().outline.edges, kept)
     invariant is_spaced(flake.outline.edges, gap)
+    invariant flake.squared_reach() <= full_reach
 
+    spec before = flake
     if add_if_it_fits(edit flake, bud, gap) { kept.push(bud) } else { left_out.push(bud) }
+    proof if flake != before { only_a_bud_adds_to_the_reach(before, bud, flake, full_reach) }
   }
 
-  proof spaced_edges_are_cuttable(flake.outline.edges, choices, game.flake().squared_reach(), gap)
+  proof spaced_edges_are_cuttable(flake.outline.edges, choices, full_reach, gap)
+  proof spaced_edges_are_cuttable(flake.outline.edges, choices, flake.squared_reach(), gap)
   Cutout { choices, flake, kept, left_out }
 }
 

@@ -126,3 +126,35 @@ pub proof fn a_bud_is_on_the_grown_flake(flake: Flake, bud: Bud) {
     each_piece_has_a_source(edges, struck, bud.frost, piece)
   }
 }
+
+pub spec fn is_in_reach(edge: Edge, squared_reach: Int) -> Bool {
+  max(center.squared_distance(edge.from), center.squared_distance(edge.to)) <= squared_reach
+}
+
+pub spec fn are_in_reach(buds: [Bud], squared_reach: Int) -> Bool {
+  every bud in buds {
+    every piece in bud.edges() { is_in_reach(piece, squared_reach) }
+  }
+}
+
+// A growth loses no corner, so the flake then reaches as far as it did or as the bud does.
+pub proof fn only_a_bud_adds_to_the_reach(flake: Flake, bud: Bud, grown: Flake, bound: Int) {
+  require flake.outline.edges.has(bud.edge)
+  require grown.outline.edges == budded(flake.outline.edges, images(bud.edge), bud.frost)
+  claim (grown.squared_reach() <= bound)
+    == (flake.squared_reach() <= bound and are_in_reach([bud], bound))
+
+  the_reach_covers_both_ends(flake, bound)
+  the_reach_covers_both_ends(grown, bound)
+  if grown.squared_reach() <= bound {
+    a_bud_is_on_the_grown_flake(flake, bud)
+    prove every edge in flake.outline.edges { center.squared_distance(edge.from) <= bound } by {
+      no_corner_is_lost(flake, bud, edge)
+    }
+  } else if flake.squared_reach() <= bound and are_in_reach([bud], bound) {
+    prove every piece in grown.outline.edges { is_in_reach(piece, bound) } by {
+      each_new_edge_is_an_image(flake, bud, piece)
+      images_reach_as_far(piece, bound)
+    }
+  }
+}

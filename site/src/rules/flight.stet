@@ -3,7 +3,7 @@
 // sum here can change people's flakes. old_saves.tests watches for that.
 import ./bud { Bud, Frost }
 import ./edge { Edge, are_apart }
-import ./flake { Flake, budded, images }
+import ./flake { Flake, are_in_reach, budded, images, only_a_bud_adds_to_the_reach }
 import ./outline { Refusal }
 import ./point { Point, center }
 import ./shot { Shot }
@@ -68,6 +68,10 @@ pub fn fly(flake: Flake, shot: Shot) -> Flight {
   // The buds that it reports are just those that grew.
   claim result.flake.outline.edges == grown_by(flake.outline.edges, result.buds())
 
+  // The flake reaches as far as it did, and as far as each of those buds.
+  claim result.flake.squared_reach() >= flake.squared_reach()
+  claim are_in_reach(result.buds(), result.flake.squared_reach())
+
   // The legs join up from the center, and each is inside the flake as it was at the time.
   claim is_true_route(flake.outline.edges, result.bounces, shot.frost)
 
@@ -76,7 +80,13 @@ pub fn fly(flake: Flake, shot: Shot) -> Flight {
     invariant speck.flake.outline.edges == edges_after(flake.outline.edges, bounces)
     invariant speck.at == last_stop(bounces)
     invariant is_true_route(flake.outline.edges, bounces, shot.frost)
+    invariant speck.flake.squared_reach() >= flake.squared_reach()
+    invariant are_in_reach(
+      bounces.filter_map(bounce => bounce.grown()),
+      speck.flake.squared_reach(),
+    )
 
+    spec before = speck.flake
     from = speck.at
     wall = first_wall(speck, heading) else break
 
@@ -86,6 +96,10 @@ pub fn fly(flake: Flake, shot: Shot) -> Flight {
     bud = Bud { edge: wall.edge, frost: shot.frost }
     var refusal: Refusal? = none
     speck.grow(bud) catch why { refusal = why }
+    proof if refusal is none {
+      only_a_bud_adds_to_the_reach(before, bud, speck.flake, speck.flake.squared_reach())
+    }
+
     bounces.push(Bounce { from, to: speck.at, bud, refusal })
     heading -= wall.outward * (2.0 * heading.dot(wall.outward))
   }

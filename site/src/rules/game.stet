@@ -1,7 +1,7 @@
 // A flake and the shots that made it, up to a limit.
 import ./bud { Bud }
 import ./edge { Edge }
-import ./flake { Flake }
+import ./flake { Flake, are_in_reach }
 import ./flight { Flight, fly, grown_by }
 import ./shot { Bounces, Shot }
 
@@ -87,4 +87,11 @@ pub proof fn the_same_shots_make_the_same_game(a: Game, b: Game) {
   claim a.flights == b.flights
 
   the_same_shots_fly_alike(a, b, a.flights.size)
+}
+
+pub proof fn no_part_reaches_beyond_the_flake(game: Game) {
+  claim are_in_reach(game.buds(), game.flake().squared_reach())
+  claim Flake.hexagon().squared_reach() <= game.flake().squared_reach()
+
+  the_buds_stay_in_reach(game, game.flights.size)
 }

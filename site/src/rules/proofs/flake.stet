@@ -196,3 +196,41 @@ proof fn pieces_lead_back_to_the_bud(bud: Bud, edge: Edge, piece: Edge) {
   i = images(edge).find(bud.edge) else 0
   pieces_follow_each_image(edge, bud.frost, piece, i)
 }
+
+proof fn turns_and_mirrors_reach_as_far(edge: Edge, bound: Int) {
+  claim is_in_reach(edge.turned(), bound) == is_in_reach(edge, bound)
+  claim is_in_reach(edge.mirrored(), bound) == is_in_reach(edge, bound)
+}
+
+proof fn images_reach_as_far(edge: Edge, bound: Int) {
+  claim every image in images(edge) { is_in_reach(image, bound) == is_in_reach(edge, bound) }
+
+  prove every other: Edge {
+    is_in_reach(other.turned(), bound) == is_in_reach(other, bound)
+      and is_in_reach(other.mirrored(), bound) == is_in_reach(other, bound)
+  } by {
+    turns_and_mirrors_reach_as_far(other, bound)
+  }
+}
+
+proof fn the_reach_covers_both_ends(flake: Flake, bound: Int) {
+  claim (flake.squared_reach() <= bound)
+    == every edge in flake.outline.edges { is_in_reach(edge, bound) }
+
+  // An edge's end is as far out as the start of its reflection.
+  prove every edge in flake.outline.edges {
+    center.squared_distance(edge.to) == center.squared_distance(edge.mirrored().from)
+  }
+}
+
+proof fn no_corner_is_lost(flake: Flake, bud: Bud, edge: Edge) {
+  spec (edges, struck) = (flake.outline.edges, images(bud.edge))
+
+  require edges.has(edge)
+
+  claim any piece in budded(edges, struck, bud.frost) { piece.from == edge.from }
+
+  all_tips_fit(flake.outline, struck, bud.frost)
+  first = if struck.has(edge) { Bud { edge, frost: bud.frost }.edges()[0] } else { edge }
+  each_piece_has_a_source(edges, struck, bud.frost, first)
+}

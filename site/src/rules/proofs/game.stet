@@ -31,3 +31,14 @@ proof fn the_same_shots_fly_alike(a: Game, b: Game, count: Int) {
 
   if count > 0 { the_same_shots_fly_alike(a, b, count - 1) }
 }
+
+proof fn the_buds_stay_in_reach(game: Game, count: Int) {
+  require 0 <= count <= game.flights.size
+  decreases count
+
+  spec flights = game.flights[..count]
+  claim are_in_reach(buds_of(flights), flake_after(flights).squared_reach())
+  claim Flake.hexagon().squared_reach() <= flake_after(flights).squared_reach()
+
+  if count > 0 { the_buds_stay_in_reach(game, count - 1) }
+}
