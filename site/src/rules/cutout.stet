@@ -49,6 +49,7 @@ pub fn Cutout.new(game: Game, choices: Choices) -> Cutout {
   proof no_part_reaches_beyond_the_flake(game)
   var flake = Flake.hexagon(), kept = List<Bud>(), left_out = List<Bud>()
   for i, bud in game.buds() {
+    // The pattern so far is just the kept points, with room between them and within the flake.
     invariant is_permutation(kept + left_out, game.buds()[..i])
     invariant flake.outline.edges == grown_by(Flake.hexagon().outline.edges, kept)
     invariant is_spaced(flake.outline.edges, gap)
@@ -59,6 +60,7 @@ pub fn Cutout.new(game: Game, choices: Choices) -> Cutout {
     proof if flake != before { only_a_bud_adds_to_the_reach(before, bud, flake, full_reach) }
   }
 
+  // The limit holds at the whole flake's scale, and enlarging what's kept only widens the gaps.
   proof spaced_edges_are_cuttable(flake.outline.edges, choices, full_reach, gap)
   proof spaced_edges_are_cuttable(flake.outline.edges, choices, flake.squared_reach(), gap)
   Cutout { choices, flake, kept, left_out }

@@ -144,7 +144,6 @@ pub proof fn only_a_bud_adds_to_the_reach(flake: Flake, bud: Bud, grown: Flake, 
   claim (grown.squared_reach() <= bound)
     == (flake.squared_reach() <= bound and are_in_reach([bud], bound))
 
-  the_reach_covers_both_ends(flake, bound)
   the_reach_covers_both_ends(grown, bound)
   if grown.squared_reach() <= bound {
     a_bud_is_on_the_grown_flake(flake, bud)

@@ -3,10 +3,6 @@ part of cutout
 
 proof fn the_hexagon_is_spaced(gap: Gap) { claim is_spaced(Flake.hexagon().outline.edges, gap) }
 
-proof fn spacing_is_mutual(a: Edge, b: Edge, gap: Gap) {
-  claim are_spaced(a, b, gap) == are_spaced(b, a, gap)
-}
-
 proof fn crowding_is_on_every_side(edges: [Edge], a: Edge, b: Edge, gap: Gap, i: Int) {
   require is_symmetric(edges), edges.has(b), not are_spaced(a, b, gap), 0 <= i < 12
   decreases i
@@ -52,7 +48,6 @@ proof fn one_bud_speaks_for_its_images(flake: Flake, grown: Flake, bud: Bud, gap
     } by {
       a_crowded_edge_is_old(flake, grown, bud, gap, a, b)
       a_crowded_edge_is_old(flake, grown, bud, gap, b, a)
-      spacing_is_mutual(a, b, gap)
     }
   }
 }

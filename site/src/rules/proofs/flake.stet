@@ -156,7 +156,6 @@ proof fn pieces_follow_their_edges(edge: Edge, frost: Frost, piece: Edge) {
   claim is_piece_of(edge.turned(), frost, piece.turned())
   claim is_piece_of(edge.mirrored(), frost, piece.mirrored())
 
-  tips_follow_their_edges(edge, frost)
   buds_follow_their_edges(edge, frost, piece)
 }
 
@@ -197,19 +196,12 @@ proof fn pieces_lead_back_to_the_bud(bud: Bud, edge: Edge, piece: Edge) {
   pieces_follow_each_image(edge, bud.frost, piece, i)
 }
 
-proof fn turns_and_mirrors_reach_as_far(edge: Edge, bound: Int) {
-  claim is_in_reach(edge.turned(), bound) == is_in_reach(edge, bound)
-  claim is_in_reach(edge.mirrored(), bound) == is_in_reach(edge, bound)
-}
-
 proof fn images_reach_as_far(edge: Edge, bound: Int) {
   claim every image in images(edge) { is_in_reach(image, bound) == is_in_reach(edge, bound) }
 
   prove every other: Edge {
     is_in_reach(other.turned(), bound) == is_in_reach(other, bound)
       and is_in_reach(other.mirrored(), bound) == is_in_reach(other, bound)
-  } by {
-    turns_and_mirrors_reach_as_far(other, bound)
   }
 }
 

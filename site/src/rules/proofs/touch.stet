@@ -373,6 +373,7 @@ proof fn touches_follow_their_edges(a: Edge, b: Edge, at: Shares, gap: Gap) {
   claim is_touch(a.turned(), b.turned(), at, gap)
   claim is_touch(a.mirrored(), b.mirrored(), reversed(at), gap)
 
+  // The way between the two spots is turned or reflected too, which keeps its length.
   (x, y) = way(a, b, at)
   prove way(a.turned(), b.turned(), at) == (-y, x + y)
   prove way(a.mirrored(), b.mirrored(), reversed(at)) == (x + y, -y)
