@@ -16,6 +16,7 @@ It's written in Stet, whose pages are experimental. This one has only been tried
 
     stet run --watch    # serves it at http://127.0.0.1:8080
     stet test           # runs the tests, some of them in Chromium
+    stet test --scripts # also prints the folding sheets to PDF, which needs Python
     stet prove          # proves the claims
     stet release        # writes the site to site/dist, to be served at the top of a site
 
@@ -122,13 +123,25 @@ different.
 - A link that's whole gives back its recipe, and one that's cut short anywhere after `dare=` gives
   none. That the page writes and reads its links that way is only tested.
 
+**Proved about patterns,** on the grid. Turning that into millimeters, sheets and files is only tested.
+
+- A pattern is the hexagon with just its kept points grown, and each of the flake's points is either
+  kept or left out. It's a flake too, so it's one closed outline with sixfold symmetry.
+- With its furthest tips scaled to the size, any two of its edges that aren't neighbors are
+  everywhere at least the tool's limit apart.
+- The step that tries a point only takes it if its edge is there. It only refuses it if that edge is
+  missing, if two edges would be too close, or if a flake couldn't grow it. "Too close" is at most
+  three hundred-thousandths of the side over the limit. That each point is tried, in order and at the
+  whole flake's scale, is only tested.
+
 **Proved about the page,** for every handler, including any that's added later
 
 - Playing a target or a dare never changes the saved flake, or the swept-away one. Only free play's
   shots are saved, and changing the way to play carries no shots over, even through Undo.
 - Stars are only recorded for a level whose attempt is over, and they're that attempt's. The rule
   for merging them never lowers that level's stars, or changes another's.
-- Just three small functions write to storage: `save_flake`, `progress.record` and `chimes.toggle`.
+- Just four small functions write to storage: `save_flake`, `progress.record`, `chimes.toggle` and
+  `chosen.choose`.
 
 **Where the proofs stop**
 
@@ -138,7 +151,7 @@ different.
   for "to the right" with the code, and it's only tested.
 - Gaps are measured on the grid, and not between true thirds. That rounding never turns a true touch
   into a gap that's allowed isn't proved. In some 17,000 games it left at most a fifth of that.
-- They don't see into the browser's storage. That each of those three functions writes its own slot,
+- They don't see into the browser's storage. That each of those four functions writes its own slot,
   that the merged stars are what's saved, and that nothing is lost by saving over what's unheard or
   unreadable, is only tested. A browser has no lock on its storage, so two tabs that save within a
   few milliseconds can still lose one of the two changes.
@@ -157,6 +170,16 @@ different.
 - That the fold-and-cut line unfolds to the whole outline, for every level and through games of 99
   shots. That no line to cut meets itself as it's written in the file, on 300 games. Nobody has
   tried it with scissors.
+- That the points which are kept are just those that the rule gives. They're compared with a plain
+  model for every level, size and tool, and for drawn games of up to 99 shots. The size that's offered
+  and the narrowest place are compared with plain searches.
+- That the files keep the size and the limit, at every size and with every tool, and that the limits
+  are 1, 2 and 4 mm.
+- That sheets of 6, 16, 17 and 40 cm print as one page at true size, with no left-out points.
+  test/printing.py measures Chromium's PDFs on A4 and US Letter, with margins of up to half an inch.
+  Much wider margins trim a sheet's sides, and don't shrink it.
+- That the choices are remembered, and that making a pattern leaves the flake, its save, its link and
+  the stars alone.
 - That an edge's right is the outside, and that a triangle's tip is over the middle of its base.
 - The heights of the three frosts, that "too small" begins at a fortieth, and that each level can be
   matched, even 0.4° off the aim.
