@@ -47,13 +47,15 @@ It's written in Stet, whose pages are experimental. This one has only been tried
 
 ## Cutting patterns
 
-Two choices apply to both previews, to printing and to both downloads. The browser remembers them,
-and if they can't be read, both are as at first.
+Three choices apply to both previews, to printing and to both downloads. The browser remembers them,
+and if they can't be read, all are as at first.
 
 - **Size** is from a furthest tip to the opposite one, in whole centimeters from 6 to 40. At first
   it's 16.
 - **Tool** sets a limit: none for Every point, 1 mm for Knife or machine, 2 mm for Scissors and 4 mm
   for Child's scissors. At first it's Scissors.
+- **Holes for thread** adds six holes to hang the flake by. At first it's off, as it is for a browser
+  that only remembers a size and a tool.
 
 **Which points are kept.** Scale the whole flake to the size. Start from its hexagon, and take its
 points in the order that they grew, counted as a score counts them. Keep a point, with all its
@@ -67,15 +69,30 @@ Otherwise leave it out, and go on to the next. A point that clears the limit by 
 may be left out too. Last, if the furthest tips were left out, enlarge what remains to the size. For
 a matched target or dare, the order is the one in which the player grew the points.
 
-The dialog says how many points are kept and how narrow the narrowest place is. The outline's
-preview shows the left-out points in pink, and they're never printed or downloaded. If there are
-any, a button offers the smallest size that keeps them all with this tool, or the dialog says that
-none does.
+**Where the holes go.** They're placed last, and never change the outline, its size or which points
+are kept. There's one on each line from the center through the middle of a side of the hexagon. A
+hole is a square with sides of 5 mm at every size, and two of its opposite corners are on the line.
+Its center is a quarter of the way in from where the line meets the pattern's outline. If need be,
+all six go further in, by the fewest whole millimeters that make both of these hold:
+
+- Each hole is wholly in the paper, and touches neither the outline nor another hole.
+- Each is at least the tool's limit from the outline, and from the other holes.
+
+As with a point, a place that clears the limit by less than 0.01 mm may be passed over. If there's
+nowhere for them, the pattern has none, its sheets are as with holes off, and the dialog says so.
+
+The dialog says how many points are kept and how narrow the narrowest place is. That counts the
+holes' edges too, so with holes it's never over the 5 mm across one. The outline's preview shows the
+left-out points in pink, and they're never printed or downloaded. If there are any, a button offers
+the smallest size that keeps them all with this tool, or the dialog says that none does.
 
 Up to 16 cm, the folding sheet is a disc that reaches 4 mm beyond the tips. Above that, it's one
 wedge of such a disc, at true size, to lay on paper that you've cut and folded yourself. Either is
 one page on A4 and on US Letter, names its size and tool, and has a 5 cm bar to check the printer by.
-The outline's download is one closed path and nothing else.
+On either, the holes are one shaded notch in the first fold, to snip out before unfolding.
+
+The outline's download has a closed path for each hole, then one for the outline, and nothing else.
+In that order, a machine cuts the holes while the paper still holds the flake.
 
 Making a pattern never changes the flake on the table, a saved flake, a link or a star.
 
