@@ -1,3 +1,4 @@
+import fnv
 import random
 import ./helpers { points_of, rounded }
 import ./rules/game { Game }
@@ -240,4 +241,26 @@ test "the preview has each corner that's left out, even beyond the enlarged patt
   for corner in paths.corners(game.flake()) {
     expect (cut + lost).any(point => (point - corner * (cut[0].x / 100.0)).length() < 0.01)
   }
+}
+
+// A digest of the folding sheet and the outline, at every size and with every tool.
+fn digest_of_files(text: Str) -> u32 {
+  game = played(text)
+  var files = ""
+  for tool in Tool.all {
+    for size in 6..=40 {
+      cutout = Cutout(game, Choices { size, tool })
+      files += folding_sheet(cutout).svg() + whole_outline(cutout).svg()
+    }
+  }
+
+  fnv.hash_32(files)
+}
+
+// These were recorded before there were holes.
+test digest_of_files {
+  ""                          => 0x8bf28810
+  "star-2-30"                 => 0x2e14a0d7
+  "star-4-280_star-4-70"      => 0x4106793a
+  "star-1-3559_needle-11-961" => 0xe3bb0070
 }
