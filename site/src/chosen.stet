@@ -8,7 +8,7 @@ pub live current: Choices = @saved.value
 
 // The choice that isn't given stays as it was last saved, by any tab.
 pub fn choose(size: Centimeters? = none, tool: Tool? = none) {
-  @saved.change(it => it = Choices { size: size else it.size, tool: tool else it.tool })
+  @saved.change(it => it = Choices { ..it, size: size else it.size, tool: tool else it.tool })
 }
 
 pub view ChoiceFields() {

@@ -59,7 +59,7 @@ test "garbled choices are as at first, and the flake and the stars are as they w
   tab.click("Cutting pattern")
   expect picked(tab) == "16 scissors"
   pick(tab, 30, "Knife or machine")
-  expect tab.stored(:local, "pattern") == `{"size":30,"tool":"knife"}`
+  expect tab.stored(:local, "pattern") == `{"size":30,"tool":"knife","wants_holes":false}`
   expect edge_count(tab) == 60 and tab.stored(:local, "flake") == `"star-2-30"`
   expect tab.stored(:local, "stars") == `{"crown":2}`
 }

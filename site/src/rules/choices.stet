@@ -1,4 +1,5 @@
-// What people choose for a cutting pattern: how large it is, and what they'll cut it with.
+// What people choose for a cutting pattern: how large it is, what they'll cut it with, and whether
+// it has holes for thread.
 import json { Json }
 import ./edge { Gap, side_parts }
 import ./point { side }
@@ -17,7 +18,7 @@ pub table Tool    | label: Str         | limit: u8 {
   childs_scissors | "Child's scissors" | 4
 }
 
-pub data Choices { size: Centimeters, tool: Tool }
+pub data Choices { size: Centimeters, tool: Tool, wants_holes: Bool = false }
 pub Choices is Json
 
 pub const first_choices = Choices { size: 16, tool: :scissors }

@@ -11,16 +11,18 @@ import ./flake {
 }
 import ./flight { grown_by }
 import ./game { Game, no_part_reaches_beyond_the_flake }
+import ./hole { Hole, place_holes }
 import ./point { side }
 
 part proofs/cutout
 
-// `flake` has just the points that are kept.
+// `flake` has just the points that are kept. `holes` is empty if they're off, or have no room.
 pub type Cutout {
   pub readonly choices: Choices,
   pub readonly flake: Flake,
   pub readonly kept: List<Bud>,
   pub readonly left_out: List<Bud>,
+  pub readonly holes: List<Hole>,
 }
   claim @flake.outline.edges == grown_by(Flake.hexagon().outline.edges, @kept)
   // Once its own furthest tips are scaled to the size, nothing is narrower than the tool's limit.
@@ -63,7 +65,8 @@ pub fn Cutout.new(game: Game, choices: Choices) -> Cutout {
   // The limit holds at the whole flake's scale, and enlarging what's kept only widens the gaps.
   proof spaced_edges_are_cuttable(flake.outline.edges, choices, full_reach, gap)
   proof spaced_edges_are_cuttable(flake.outline.edges, choices, flake.squared_reach(), gap)
-  Cutout { choices, flake, kept, left_out }
+  holes = if choices.wants_holes { place_holes(flake, choices) } else { [] }
+  Cutout { choices, flake, kept, left_out, holes }
 }
 
 // The smallest size that keeps every point, or none if no size does.
