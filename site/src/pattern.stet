@@ -23,16 +23,20 @@ const disc_instructions: List<Text> = [
   "Cut out the circle.",
   "Fold the paper back along lines 1, 2, 3 and 4, keeping the shaded wedge on top.",
   "Cut along the black line through all twelve layers, and drop the shaded part.",
-  "Unfold your snowflake.",
 ]
 
 fn flake_radius(choices: Choices) -> F64 { 5.0 * F64(choices.size) }
 fn paper_radius(choices: Choices) -> F64 { flake_radius(choices) + 4.0 }
 
-// The whole outline as one closed path, for a cutting machine or a stencil.
+// The whole outline as one closed path, for a cutting machine or a stencil. Each hole has its own,
+// and they come first, so that they're cut while the paper still holds the flake.
 pub fn whole_outline(cutout: Cutout) -> Sheet {
-  path = paths.polygon(scaled_corners(cutout), decimals: cut_decimals)
-  square_sheet(flake_radius(cutout.choices), [Stroke { pen: :cut, path }])
+  strokes = (scaled_holes(cutout) + [scaled_corners(cutout)]).map(corners => Stroke {
+    pen: :cut,
+    path: paths.polygon(corners, decimals: cut_decimals),
+  })
+
+  square_sheet(flake_radius(cutout.choices), strokes)
 }
 
 // That outline with the points that are left out, which may reach beyond it. It's only for the
@@ -53,14 +57,17 @@ fn square_sheet(reach: F64, take strokes: List<Stroke>) -> Sheet {
 }
 
 // The least distance between two edges that aren't neighbors. That's always at a corner of one of
-// them, and each corner has an image in the first twelfth of the outline.
+// them, and each corner has an image in the first twelfth of the outline or in the first hole.
 pub fn narrowest_place(cutout: Cutout) -> F64 {
-  corners = scaled_corners(cutout)
-  var least = (corners[1] - corners[0]).length()
-  for i, from in corners {
-    to = corners[(i + 1) % corners.size]
-    for corner in corners[..corners.size / 12 + 1] {
-      if corner != from and corner != to { least = min(least, distance_to_edge(corner, from, to)) }
+  (outline, holes) = (scaled_corners(cutout), scaled_holes(cutout))
+  samples = outline[..outline.size / 12 + 1] + (holes.first() else [])
+  var least = (outline[1] - outline[0]).length()
+  for corners in holes + [outline] {
+    for i, from in corners {
+      to = corners[(i + 1) % corners.size]
+      for at in samples {
+        if at != from and at != to { least = min(least, distance_to_edge(at, from, to)) }
+      }
     }
   }
 
@@ -87,7 +94,7 @@ fn disc(cutout: Cutout) -> Sheet {
     corner: Vector { x: -sheet_width / 2.0, y: -sheet_width / 2.0 },
     width: sheet_width,
     height: sheet_height,
-    strokes: [
+    strokes: notch(cutout) + [
       Stroke { pen: :faint, path: paths.polygon(corners) },
       Stroke { pen: :waste, path: paths.polygon(cut + rim(30, radius)) },
       Stroke { pen: :rim, path: paths.polygon(rim(359, radius)) },
@@ -97,8 +104,14 @@ fn disc(cutout: Cutout) -> Sheet {
     labels: fold_numbers(radius),
   }
 
-  add_notes(edit sheet, Vector { y: 98.0 }, cutout.choices, disc_instructions)
+  add_notes(edit sheet, Vector { y: 98.0 }, cutout.choices, disc_instructions + [last_step(cutout)])
   sheet
+}
+
+// The disc's sheet has no room for another line, so the notch shares this one.
+fn last_step(cutout: Cutout) -> Text {
+  if cutout.holes.is_empty() { return "Unfold your snowflake." }
+  "Snip out the shaded notch in fold 1, and then unfold your snowflake."
 }
 
 // Just that top layer, to lay on a disc that's too large to print.
@@ -112,7 +125,7 @@ fn template(cutout: Cutout) -> Sheet {
     corner,
     width: sheet_width,
     height: sheet_height,
-    strokes: [
+    strokes: notch(cutout) + [
       Stroke { pen: :waste, path: paths.polygon(cut + rim(30, radius)) },
       Stroke { pen: :rim, path: paths.polygon([Vector {}] + rim(30, radius)) },
       Stroke { pen: :cut, path: paths.line(cut, decimals: cut_decimals) },
@@ -124,21 +137,33 @@ fn template(cutout: Cutout) -> Sheet {
     edit sheet,
     corner + Vector { x: 118.0, y: 164.0 },
     cutout.choices,
-    template_instructions(radius),
+    template_instructions(radius, cutout),
   )
   sheet
 }
 
-fn template_instructions(radius: F64) -> List<Text> {
-  [
+fn template_instructions(radius: F64, cutout: Cutout) -> List<Text> {
+  steps: List<Text> = [
     "Cut a circle of thin paper that's {(2.0 * radius / 10.0).to_fixed(1)} cm across.",
     "Fold it in half, in half again and then in thirds,",
     "to make a wedge of twelve layers.",
     "Cut out this template. Clip it on top, with its point at",
     "the paper's center and its straight sides on the folds.",
     "Cut along the line below the shading, through every layer.",
-    "Drop the shaded part, and unfold your snowflake.",
   ]
+
+  if cutout.holes.is_empty() {
+    return steps + ["Drop the shaded part, and unfold your snowflake."]
+  }
+
+  steps + ["Drop the shaded part, and snip out the shaded notch.", "Then unfold your snowflake."]
+}
+
+// The half of the top hole that's on the wedge, whose side is the first fold.
+fn notch(cutout: Cutout) -> List<Stroke> {
+  hole = cutout.holes.first() else return []
+  line = [hole.inner, hole.right, hole.outer].map(corner => position(corner) * scale(cutout))
+  [Stroke { pen: :notch, path: paths.line(line, decimals: cut_decimals) }]
 }
 
 // This goes by the tips that are kept, so a flake that has lost its furthest ones is enlarged.
@@ -147,6 +172,11 @@ fn scale(cutout: Cutout) -> F64 { flake_radius(cutout.choices) / paths.reach(cut
 fn scaled_corners(cutout: Cutout) -> List<Vector> {
   factor = scale(cutout)
   paths.corners(cutout.flake).map(corner => corner * factor)
+}
+
+fn scaled_holes(cutout: Cutout) -> List<List<Vector>> {
+  factor = scale(cutout)
+  cutout.holes.map(hole => hole.corners().map(corner => position(corner) * factor))
 }
 
 // The twelfth of the outline that runs from a bearing of 30 degrees to straight up. The outline

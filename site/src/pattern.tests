@@ -5,17 +5,26 @@ import ./rules/game { Game }
 import ./rules/bud { Frost }
 import ./rules/choices { Centimeters, Tool }
 import ./rules/cutout { drawn_game, least_gap, limit_of, played }
+import ./rules/hole { gap_between }
 import ./rules/levels { Level }
 import ./rules/recipe
 import ./rules/shot { Shot }
 import ./rules/vector { position }
+import ./sheet { Pen }
 
 pub fn line_in(file: Str, pen: Str) -> List<Vector> {
   (_, some(rest)) = file.cut_text("class=\"{pen}\" d=\"") else panic("there's no such line")
   points_of(rest.cut('"').0)
 }
 
-pub fn cut_line(file: Str) -> List<Vector> { line_in(file, "cut") }
+pub fn cut_lines(file: Str) -> List<List<Vector>> {
+  file.split_text(`class="cut" d="`).list()[1..].map(rest => points_of(rest.cut('"').0))
+}
+
+pub fn cut_line(file: Str) -> List<Vector> {
+  [line] = cut_lines(file) else panic("there should be one line to cut")
+  line
+}
 
 // Twice the distance to the furthest point, to a tenth of a millimeter.
 pub fn across(line: [Vector]) -> F64 {
@@ -58,14 +67,48 @@ fn expect_same_line(line: [Vector], wanted: [Vector]) {
   for i, point in line { expect (point - wanted[i]).length() < 0.03 }
 }
 
+// A sheet has a notch, and tells of it, just when there are holes, and it unfolds to those.
+fn check_notch(sheet: Str, holes: [List<Vector>]) {
+  expect sheet.contains("notch") == not holes.is_empty()
+  if holes.is_empty() { return }
+  expect sheet.contains("nip out the shaded notch") and holes.size == 6
+
+  // It begins and ends on the first fold, and stops short of the wedge's other side.
+  [inner, side, outer] = line_in(sheet, "notch") else panic("a notch has two edges")
+  expect inner.x == 0.0 and outer.x == 0.0 and 0.0 < side.bearing() < 30.0
+  for i, hole in holes {
+    fold = -60.0 * F64(i)
+    opened = [(inner, 1.0), (side, 1.0), (outer, 1.0), (side, -1.0)].map(
+      ((point, face)) => toward(fold + face * point.bearing()) * point.length()
+    )
+    expect hole.size == 4
+    for j, corner in hole {
+      expect (corner - opened[j]).length() < 0.000_001
+      expect ((corner - hole[(j + 1) % 4]).length() - 5.0).abs() < 0.001
+    }
+  }
+}
+
+fn least_gap_among(lines: [List<Vector>]) -> F64 {
+  var least = 1000.0
+  for i, line in lines {
+    least = min(least, least_gap(line))
+    for other in lines[..i] { least = min(least, gap_between(line, other)) }
+  }
+
+  least
+}
+
 fn check_patterns(cutout: Cutout) {
   radius = 10.0 * F64(cutout.choices.size) / 2.0
   corners = cutout.flake.outline.edges.map(edge => position(edge.from))
   factor = radius / (corners.map(corner => corner.length()).max() else 0.0)
   wanted = corners.map(corner => corner * factor)
-  outline = cut_line(whole_outline(cutout).svg())
-  expect_same_line(outline, wanted)
-  gap = least_gap(outline)
+  lines = cut_lines(whole_outline(cutout).svg())
+  expect lines.size == cutout.holes.size + 1
+  expect_same_line(lines[lines.size - 1], wanted)
+  check_notch(folding_sheet(cutout).svg(), lines[..lines.size - 1])
+  gap = least_gap_among(lines)
   expect gap > limit_of(cutout.choices.tool) and (narrowest_place(cutout) - gap).abs() < 0.000_001
 
   // The cut runs from one fold to the other, or the flake wouldn't come free.
@@ -169,9 +212,11 @@ test "no line to cut ever meets itself" {
 
 test "at every size, each tool's files keep its limit and unfold to the same outline" {
   set_time_limit(120s)
-  game = drawn_game(4, each(0, 1, 3, 8, 99))
+  (game, wants_holes) = (drawn_game(4, each(0, 1, 3, 8, 99)), each(false, true))
   for tool in Tool.all {
-    for size in 6..=40 { check_patterns(Cutout(game, Choices { size, tool })) }
+    for size in 6..=40 {
+      check_patterns(Cutout(game, Choices { size, tool, wants_holes }))
+    }
   }
 }
 
@@ -216,7 +261,12 @@ test "above 16 cm, the sheet has just the wedge, and says how large a circle to 
 
 test "at every size, each line is on its sheet, and the bar is 50 mm long" {
   size: Centimeters = each(6..=40)
-  cutout = Cutout(played(Level.blizzard.recipe), Choices { size, tool: :knife })
+  cutout = Cutout(played(Level.blizzard.recipe), Choices {
+    size,
+    tool: :knife,
+    wants_holes: each(false, true),
+  })
+
   for sheet in [folding_sheet(cutout), whole_outline(cutout)] {
     for point in sheet.strokes.flat_map(stroke => points_of(stroke.path)) {
       at = point - sheet.corner
@@ -241,6 +291,42 @@ test "the preview has each corner that's left out, even beyond the enlarged patt
   for corner in paths.corners(game.flake()) {
     expect (cut + lost).any(point => (point - corner * (cut[0].x / 100.0)).length() < 0.01)
   }
+}
+
+fn with_holes(text: Str, size: Centimeters, tool: Tool) -> Cutout {
+  Cutout(played(text), Choices { size, tool, wants_holes: true })
+}
+
+test "the notch is half of a hole, in the first fold, and is shaded like the rest of the waste" {
+  sheet = folding_sheet(with_holes("star-2-30", 16, :scissors)).svg()
+  expect line_in(sheet, "notch").map(point => (point.x.round_to(2), point.y.round_to(2)))
+    == [(0.0, -56.46), (3.54, -60.0), (0.0, -63.54)]
+  expect Pen.notch.fill == Pen.waste.fill and Pen.notch.color == Pen.cut.color
+}
+
+test "the outline's file has six closed holes, and then just what it has without them" {
+  plain = whole_outline(Cutout(played("star-2-30"), Choices { size: 16, tool: :scissors }))
+  holed = whole_outline(with_holes("star-2-30", 16, :scissors))
+  expect Sheet { ..holed, strokes: holed.strokes[6..] } == plain
+  expect holed.strokes.all(stroke => stroke.pen == :cut and stroke.path.ends_with("Z"))
+}
+
+test "holes that have to go further in keep the limit in the files, and still match the notch" {
+  for tool in Tool.all {
+    for size in 6..=16 { check_patterns(with_holes("needle-1-0", size, tool)) }
+  }
+}
+
+test "with nowhere for the holes, both files are as they are without them" {
+  plain = Cutout(played("needle-1-0"), Choices { size: 6, tool: :childs_scissors })
+  holed = with_holes("needle-1-0", 6, :childs_scissors)
+  expect folding_sheet(holed) == folding_sheet(plain)
+    and whole_outline(holed) == whole_outline(plain)
+}
+
+test "the instructions stay on the sheet when they tell of the notch" {
+  sheet = folding_sheet(with_holes(Level.blizzard.recipe, each(16, 17, 40), :scissors))
+  expect sheet.labels.all(label => label.at.y - sheet.corner.y <= sheet.height - 4.0)
 }
 
 // A digest of the folding sheet and the outline, at every size and with every tool.

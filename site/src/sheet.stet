@@ -8,6 +8,7 @@ pub table Pen | fill: Literal | color: Literal | width: F64 | dashes: Literal {
   fold        | "none"        | "#556677"      | 0.25       | "2 1.5"
   faint       | "none"        | "#9cc4e4"      | 0.25       | "none"
   waste       | "#c9dcec"     | "none"         | 0.0        | "none"
+  notch       | "#c9dcec"     | "black"        | 0.4        | "none"
   lost        | "#ffb3bd"     | "#d6455d"      | 0.2        | "none"
   bar         | "none"        | "black"        | 1.0        | "none"
 }

@@ -63,7 +63,7 @@ fn distance_to(point: Vector, from: Vector, to: Vector) -> F64 {
 }
 
 // The least distance between two closed lines, which is zero if they cross.
-fn gap_between(first: [Vector], second: [Vector]) -> F64 {
+pub fn gap_between(first: [Vector], second: [Vector]) -> F64 {
   var least = 1000.0
   for (a, b) in sides(first) {
     for (c, d) in sides(second) {
