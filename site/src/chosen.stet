@@ -1,4 +1,4 @@
-// The size and the tool that are chosen for cutting patterns, and the fields that choose them.
+// What's chosen for cutting patterns, and the fields that choose it.
 import storage
 import ./rules/choices { Centimeters, Choices, Tool, first_choices, largest_size, smallest_size }
 
@@ -6,9 +6,13 @@ live saved = storage.slot("pattern", first_choices)
 
 pub live current: Choices = @saved.value
 
-// The choice that isn't given stays as it was last saved, by any tab.
-pub fn choose(size: Centimeters? = none, tool: Tool? = none) {
-  @saved.change(it => it = Choices { ..it, size: size else it.size, tool: tool else it.tool })
+// A choice that isn't given stays as it was last saved, by any tab.
+pub fn choose(size: Centimeters? = none, tool: Tool? = none, wants_holes: Bool? = none) {
+  @saved.change(it => it = Choices {
+    size: size else it.size,
+    tool: tool else it.tool,
+    wants_holes: wants_holes else it.wants_holes,
+  })
 }
 
 pub view ChoiceFields() {
@@ -28,5 +32,14 @@ pub view ChoiceFields() {
     <select id="tool" value={@current.tool} on.change={choose(tool: value)}>
       for tool in Tool.all { <option value={tool.name}>{tool.label}</option> }
     </select>
+    <label class="holes">
+      <input
+        id="holes"
+        type="checkbox"
+        checked={@current.wants_holes}
+        on.change={choose(wants_holes: checked)}
+      />
+      "Holes for thread"
+    </label>
   </div>
 }

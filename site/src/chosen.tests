@@ -10,7 +10,8 @@ pub fn pick(tab: BrowserTab, size: Int, tool: Str) {
 
 pub fn picked(tab: BrowserTab) -> Text {
   expect tab.texts(css(".size")) == ["{tab.value("Size")} cm"]
-  "{tab.value("Size")} {tab.value("Tool")}"
+  holes = if tab.is_checked("Holes for thread") { " with holes" } else { "" }
+  "{tab.value("Size")} {tab.value("Tool")}{holes}"
 }
 
 fn open_dialog() -> BrowserTab {
@@ -26,6 +27,20 @@ test "both choices are remembered after a reload, and in a new tab" {
   tab.reload()
   tab.click("Cutting pattern")
   expect picked(tab) == "30 knife" and picked(open_dialog()) == "30 knife"
+}
+
+test "choices from before there were holes still open, and then all three are remembered" {
+  tab = open_tab("/")
+  tab.store(:local, "pattern", `{"size":30,"tool":"knife"}`)
+  tab.reload()
+  tab.click("Cutting pattern")
+  expect picked(tab) == "30 knife"
+  tab.click("Holes for thread")
+  tab.reload()
+  tab.click("Cutting pattern")
+  expect picked(tab) == "30 knife with holes" and picked(open_dialog()) == "30 knife with holes"
+  pick(tab, 9, "Scissors")
+  expect picked(tab) == "9 scissors with holes"
 }
 
 test "sizes of 5 and 41 can't be chosen, and the slider's keys don't aim" {
@@ -52,6 +67,7 @@ test "garbled choices are as at first, and the flake and the stars are as they w
       `{"size":30.5,"tool":"knife"}`,
       `{"size":30,"tool":"axe"}`,
       `{"size":30}`,
+      `{"size":30,"tool":"knife","wants_holes":"yes"}`,
       "null",
     ),
   )
@@ -72,6 +88,9 @@ test "two tabs share their choices, and neither undoes one that it hasn't heard 
   first.store(:local, "pattern", `{"size":30,"tool":"knife"}`, is_heard: false)
   first.type("Size", "9")
   expect picked(first) == "9 knife" and picked(second) == "9 knife"
+  first.store(:local, "pattern", `{"size":12,"tool":"knife"}`, is_heard: false)
+  first.click("Holes for thread")
+  expect picked(first) == "12 knife with holes" and picked(second) == "12 knife with holes"
 }
 
 test "choices still apply when the browser has no room to remember them" {

@@ -20,10 +20,11 @@ figcaption { position: absolute; inset: auto 0 2%; text-align: center; font-size
   .whole path { vector-effect: non-scaling-stroke; stroke-width: 0.8 }
 }
 
-@media (max-width: 40rem) {
-  .patterns { padding: 0.75rem }
-  .summary { grid-template-columns: 1fr }
-  .sheets { column-gap: 0.75rem; font-size: 0.85rem }
+@media screen and (max-width: 40rem) {
+  .patterns { max-height: calc(100dvh - 1rem); margin-block: 0.5rem auto; padding: 0.5rem 0.75rem 0.75rem }
+  header, .options, .sheets { margin-block: 0.25rem 0 }
+  .summary { grid-template-columns: 1fr; margin-top: 0 }
+  .sheets { gap: 0.4rem 0.75rem; font-size: 0.85rem }
   .row button { width: 100%; padding-inline: 0 }
 }
 

@@ -45,6 +45,7 @@ view Summary(game: Game, cutout: Cutout) {
     <p role="status">
       "Keeps {cutout.kept.size} of {@points}. "
       "The narrowest place is {pattern.narrowest_place(cutout).to_fixed(2)} mm."
+      if cutout.choices.wants_holes and cutout.holes.is_empty() { " There's no room for holes." }
     </p>
     <div class="offer">
       if not cutout.left_out.is_empty() {
@@ -73,7 +74,11 @@ view Folding(cutout: Cutout) {
       <p>"Fold a larger circle of thin paper, and lay this template on it."</p>
     } else {
       <Paper sheet={@sheet} label="A disc with four fold lines and one wedge to cut"/>
-      <p>"Fold four times and cut one line. Thin paper works best."</p>
+      <p>
+        "Fold four times and cut one line"
+        if not cutout.holes.is_empty() { " and a notch" }
+        ". Thin paper works best."
+      </p>
     }
     <div class="row">
       <button class="primary" on.click={Window.print()}><Icon name={icons.printer}/>"Print"</button>
@@ -88,7 +93,14 @@ view Whole(cutout: Cutout) {
       <Paper sheet={pattern.outline_preview(cutout)} label="The flake's whole outline"/>
       if not cutout.left_out.is_empty() { <figcaption>"Pink is left out."</figcaption> }
     </figure>
-    <p>"One closed path, {cutout.choices.size} cm across, for a cutting machine or a stencil."</p>
+    <p>
+      if cutout.holes.is_empty() {
+        "One closed path, {cutout.choices.size} cm across, "
+      } else {
+        "Seven closed paths: six holes and the {cutout.choices.size} cm outline, "
+      }
+      "for a cutting machine or a stencil."
+    </p>
     <div class="row">
       <button on.click={download(pattern.whole_outline(cutout), "snowflake-outline.svg")}>
         "Download outline"

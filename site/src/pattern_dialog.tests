@@ -1,7 +1,7 @@
 import test_tabs { BrowserTab, css, open_tab, wait }
 import ./chosen { pick, picked }
 import ./helpers { edge_count, is_flying, open_with_flake, points_of, rounded, take_shot }
-import ./pattern { across, cut_line, line_in }
+import ./pattern { across, cut_line, cut_lines, line_in }
 import ./rules/cutout { least_gap }
 import ./rules/levels { Level }
 import ./rules/shot { Shot }
@@ -132,7 +132,7 @@ test "a card for a child loses a point, and an empty table has none to lose" {
 test "the keys work the dialog, and never reach the table, even once the offer has gone" {
   tab = open_with_flake("star-4-280_star-4-70")
   tab.press_in("Cutting pattern", "enter")
-  for control in ["Size", "Tool", "Keep them all at 17 cm"] {
+  for control in ["Size", "Tool", "Holes for thread", "Keep them all at 17 cm"] {
     tab.press("tab")
     expect tab.is_focused(control)
   }
@@ -157,15 +157,28 @@ test "the keys work the dialog, and never reach the table, even once the offer h
 
 test "on a phone, the choices, both previews and every button are on one screen" {
   (width, height) = each((375, 740), (320, 640))
-  tab = open_with_flake("star-4-280_star-4-70")
+
+  // The words are longest with holes, and with no room for them.
+  (recipe, size, tool, wants_holes) = each(
+    (Text("star-4-280_star-4-70"), 16, Text("Scissors"), false),
+    ("star-4-280_star-4-70", 16, "Scissors", true),
+    ("needle-2-150", 6, "Child's scissors", true),
+  )
+  tab = open_with_flake(recipe)
   tab.resize(width, height)
   tab.click("Cutting pattern")
+  pick(tab, size, tool)
+  if wants_holes { tab.click("Holes for thread") }
   wait(1s)
-  boxes = tab.bounding_boxes(css(".patterns :is(input, select, button, .paper)"))
-  expect boxes.size == 9 and not tab.overflows_horizontally(css(".patterns"))
+
+  // The whole label of the checkbox can be pressed.
+  boxes = tab.bounding_boxes(css(".patterns :is(#size, select, .holes, button, .paper)"))
+  expect boxes.size == 10 and not tab.overflows_horizontally(css(".patterns"))
+  frame = tab.bounding_boxes(css(".patterns"))[0]
   for i, box in boxes {
     expect box.x >= 0.0 and box.x + box.width <= F64(width)
     expect box.y >= 0.0 and box.y + box.height <= F64(height)
+    expect box.y + box.height <= frame.y + frame.height
     expect box.height >= 30.0 and not boxes[..i].any(other => other.overlaps(box))
   }
 }
@@ -213,4 +226,107 @@ test "the link to a flake is the same after a pattern has left points out" {
   pick(tab, 6, "Child's scissors")
   for button in ["Download sheet", "Close", "Dare a friend"] { tab.click(button) }
   expect (tab.copied() else "").ends_with("/?dare=9.star-2-30")
+}
+
+// How far each hole's center is from the flake's, and how many edges the outline after them has.
+fn holes_and_edges(tab: BrowserTab) -> (List<F64>, Int) {
+  var holes = cut_lines(downloaded(tab, "Download outline"))
+  expect tab.count(css(".whole .cut")) == holes.size
+  for i, line in holes {
+    expect previewed(tab, ".whole .cut:nth-of-type({i + 2})") == line
+  }
+
+  outline = holes.pop() else panic("there's no outline")
+  for hole in holes {
+    expect hole.size == 4
+    for i, corner in hole {
+      expect (corner - hole[(i + 1) % 4]).length().round_to(2) == 5.0
+    }
+  }
+
+  (holes.map(hole => ((hole[0] + hole[2]) / 2.0).length().round_to(2)), outline.size)
+}
+
+fn six_at(distance: F64) -> List<F64> { List.filled(6, distance) }
+
+test "holes come and go at once, in both previews, both downloads and the dialog's words" {
+  tab = open_with_flake("star-2-30")
+  tab.click("Cutting pattern")
+  expect picked(tab) == "16 scissors" and holes_and_edges(tab) == ([], 60)
+  (outline, sheet) = (downloaded(tab, "Download outline"), downloaded(tab, "Download sheet"))
+  words = tab.texts(css(".patterns p"))
+
+  tab.click("Holes for thread")
+  expect holes_and_edges(tab) == (six_at(60.0), 60)
+  expect cut_lines(downloaded(tab, "Download outline"))[6] == cut_line(outline)
+  notch = line_in(downloaded(tab, "Download sheet"), "notch")
+  expect notch.size == 3 and previewed(tab, ".folding .notch") == notch
+  expect tab.texts(css(".sheets p")) == [
+    "Fold four times and cut one line and a notch. Thin paper works best.",
+    "Seven closed paths: six holes and the 16 cm outline, for a cutting machine or a stencil.",
+  ]
+
+  tab.click("Holes for thread")
+  expect downloaded(tab, "Download outline") == outline
+    and downloaded(tab, "Download sheet") == sheet
+  expect tab.count(css(".notch")) == 0 and tab.texts(css(".patterns p")) == words
+}
+
+test "holes leave the points and the offer alone, and go by the tips on their own lines" {
+  tab = open_with_flake("star-4-280_star-4-70")
+  tab.click("Cutting pattern")
+  tab.click("Holes for thread")
+  expect summary(tab)
+    == ["Keeps 5 of 7 points. The narrowest place is 2.09 mm.", "Keep them all at 17 cm"]
+  expect holes_and_edges(tab) == (six_at(58.58), 168)
+
+  for button in ["Close", "Start over", "Cutting pattern"] { tab.click(button) }
+  expect holes_and_edges(tab) == (six_at(51.96), 6)
+  expect summary(tab) == ["Keeps 0 of 0 points. The narrowest place is 5.00 mm."]
+}
+
+test "a matched target has holes too, and keeps them when the offer is taken" {
+  tab = open_tab("/")
+  tab.click("Targets")
+  tab.click("Doily, 0 of 3 stars")
+  take_shot(tab, Shot { aim: 240, bounces: 4, frost: :plate })
+  tab.click("Cutting pattern")
+  tab.click("Holes for thread")
+  tab.type("Tool", "Child's scissors")
+  expect summary(tab)[0].starts_with("Keeps 3 of 4 points.")
+  expect holes_and_edges(tab) == (six_at(60.0), 96)
+
+  tab.click("Keep them all at 29 cm")
+  expect summary(tab)[0].starts_with("Keeps 4 of 4 points.")
+  expect holes_and_edges(tab) == (six_at(108.75), 132)
+  expect tab.attribute(css(".folding .paper"), "aria-label") == "A template of one wedge to cut"
+  expect previewed(tab, ".folding .notch")[1].y.round_to(2) == -108.75
+}
+
+test "the dialog measures the strip beside a hole, and says when there's no room for any" {
+  tab = open_with_flake("needle-1-0")
+  tab.click("Cutting pattern")
+  tab.click("Holes for thread")
+  pick(tab, 6, "Scissors")
+  expect holes_and_edges(tab) == (six_at(11.5), 24)
+  expect summary(tab) == ["Keeps 1 of 1 point. The narrowest place is 2.02 mm."]
+
+  tab.type("Tool", "Child's scissors")
+  expect picked(tab) == "6 childs_scissors with holes" and holes_and_edges(tab) == ([], 24)
+  expect summary(tab)
+    == ["Keeps 1 of 1 point. The narrowest place is 5.67 mm. There's no room for holes."]
+  expect tab.texts(css(".sheets p")) == [
+    "Fold four times and cut one line. Thin paper works best.",
+    "One closed path, 6 cm across, for a cutting machine or a stencil.",
+  ]
+}
+
+test "Space turns the holes on and off, and doesn't shoot" {
+  tab = open_with_flake("star-2-30")
+  tab.click("Cutting pattern")
+  for paths in [7, 1] {
+    tab.press_in("Holes for thread", "space")
+    expect tab.count(css(".whole .cut")) == paths and tab.is_focused("Holes for thread")
+    expect not is_flying(tab) and edge_count(tab) == 60
+  }
 }
