@@ -71,6 +71,9 @@ class Tab:
             field.value = '{value}';
             for (const name of ['input', 'change']) field.dispatchEvent(new Event(name, {{ bubbles: true }}))""")
 
+    def toggle_holes(self):
+        return self.step("document.getElementById('holes').click()")
+
     def close(self):
         self.browser.terminate()
         self.browser.wait()
@@ -96,8 +99,9 @@ def printed_lines(pdf):
     return lines
 
 
-def check_printing(tab, address):
+def check_printing(tab, address, has_holes):
     tab.open_pattern(address, BLIZZARD)
+    if has_holes: tab.toggle_holes()
     tab.step("for (const fade of document.querySelector('.patterns').getAnimations()) fade.finish()")
     for size, template_side in [(6, None), (16, None), (17, 89), (40, 204)]:
         tab.choose("size", size)
@@ -107,19 +111,22 @@ def check_printing(tab, address):
                 margins = {f"margin{side}": margin for side in ["Top", "Bottom", "Left", "Right"]}
                 pdf = base64.b64decode(tab.call(
                     "Page.printToPDF", paperWidth=width / INCH, paperHeight=height / INCH, **margins)["data"])
-                case = f"{size} cm on {paper}, with margins of {margin}"
+                case = f"{size} cm on {paper}, with margins of {margin}{' and holes' * has_holes}"
                 assert len(re.findall(rb"/Type /Page\b", pdf)) == 1, f"{case} isn't one page"
                 colors, lengths = zip(*printed_lines(pdf))
                 assert lengths[-1] == 50, f"{case} has a bar of {lengths[-1]} mm"
                 assert not template_side or lengths.count(template_side) == 2, f"{case} has {lengths}"
                 assert all(red <= blue for red, _, blue in colors), f"{case} has a left-out point"
+                # The notch is drawn first, and has two of a hole's sides.
+                assert (lengths[:2] == (5, 5)) == has_holes, f"{case} begins with {lengths[:2]}"
 
 
-def check_speed(tab, address):
+def check_speed(tab, address, has_holes):
     times = [tab.open_pattern(address, LONGEST)]
+    if has_holes: times.append(tab.toggle_holes())
     for tool in ["every_point", "knife", "scissors", "childs_scissors"]:
         times += [tab.choose("tool", tool)] + [tab.choose("size", size) for size in [6, 16, 39, 40]]
-    print(f"With 99 shots, the dialog's slowest answer took {max(times):.0f} ms.")
+    print(f"With 99 shots{' and holes' * has_holes}, the dialog's slowest answer took {max(times):.0f} ms.")
     assert max(times) < 2000
 
 
@@ -136,6 +143,7 @@ if __name__ == "__main__":
         tab = Tab(profile)
         try:
             for check in [check_speed, check_printing]:
-                check(tab, f"http://127.0.0.1:{server.server_port}/")
+                for has_holes in [False, True]:
+                    check(tab, f"http://127.0.0.1:{server.server_port}/", has_holes)
         finally:
             tab.close()
