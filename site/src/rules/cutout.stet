@@ -11,7 +11,7 @@ import ./flake {
 }
 import ./flight { grown_by }
 import ./game { Game, no_part_reaches_beyond_the_flake }
-import ./hole { Hole, place_holes }
+import ./hole { Hole, leave_enough_paper, place_holes, unfold_from_one_notch }
 import ./point { side }
 
 part proofs/cutout
@@ -27,6 +27,9 @@ pub type Cutout {
   claim @flake.outline.edges == grown_by(Flake.hexagon().outline.edges, @kept)
   // Once its own furthest tips are scaled to the size, nothing is narrower than the tool's limit.
   claim is_cuttable(@flake.outline.edges, @choices, @flake.squared_reach())
+  // Nor is the paper around a hole.
+  claim leave_enough_paper(@holes, @flake, @choices)
+  claim @holes.is_empty() or (@choices.wants_holes and unfold_from_one_notch(@holes))
 
 // Whether any two edges that aren't neighbors are at least the tool's limit apart, at the scale
 // that makes this reach half of the size.

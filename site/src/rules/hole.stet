@@ -1,9 +1,11 @@
 // The six holes to hang a flake by, and where a pattern has room for them.
 import ./choices { Choices }
-import ./edge { Edge, Gap, come_within }
+import ./edge { Edge, Gap, a_gap_keeps_them_apart, are_apart, come_within, keep_their_distance }
 import ./flake { Flake }
 import ./point { Point, side }
-import ./speck { is_inside }
+import ./speck { encloses, is_inside }
+
+part proofs/hole
 
 // In millimeters. A hole is a square with sides of 5.
 const half_diagonal = 5.0 / 2.0.sqrt()
@@ -31,17 +33,55 @@ fn Hole.turned(self) -> Hole {
   }
 }
 
+// Whether they're the six turns of a hole that's halved by the line straight up, so that one notch
+// in that fold makes them all.
+pub spec fn unfold_from_one_notch(holes: [Hole]) -> Bool {
+  [Hole { inner, right, outer, left }, ..] = holes else return false
+  holes.size == 6
+    and (every i in 1..6 { holes[i] == holes[i - 1].turned() })
+    and inner.y == -2 * inner.x
+    and outer.y == -2 * outer.x
+    and left == right.mirrored().turned().turned().turned()
+}
+
+// Whether each hole is in the paper, and leaves a strip that the tool can cut between it and the
+// outline, and between it and each other hole.
+pub spec fn leave_enough_paper(holes: [Hole], flake: Flake, choices: Choices) -> Bool {
+  (outline, squared_reach) = (flake.outline.edges, flake.squared_reach())
+  every i, hole in holes {
+    (every corner in hole.corners() { encloses(outline, corner) })
+      and leaves_a_strip(hole, outline, choices, squared_reach)
+      and every other in holes[..i] { leaves_a_strip(hole, other.edges(), choices, squared_reach) }
+  }
+}
+
+spec fn leaves_a_strip(hole: Hole, edges: [Edge], choices: Choices, squared_reach: Int) -> Bool {
+  (limit, radius) = (choices.tool.limit, 5 * choices.size)
+  every a in hole.edges() {
+    every b in edges {
+      are_apart(a, b) and keep_their_distance(a, b, limit * limit * squared_reach, radius * radius)
+    }
+  }
+}
+
 // The holes for a flake whose furthest tips are scaled to the size, beginning with the one that's
 // straight up. It's empty if there's nowhere for them. Floats propose each place, and exact
 // arithmetic decides.
 pub fn place_holes(flake: Flake, choices: Choices) -> List<Hole> {
+  claim result.is_empty() or unfold_from_one_notch(result)
+  claim leave_enough_paper(result, flake, choices)
+
   gap = choices.gap(flake.squared_reach())
   steps_per_millimeter = F64(flake.squared_reach()).sqrt() / (5.0 * F64(choices.size))
   half = half_diagonal * steps_per_millimeter
   var height = 0.75 * height_of_outline(flake)
   while height > half {
     holes = all_around(top_hole(height, half))
-    if have_room(holes, flake.outline.edges, gap) { return holes }
+    if have_room(holes, flake.outline.edges, gap) {
+      proof room_is_enough(holes, flake, choices, gap)
+      return holes
+    }
+
     height -= steps_per_millimeter
   }
 
@@ -80,13 +120,11 @@ fn all_around(first: Hole) -> List<Hole> {
 }
 
 fn have_room(holes: [Hole], outline: [Edge], gap: Gap) -> Bool {
-  for i, hole in holes {
-    if not hole.is_clear_of(outline, gap) { return false }
-    if not holes[..i].all(other => hole.is_clear_of(other.edges(), gap)) { return false }
-    if not hole.corners().all(corner => is_inside(corner, outline)) { return false }
+  every i, hole in holes {
+    hole.is_clear_of(outline, gap)
+      and holes[..i].all(other => hole.is_clear_of(other.edges(), gap))
+      and hole.corners().all(corner => is_inside(corner, outline))
   }
-
-  true
 }
 
 fn Hole.is_clear_of(self, edges: [Edge], gap: Gap) -> Bool {

@@ -1,0 +1,40 @@
+// Why a gap on the grid leaves the tool's limit around a hole.
+part of hole
+
+spec fn covers_the_limit(gap: Gap, choices: Choices, squared_reach: Int) -> Bool {
+  (limit, radius) = (choices.tool.limit, 5 * choices.size)
+  100_000 * 100_000 * limit * limit * squared_reach <= side * side * gap * gap * radius * radius
+}
+
+proof fn a_gap_leaves_a_strip(hole: Hole, edges: [Edge], choices: Choices, reach: Int, gap: Gap) {
+  spec (limit, radius) = (choices.tool.limit, 5 * choices.size)
+  spec (numerator, denominator) = (limit * limit * reach, radius * radius)
+
+  require hole.is_clear_of(edges, gap), covers_the_limit(gap, choices, reach)
+
+  claim leaves_a_strip(hole, edges, choices, reach)
+
+  prove every a in hole.edges() {
+    every b in edges { keep_their_distance(a, b, numerator, denominator) }
+  } by {
+    a_gap_keeps_them_apart(a, b, gap, numerator, denominator)
+  }
+}
+
+proof fn room_is_enough(holes: [Hole], flake: Flake, choices: Choices, gap: Gap) {
+  spec (outline, reach) = (flake.outline.edges, flake.squared_reach())
+
+  require have_room(holes, outline, gap), covers_the_limit(gap, choices, reach)
+
+  claim leave_enough_paper(holes, flake, choices)
+
+  prove every hole in holes { leaves_a_strip(hole, outline, choices, reach) } by {
+    a_gap_leaves_a_strip(hole, outline, choices, reach, gap)
+  }
+
+  prove every i, hole in holes {
+    every other in holes[..i] { leaves_a_strip(hole, other.edges(), choices, reach) }
+  } by {
+    a_gap_leaves_a_strip(hole, other.edges(), choices, reach, gap)
+  }
+}
