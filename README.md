@@ -142,14 +142,19 @@ different.
 
 **Proved about patterns,** on the grid. Turning that into millimeters, sheets and files is only tested.
 
-- A pattern is the hexagon with just its kept points grown, and each of the flake's points is either
-  kept or left out. It's a flake too, so it's one closed outline with sixfold symmetry.
-- With its furthest tips scaled to the size, any two of its edges that aren't neighbors are
+- A pattern's outline is the hexagon with just its kept points grown, and each of the flake's points
+  is either kept or left out. It's a flake too, so it's one closed loop with sixfold symmetry.
+- With its furthest tips scaled to the size, any two of the outline's edges that aren't neighbors are
   everywhere at least the tool's limit apart.
 - The step that tries a point only takes it if its edge is there. It only refuses it if that edge is
   missing, if two edges would be too close, or if a flake couldn't grow it. "Too close" is at most
   three hundred-thousandths of the side over the limit. That each point is tried, in order and at the
   whole flake's scale, is only tested.
+- A pattern has no holes unless they're on. If it has any, they're the six turns of one that the first
+  fold halves. Their corners are inside the outline, and their edges never meet the outline or another
+  hole, and are everywhere at least the tool's limit from both. That holds because each place is
+  checked: floats propose it, and exact arithmetic decides. That a place is found whenever there is
+  one is only tested.
 
 **Proved about the page,** for every handler, including any that's added later
 
@@ -190,11 +195,16 @@ different.
 - That the points which are kept are just those that the rule gives. They're compared with a plain
   model for every level, size and tool, and for drawn games of up to 99 shots. The size that's offered
   and the narrowest place are compared with plain searches.
-- That the files keep the size and the limit, at every size and with every tool, and that the limits
-  are 1, 2 and 4 mm.
-- That sheets of 6, 16, 17 and 40 cm print as one page at true size, with no left-out points.
-  test/printing.py measures Chromium's PDFs on A4 and US Letter, with margins of up to half an inch.
-  Much wider margins trim a sheet's sides, and don't shrink it.
+- That the holes are 5 mm squares, just where the rule puts them to within 0.001 mm, and that they
+  change neither the outline nor the points that are kept. They're compared with a plain model on the
+  same kinds of game, and on some 1,700 small patterns, where they often have to go further in.
+- That the notch, as it's written in the file, unfolds to the holes in the download. That with holes
+  off, four flakes' files are byte for byte as they were before, at every size and with every tool.
+- That the files keep the size and the limit, at every size and with every tool, with holes or
+  without, and that the limits are 1, 2 and 4 mm.
+- That sheets of 6, 16, 17 and 40 cm print as one page at true size, with no left-out points, and
+  with the notch if holes are on. test/printing.py measures Chromium's PDFs on A4 and US Letter, with
+  margins of up to half an inch. Much wider margins trim a sheet's sides, and don't shrink it.
 - That the choices are remembered, and that making a pattern leaves the flake, its save, its link and
   the stars alone.
 - That an edge's right is the outside, and that a triangle's tip is over the middle of its base.
