@@ -108,37 +108,39 @@ different.
 
 **Proved about the flake**
 
-- A growth replaces one edge with exactly four. The new triangle's base is the middle third, to
-  within two steps of the grid, and its tip is on the edge's right. On the flake, that happens to the
-  struck edge and all its images and to no other edge, or else nothing changes.
+- A growth replaces one edge with exactly four, and the new triangle stands on the middle third, to
+  within two steps of the grid. That happens to the edge and all its mirror images and to no other
+  edge, or else nothing changes. The triangle's shape, and that it points outward, are only tested.
 - Every flake is the same after a sixth of a turn, and after a reflection.
 - Every outline is one closed loop, with no edge that's too small, and its edges meet only at the
   corners that join them. Edges that aren't neighbors are everywhere more than a hundred-thousandth
-  of the side apart. Two edges are said to touch or cross just when they meet or come that close.
+  of the side apart.
 - A growth is refused only for the reason that's given. Either a new edge would be too small, or one
-  would cross or touch the outline, as it is or as it would be. Leaving the speck outside counts as
-  crossing.
+  would really cross or touch the outline, as it is or as it would be. Leaving the speck outside counts
+  as crossing.
 - However long a flake grows, its corners stay on the grid and the center stays inside it.
 
 **Proved about shots and games**
 
-- The flake after a shot is the one before it with just the reported points grown, in the shot's
-  frost. So a game's flake is the hexagon with just that game's points grown.
-- The speck always stays inside. A shot's legs join up from the center, and each touches no edge of
-  the flake as it then was. The speck is inside at both ends, and still is after the growth.
-  That holds because it's checked on every move: floats propose where the speck bounces, and exact
-  arithmetic decides. If no spot passed, the speck would melt early.
+- A shot changes the flake by just the points that it reports, in the shot's frost. So a game's flake
+  is the hexagon with just that game's points grown. That the speck makes all its bounces, at the
+  right angles, and grows the edges that it hits, is only tested.
+- The speck always stays inside, from the center to its last bounce, and no growth leaves it outside.
+  That's checked on every move: floats propose where it bounces, and exact arithmetic decides. If no
+  spot passed, the speck would melt early.
 - The same shots always make the same game, in one version of the page.
 - A game never has more shots than its limit, and Undo takes off just the last one.
-- Start over keeps the shots that it sweeps away. No shot, and no Undo of one, changes them. Undo on
-  an empty table brings back just those shots, once.
+- Start over keeps the shots that it sweeps away, until the next Start over replaces them. No shot,
+  and no Undo of one, changes them. Undo on an empty table brings back just those shots, once. That
+  they outlast a reload or a visit to a target is only tested.
 - A score counts the target's points that have grown, on any side and in the same frost, and all
   other points as strays. It gets three stars just when none is missing and there are no strays, two
   from a 75% match and one from 50%.
 - A target's points are just those that make its outline. An attempt gets as many shots as the
   target took, and is over just when they've run out or it has three stars.
-- A link that's whole gives back its recipe, and one that's cut short anywhere after `dare=` gives
-  none. That the page writes and reads its links that way is only tested.
+- A link with its length in front gives back its text when it's whole, and nothing when it's cut short
+  anywhere after `dare=`. Links in the first form have no such check. That the page uses this rule,
+  and that a friend's target is the flake that was sent, is only tested.
 
 **Proved about patterns,** on the grid. Turning that into millimeters, sheets and files is only tested.
 
@@ -146,20 +148,21 @@ different.
   is either kept or left out. It's a flake too, so it's one closed loop with sixfold symmetry.
 - With its furthest tips scaled to the size, any two of the outline's edges that aren't neighbors are
   everywhere at least the tool's limit apart.
-- The step that tries a point only takes it if its edge is there. It only refuses it if that edge is
-  missing, if two edges would be too close, or if a flake couldn't grow it. "Too close" is at most
-  three hundred-thousandths of the side over the limit. That each point is tried, in order and at the
-  whole flake's scale, is only tested.
-- A pattern has no holes unless they're on. If it has any, they're the six turns of one that the first
-  fold halves. Their corners are inside the outline, and their edges never meet the outline or another
-  hole, and are everywhere at least the tool's limit from both. That holds because each place is
-  checked: floats propose it, and exact arithmetic decides. That a place is found whenever there is
-  one is only tested.
+- A point that's tried is left out only if its edge is missing, if two edges would be too close, or if
+  a flake couldn't grow it. That every point is tried, in order and against the right limit, is only
+  tested. So it isn't proved that a pattern keeps all that it should.
+- A pattern has no holes unless they're on. If it has any, there are six, which one notch in the first
+  fold makes. They're in the paper, and touch neither the outline nor each other. They're at least the
+  tool's limit from both, though with Every point that can leave next to no paper. That's checked for
+  each place that's tried. The holes' size and shape, how far out they are, and that a place is found
+  whenever there is one, are only tested.
 
 **Proved about the page,** for every handler, including any that's added later
 
-- Playing a target or a dare never changes the saved flake, or the swept-away one. Only free play's
-  shots are saved, and changing the way to play carries no shots over, even through Undo.
+- Only a game in free play is ever saved as your flake, and an attempt at a target or a dare begins
+  with no shots and nothing for Undo to bring back. That free play then resumes from your saved flake,
+  and not from the attempt, is only tested. It takes both to keep a target or a dare from changing
+  your flake, or the swept-away one.
 - Stars are only recorded for a level whose attempt is over, and they're that attempt's. The rule
   for merging them never lowers that level's stars, or changes another's.
 - Just four small functions write to storage: `save_flake`, `progress.record`, `chimes.toggle` and
@@ -167,19 +170,19 @@ different.
 
 **Where the proofs stop**
 
+- They don't say what the page draws, or what a click or a key does.
+- They don't see into the browser's storage. That your flake, stars and choices are really saved, and
+  that no save wipes out another tab's or one that can't be read, is only tested. A browser has no lock
+  on its storage, so two tabs that save within a few milliseconds can still lose one of the two changes.
+- Those about the page rest on Stet's model of a page, which is experimental. That the game which is
+  saved or given stars is the one on the table is only tested.
 - They're about calls that return. Growing a flake and flying a shot are proved not to panic, with
   one exception: that a spot which the floats propose is on the grid is checked at run time.
 - "Inside" means on no edge, and with an odd number of edges to the right. The claims share the test
   for "to the right" with the code, and it's only tested.
-- Gaps are measured on the grid, and not between true thirds. That rounding never turns a true touch
-  into a gap that's allowed isn't proved. In some 17,000 games it left at most a fifth of that.
-- They don't see into the browser's storage. That each of those four functions writes its own slot,
-  that the merged stars are what's saved, and that nothing is lost by saving over what's unheard or
-  unreadable, is only tested. A browser has no lock on its storage, so two tabs that save within a
-  few milliseconds can still lose one of the two changes.
-- Those about handlers go by what a `Session` says to save or record. That the page asks the one on
-  the table, and starts free play from the saved flake, is only tested. They also rest on Stet's
-  model of a page, which is experimental.
+- Gaps are measured on the grid, and not between true thirds. It isn't proved that rounding never
+  widens a true touch into a gap that's allowed. In some 17,000 games, it left at most a fifth of the
+  narrowest gap that's allowed.
 
 **Only tested**
 
@@ -207,7 +210,7 @@ different.
   margins of up to half an inch. Much wider margins trim a sheet's sides, and don't shrink it.
 - That the choices are remembered, and that making a pattern leaves the flake, its save, its link and
   the stars alone.
-- That an edge's right is the outside, and that a triangle's tip is over the middle of its base.
+- That a triangle points outward, and that its tip is over the middle of its base.
 - The heights of the three frosts, that "too small" begins at a fortieth, and that each level can be
   matched, even 0.4° off the aim.
 - That a flake, the swept-away one and the stars do get saved, that shots read back as they were
