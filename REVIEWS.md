@@ -62,3 +62,55 @@ In a scratch copy, `stet prove` still passed with four slips at once: going back
 the attempt over the player's flake, a target used only its first shot, a pattern kept only its first
 point, and holes were 0.5 mm. The program does none of these. README.md now says beside each rule
 which part is only tested.
+
+## 2027-01-09, a second review, at f560699
+
+Two more small bugs, each under a setting of the browser's, and none in the rules. The code hasn't
+changed since the review above, so its two bugs are still open.
+
+### Bugs
+
+1. **With Background graphics on, a folding sheet prints in a black frame.**
+   - Input: with `star-2-30` saved, open Cutting pattern, and print with Chromium's Background
+     graphics on and its usual margins. This was a PDF, made with `printBackground`.
+   - Right answer: the sheet on white paper, as it is with that setting off. The downloaded sheet
+     prints on white with it on, too.
+   - What it did: all four margins are solid near-black (#121212), 1 cm wide, which is about a sixth
+     of the page. It's so for the disc and the template, on A4 and US Letter. The scale is still true.
+2. **In a high-contrast theme, every result shows three full stars, and so do levels never played.**
+   - Input: turn on forced colors, as Windows' contrast themes do. This was Chromium's emulation,
+     in both light and dark. On a first visit, open Targets and shoot `plate-1-30`.
+   - Right answer: no stars, since a star takes a 50% match, and none on the levels not yet played.
+   - What it did: "0% match" is under three solid stars, and the other eleven levels each show three.
+     A level with one star looks just like one with none. Only the open level's own button is right.
+     What's saved and what a screen reader is told are right too.
+
+### For the owner to decide
+
+Each was seen, and each could fairly be meant.
+
+- **One click on Free play loses a dare's attempt and its link.** README.md says that attempts are
+  short, but a dare can be long: one here had 46 shots. Targets then opens First Frost, and Back
+  doesn't return to the dare. After a click on the Targets tab, the Left arrow does the same, though
+  the player may only mean to aim.
+- **After a click on Undo, Space undoes again.** Click Undo, adjust the aim with an arrow, and press
+  Space to retake the shot. A second shot comes off instead, and the first one's aim is forgotten.
+- **A pinch on the table shoots.** Two fingers, spread to zoom in on a phone, saved a new shot.
+- **The guide can run off the screen.** After `star-1-3559`, line up `needle-11-961`. At 1280 x 800
+  and at 390 x 800, its points spill past the window's edge and over some controls.
+
+### Tried, with nothing found
+
+All on the built site, in Chromium.
+
+- Flakes grown until 1,500 random shots in a row sprouted nothing. The largest had 2,724 edges, where
+  the 99 shots in test/printing.py make 1,068. Padded to 99 shots, it loads in under a second, and
+  the dialog answers within 0.2 s. It opens as a dare, too.
+- 2,380 patterns with holes, from 17 flakes, most of them grown out like that, at every size and with
+  every tool. A separate script found the holes' place from the preview's outline, and agreed on all.
+  In 491 the holes went further in, and in 11 there was no room.
+- Printing from a scrolled dialog, with a toast or the storage notice showing, and with a very large
+  font. Printing the downloaded sheets, which are one page with a bar of 50 mm.
+- Blocked storage, a refused clipboard, and Dare a friend over plain HTTP.
+- Double clicks that open or close a dialog, a click outside one, both mouse buttons at once, and
+  Ctrl+Z with Caps Lock or a Cyrillic keyboard.
