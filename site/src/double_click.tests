@@ -9,21 +9,29 @@ const half_of_it = Shot { aim: 30, bounces: 1, frost: :star }
 
 type Pointer = mouse | finger
 
-// Presses whatever is at this spot on the page.
+// All that can be pressed is in this.
+fn surface(tab: BrowserTab) -> Text {
+  css(if tab.count(css("dialog")) > 0 { "dialog" } else { "html" })
+}
+
+// Presses whatever is at this spot in the window.
 fn press_at(tab: BrowserTab, x: F64, y: F64, pointer: Pointer) {
+  corner = tab.bounding_box(surface(tab))
   if pointer == :mouse {
-    tab.point_at(css("html"), x, y)
+    tab.point_at(surface(tab), x - corner.x, y - corner.y)
     tab.pointer_down()
     tab.pointer_up()
   } else {
-    tab.finger_down(css("html"), x, y)
+    tab.finger_down(surface(tab), x - corner.x, y - corner.y)
     tab.finger_up()
   }
 }
 
-fn press_twice(tab: BrowserTab, button: Str, pause: Duration, pointer: Pointer) {
+// The second press is at the same spot, whatever has come there. That's `share` of the way along
+// the button.
+fn press_twice(tab: BrowserTab, button: Str, pause: Duration, pointer: Pointer, share: F64 = 0.5) {
   box = tab.bounding_box(button)
-  (x, y) = (box.x + box.width / 2.0, box.y + box.height / 2.0)
+  (x, y) = (box.x + box.width * share, box.y + box.height / 2.0)
   press_at(tab, x, y, pointer)
   wait(pause)
   press_at(tab, x, y, pointer)
@@ -64,4 +72,60 @@ test "a double click on Try again or Next target leaves the new attempt its shot
   press_twice(tab, "Next target", 300ms, pointer)
   wait(1s)
   expect attempt(tab) == ["Crown", "1 shot left"] and tab.is_visible("Crown, 0 of 3 stars")
+}
+
+type Screen = free_play | target | result | help | pattern | toast
+
+fn show(tab: BrowserTab, screen: Screen) {
+  tab.store(:local, "flake", `"plate-4-240"`)
+  tab.visit(match screen {
+    :result => "/?dare=9.star-2-30"
+    :toast => "/?dare="
+    else => "/"
+  })
+
+  match screen {
+    :target => tab.click("Targets")
+    :result => take_shot(tab, first_frost)
+    :help => tab.click("How to play")
+    :pattern => tab.click("Cutting pattern")
+    else => {}
+  }
+
+  wait(1s)
+}
+
+// The name of each button that can be pressed, which `screen` writes as [Star, on] or [Dismiss: ×].
+// Crown stands for all the levels.
+fn buttons(tab: BrowserTab) -> List<Text> {
+  tab.screen()
+    .split('[')
+    .list()[1..]
+    .map(rest => rest.cut(']').0.cut(':').0.replace(", on", ""))
+    .filter(name => not name.ends_with(", disabled"))
+    .filter(name => not name.ends_with("stars") or name.starts_with("Crown"))
+}
+
+// A button may go, or shorten a page that's scrolled down. In these windows, that brings the table
+// under some of them.
+test "on every screen, a double click shoots only if it's on Shoot" {
+  set_time_limit(120s)
+  screen = each(Screen.all)
+  (width, height, pointer) = each((390, 700, Pointer.finger), (1920, 1400, :mouse))
+  tab = open_tab("/")
+  tab.resize(width, height)
+  tab.set_frame_rate(4)
+  tab.set_reduced_motion(true)
+  show(tab, screen)
+  var shooters = List<Text>()
+  offered = buttons(tab)
+  for button in offered {
+    tab.scroll_by(surface(tab), 0.0, 1000.0)
+    tab.focus(button)
+    press_twice(tab, button, 200ms, pointer, share: 0.9)
+    if is_flying(tab) { shooters.push(button) }
+    show(tab, screen)
+  }
+
+  expect not offered.is_empty() and shooters == offered.filter(button => button == "Shoot")
 }
