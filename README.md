@@ -32,6 +32,10 @@ It's written in Stet, whose pages are experimental. This one has only been tried
   allowed.
 - Every shot starts from the center. The speck bounces off an edge as it was before it popped, and
   still bounces if the growth is refused.
+- A press on the table within half a second of Try again, Next target or Grow your own takes no
+  shot, however long it's held. Later presses shoot as usual, and Shoot and Space never wait. The
+  table waits in the same way after any other click at a spot where it now is, as when Close
+  uncovers it. So a double click on a button takes no shot, unless that button is Shoot.
 - Start over doesn't ask first. In free play, the flake that it sweeps away is kept in the browser
   with its shots, and Undo on an empty table brings it back, in any tab. It waits through reloads,
   targets, dares and later shots. **Just one is kept,** so the next Start over in free play

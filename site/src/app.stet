@@ -4,6 +4,7 @@ import ./chimes { SoundButton }
 import ./chosen
 import ./controls { Controls }
 import ./dare { DareButton }
+import ./double_click
 import ./help { Help }
 import ./keys
 import ./pattern_dialog { PatternButton, PatternDialog }
@@ -65,6 +66,7 @@ view Page() {
     class.has-pattern={pattern_dialog.is_open}
     class.chasing={@mode == :targets}
     on.keydown={keys.press(event)}
+    on.pointerup={double_click.note(event)}
   >
     <Snow/>
     <header>

@@ -1,5 +1,5 @@
 import test_tabs { BrowserTab, css, open_tab, wait }
-import ./helpers { click_toward, is_flying, open_with_flake, take_shot }
+import ./helpers { click_toward, is_flying, open_with_flake, point_toward, take_shot }
 import ./rules/shot { Shot }
 
 with test_tabs
@@ -40,6 +40,7 @@ fn press_twice(tab: BrowserTab, button: Str, pause: Duration, pointer: Pointer, 
 fn matched_dare() -> BrowserTab {
   tab = open_with_flake("plate-4-240")
   tab.visit("/?dare=9.star-2-30")
+  tab.set_frame_rate(10)
   take_shot(tab, first_frost)
   tab
 }
@@ -72,6 +73,47 @@ test "a double click on Try again or Next target leaves the new attempt its shot
   press_twice(tab, "Next target", 300ms, pointer)
   wait(1s)
   expect attempt(tab) == ["Crown", "1 shot left"] and tab.is_visible("Crown, 0 of 3 stars")
+}
+
+test "after a result's button, the whole table waits for half a second, however long the press" {
+  set_time_limit(120s)
+  tab = matched_dare()
+  if each(true, false) {
+    tab.click("Grow your own")
+  } else {
+    tab.press_in("Grow your own", "enter")
+  }
+
+  pause = each(450ms, 550ms)
+  wait(pause)
+  point_toward(tab, 20.0)
+  tab.pointer_down()
+  wait(200ms)
+  tab.pointer_up()
+  expect is_flying(tab) == (pause > 500ms)
+}
+
+test "Shoot and Space don't wait after a result's button" {
+  set_time_limit(120s)
+  tab = matched_dare()
+  tab.click("Grow your own")
+  if each(true, false) { tab.click("Shoot") } else { tab.press("space") }
+  expect is_flying(tab)
+}
+
+test "the table doesn't wait after a button that's beside it" {
+  tab = open_tab("/")
+  tab.click(each("Needle", "Targets"))
+  click_toward(tab, 20.0)
+  expect is_flying(tab)
+}
+
+test "the table doesn't wait after a click of its own" {
+  tab = open_tab("/")
+  click_toward(tab, 20.0)
+  tab.press("ctrl+z")
+  click_toward(tab, 20.0)
+  expect is_flying(tab)
 }
 
 type Screen = free_play | target | result | help | pattern | toast
@@ -127,5 +169,7 @@ test "on every screen, a double click shoots only if it's on Shoot" {
     show(tab, screen)
   }
 
-  expect not offered.is_empty() and shooters == offered.filter(button => button == "Shoot")
+  // Shoot is behind a dialog, and has no shots left beside a result.
+  can_shoot = screen is :free_play | :target | :toast
+  expect not offered.is_empty() and shooters == (if can_shoot { ["Shoot"] } else { [] })
 }

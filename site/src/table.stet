@@ -1,5 +1,6 @@
 // The round table, on which the player aims and shoots.
 import ./aim
+import ./double_click
 import ./flying { Flying }
 import ./guide { Guide }
 import ./ice { Ice }
@@ -22,7 +23,7 @@ fn from_center(event: PointerEvent) -> Vector {
 }
 
 fn press(event: PointerEvent) {
-  if event.button != 0 or @held_pointer is not none { return }
+  if event.button != 0 or @held_pointer is not none or double_click.may_include(event) { return }
   @held_pointer = event.id
   follow(event)
 }
@@ -34,6 +35,9 @@ fn follow(event: PointerEvent) {
 
 // Letting go off the table calls the shot off.
 fn release(event: PointerEvent) {
+  // Page would note this as a click on something else.
+  event.stop_propagation()
+
   if @held_pointer != event.id { return }
   @held_pointer = none
   if from_center(event).length() <= event.width / 2.0 { play.shoot() }

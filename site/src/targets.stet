@@ -1,4 +1,5 @@
 // The views for chasing a target: the score so far, the result, and the choice of levels.
+import ./double_click
 import ./paths
 import ./pattern_dialog { PatternButton }
 import ./play
@@ -39,14 +40,18 @@ pub view Result(score: Score) {
     <h2>{verdict(score.stars())}</h2>
     <p>"{score.percent()}% match"</p>
     if not score.is_exact() {
-      <button class="primary" on.click={play.start_over()}>"Try again"</button>
+      <OnwardButton label="Try again" on.press={play.start_over()}/>
     } else if @next is some(next) {
-      <button class="primary" on.click={play.open_level(next)}>"Next target"</button>
+      <OnwardButton label="Next target" on.press={play.open_level(next)}/>
     } else {
-      <button class="primary" on.click={play.play_freely()}>"Grow your own"</button>
+      <OnwardButton label="Grow your own" on.press={play.play_freely()}/>
     }
     if score.is_exact() { <div class="keepsake"><PatternButton/></div> }
   </section>
+}
+
+view OnwardButton(label: Str, on.press) {
+  <button class="primary" on.click={double_click.note_on_result(event); on.press()}>{label}</button>
 }
 
 pub view LevelPicker() {
