@@ -1,4 +1,4 @@
-import test_tabs { BoundingBox, BrowserTab, css, open_blank_tab, open_tab, wait }
+import test_tabs { BrowserTab, css, open_blank_tab, open_tab, wait }
 import ./helpers { is_flying, take_shot }
 import ./rules/shot { Shot }
 
@@ -38,4 +38,40 @@ test "a small window has a table to shoot on, and a result that covers no other 
   check_result(tab)
   for button in ["Cutting pattern", "Close", "Next target"] { tab.click(button) }
   expect tab.texts(css(".scoreboard h2")) == ["Crown"]
+}
+
+// These run from the smallest window up, and fall on both sides of each change of layout.
+const widths = [320, 360, 412, 500, 568, 592, 593, 632, 633, 700, 832, 833, 1280]
+const heights = [180, 200, 240, 320, 400, 480, 481, 600, 800, 1200]
+
+test "in every window, the table is large enough and the page and its result fit the width" {
+  set_time_limit(120s)
+  tab = open_blank_tab()
+
+  // Buttons are larger on a touch screen.
+  if each(false, true) { tab.add_touch_screen() }
+  tab.visit("/")
+  tab.set_reduced_motion(true)
+  has_result = each(false, true)
+  if has_result { match_first_frost(tab) }
+  for width in widths {
+    for height in heights {
+      tab.resize(width, height)
+      check_table(tab)
+      if has_result { check_result(tab) }
+    }
+  }
+}
+
+// The left side and the width of the table, and then of the panel.
+test "a laptop has the panel beside the table, and so does a phone unless it's upright" {
+  (width, height, wanted) = each(
+    (1280, 800, [46.0, 768.0, 866.0, 368.0]),
+    (844, 390, [62.0, 358.0, 454.0, 328.0]),
+    (390, 800, [16.0, 358.0, 16.0, 358.0]),
+  )
+  tab = open_tab("/")
+  tab.resize(width, height)
+  boxes = tab.bounding_boxes(css("#table, .panel"))
+  expect boxes.flat_map(box => [box.x.round(), box.width.round()]) == wanted
 }
