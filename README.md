@@ -36,6 +36,9 @@ It's written in Stet, whose pages are experimental. This one has only been tried
   shot, however long it's held. Later presses shoot as usual, and Shoot and Space never wait. The
   table waits in the same way after any other click at a spot where it now is, as when Close
   uncovers it. So a double click on a button takes no shot, unless that button is Shoot.
+- In every window from 320 x 180 up, the table is at least 160 px wide. Where that wouldn't fit
+  beside the controls, they go under it. The page may scroll down, but not sideways. A result lies
+  on the table, and covers no other control.
 - Start over doesn't ask first. In free play, the flake that it sweeps away is kept in the browser
   with its shots, and Undo on an empty table brings it back, in any tab. It waits through reloads,
   targets, dares and later shots. **Just one is kept,** so the next Start over in free play

@@ -1,6 +1,7 @@
 main {
   --panel-width: 23rem;
   --gutter: clamp(1rem, 4vw, 4.5rem);
+  --smallest-table: 11rem;
 
   display: grid;
   grid-template:
@@ -21,14 +22,21 @@ header p { width: 100%; margin-top: 0.25rem; color: var(--mist) }
 
 /* In a short window, the table stays in view while the panel scrolls. */
 .stage {
-  --size: min(100dvh - 2rem, 100vw - var(--panel-width) - var(--gutter) - 4rem);
+  --room: min(100dvh - 2rem, 100vw - var(--panel-width) - var(--gutter) - 4rem);
+  --size: max(var(--room), var(--smallest-table));
 
   grid-area: stage;
   position: sticky;
   top: calc(50dvh - var(--size) / 2);
   align-self: start;
   width: var(--size);
+  display: grid;
+  grid-template-columns: 100%;
+  place-items: center;
 }
+
+/* A result lies on the table. If it's the taller one, it makes room for itself. */
+.stage > :global(*) { grid-area: 1 / 1 }
 
 .panel { grid-area: panel; margin-top: 0.9rem }
 .mode { display: grid; gap: 0.9rem; padding-top: 0.9rem }
@@ -47,11 +55,17 @@ header p { width: 100%; margin-top: 0.25rem; color: var(--mist) }
   .panel { margin-top: 0 }
 }
 
-@media (max-width: 52rem) and (orientation: portrait) {
+/* The panel goes under the table in an upright window, and wherever the smallest table wouldn't fit
+   beside it. That takes more width in a tall window, whose panel is wider. */
+@media (max-width: 52rem) and (orientation: portrait), (max-width: 37rem), (max-width: 39.5rem) and (height > 30rem) {
   main { grid-template: "title" auto "stage" auto "panel" 1fr / minmax(0, 34rem); padding: 0.75rem 1rem 1.5rem }
   h1 { font-size: 1.45rem }
   header p { font-size: 0.9rem }
   .chasing header p { display: none }
-  .stage { position: relative; top: 0; justify-self: center; width: min(100%, 56dvh); margin-top: 0.5rem }
+  .stage { --room: min(100%, 56dvh); position: relative; top: 0; justify-self: center; margin-top: 0.5rem }
   .panel { margin-top: 0 }
+}
+
+@media (width < 22.5rem) {
+  .keepsakes > :global(button) { padding-inline: 0 }
 }

@@ -15,3 +15,7 @@
 
 .actions { display: grid; grid-template-columns: 1fr auto auto; gap: 0.5rem }
 .actions button { height: 2.6rem }
+
+@media (width < 22.5rem) {
+  .frosts button, .actions .primary { padding-inline: 0 }
+}

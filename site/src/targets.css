@@ -8,9 +8,7 @@ h2 { font-family: var(--font-heading); font-size: 1.25rem; font-weight: 500 }
 .shots { font-weight: 600 }
 
 .result {
-  position: absolute;
-  inset: 50% auto auto 50%;
-  translate: -50% -50%;
+  position: relative;
   display: grid;
   justify-items: center;
   gap: 0.15rem;
