@@ -350,3 +350,22 @@ test digest_of_files {
   "star-4-280_star-4-70"      => 0x4106793a
   "star-1-3559_needle-11-961" => 0xe3bb0070
 }
+
+// The same with holes, for each tool that has a limit.
+fn digest_with_holes(text: Str) -> u32 {
+  var files = ""
+  for tool in [Tool.knife, :scissors, :childs_scissors] {
+    for size in 6..=40 {
+      cutout = with_holes(text, size, tool)
+      files += folding_sheet(cutout).svg() + whole_outline(cutout).svg()
+    }
+  }
+
+  fnv.hash_32(files)
+}
+
+// These were recorded before Every point left 1 mm around a hole.
+test digest_with_holes {
+  "star-4-75"  => 0xd85084aa
+  "needle-1-0" => 0xf189a060
+}
