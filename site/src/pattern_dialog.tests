@@ -330,3 +330,18 @@ test "Space turns the holes on and off, and doesn't shoot" {
     expect not is_flying(tab) and edge_count(tab) == 60
   }
 }
+
+test "with Every point, the holes go in until they have 1 mm of paper, and no point is lost" {
+  set_time_limit(120s)
+  (recipe, size, kept, narrowest, distance, edges) = each(
+    (Text("star-4-75"), 9, Text("4 of 4 points"), "1.11", 28.75, 132),
+    ("needle-1-0", 10, "1 of 1 point", "1.16", 25.5, 24),
+    (Level.blizzard.recipe, 8, "17 of 17 points", "0.14", 18.0, 600),
+  )
+  tab = open_with_flake(recipe)
+  tab.click("Cutting pattern")
+  tab.click("Holes for thread")
+  pick(tab, size, "Every point")
+  expect holes_and_edges(tab) == (six_at(distance), edges)
+  expect summary(tab) == ["Keeps {kept}. The narrowest place is {narrowest} mm."]
+}

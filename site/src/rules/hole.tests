@@ -24,6 +24,7 @@ expect distance_out("star-2-30", 16, :scissors) == 60.0
 expect distance_out("star-4-280_star-4-70", 16, :scissors) == 58.58
 expect distance_out("plate-4-240", 16, :childs_scissors) == 60.0
 expect distance_out("plate-4-240", 29, :childs_scissors) == 108.75
+expect distance_out("star-4-75", 16, :every_point) == 60.0
 expect distance_out("", 16, :scissors) == 51.96
 expect distance_out(Level.blizzard.recipe, 16, :scissors) == 60.0
 expect distance_out(Level.blizzard.recipe, 40, :scissors) == 150.0
