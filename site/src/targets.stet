@@ -51,7 +51,15 @@ pub view Result(score: Score) {
 }
 
 view OnwardButton(label: Str, on.press) {
-  <button class="primary" on.click={double_click.note_on_result(event); on.press()}>{label}</button>
+  <button
+    class="primary"
+    on.click={
+      double_click.note_on_result(event)
+      on.press()
+    }
+  >
+    {label}
+  </button>
 }
 
 pub view LevelPicker() {
