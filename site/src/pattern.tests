@@ -111,6 +111,11 @@ fn check_patterns(cutout: Cutout) {
   gap = least_gap_among(lines)
   expect gap > limit_of(cutout.choices.tool) and (narrowest_place(cutout) - gap).abs() < 0.000_001
 
+  // Whatever the tool, thread has a millimeter of paper to pull on.
+  for i in 0..cutout.holes.size {
+    expect lines[i + 1..].all(other => gap_between(lines[i], other) >= 1.0)
+  }
+
   // The cut runs from one fold to the other, or the flake wouldn't come free.
   cut = cut_line(folding_sheet(cutout).svg())
   expect cut.all(point => -0.02 < point.bearing() < 30.02 and point.length() < radius + 0.02)

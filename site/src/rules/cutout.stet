@@ -27,7 +27,7 @@ pub type Cutout {
   claim @flake.outline.edges == grown_by(Flake.hexagon().outline.edges, @kept)
   // Once its own furthest tips are scaled to the size, nothing is narrower than the tool's limit.
   claim is_cuttable(@flake.outline.edges, @choices, @flake.squared_reach())
-  // Nor is the paper around a hole.
+  // Nor is the paper around a hole, and that's at least 1 mm with any tool.
   claim leave_enough_paper(@holes, @flake, @choices)
   claim @holes.is_empty() or (@choices.wants_holes and unfold_from_one_notch(@holes))
 

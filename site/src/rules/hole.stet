@@ -44,8 +44,11 @@ pub spec fn unfold_from_one_notch(holes: [Hole]) -> Bool {
     and left == right.mirrored().turned().turned().turned()
 }
 
-// Whether each hole is in the paper, and leaves a strip that the tool can cut between it and the
-// outline, and between it and each other hole.
+// In millimeters. Even a tool that has no limit must leave enough to hang the flake by.
+spec fn narrowest_strip(choices: Choices) -> Int { max(1, Int(choices.tool.limit)) }
+
+// Whether each hole is in the paper, and leaves such a strip between it and the outline, and
+// between it and each other hole.
 pub spec fn leave_enough_paper(holes: [Hole], flake: Flake, choices: Choices) -> Bool {
   (outline, squared_reach) = (flake.outline.edges, flake.squared_reach())
   every i, hole in holes {
@@ -56,7 +59,7 @@ pub spec fn leave_enough_paper(holes: [Hole], flake: Flake, choices: Choices) ->
 }
 
 spec fn leaves_a_strip(hole: Hole, edges: [Edge], choices: Choices, squared_reach: Int) -> Bool {
-  (limit, radius) = (choices.tool.limit, 5 * choices.size)
+  (limit, radius) = (narrowest_strip(choices), 5 * choices.size)
   every a in hole.edges() {
     every b in edges {
       are_apart(a, b) and keep_their_distance(a, b, limit * limit * squared_reach, radius * radius)

@@ -33,7 +33,7 @@ expect distance_out(Level.blizzard.recipe, 40, :scissors) == 150.0
 // (14.35 - distance) / √2 from a hole that's below them. Two holes are distance - 6.12 apart.
 test "in a thin point, the holes go in by whole millimeters from 22.5, or else there are none" {
   (tool, distance) = each(
-    (Tool.every_point, some(13.5)),
+    (Tool.every_point, some(12.5)),
     (:knife, 12.5),
     (:scissors, 11.5),
     (:childs_scissors, none),
@@ -94,12 +94,13 @@ fn check_against_model(game: Game, size: Centimeters, tool: Tool) -> Int? {
   expect cutout.kept == plain.kept and cutout.left_out == plain.left_out
 
   (outline, holes) = measured(cutout)
+  limit = max(1.0, limit_of(tool))
   for shift in 0..200 {
     distance = 0.75 * first_meeting(outline) - F64(shift)
     if distance < 0.0 { break }
     wanted = List.filled_by(6, i => square(-60.0 * F64(i), distance))
     others = [outline] + wanted[1..]
-    spare = (others.map(other => gap_between(wanted[0], other)).min() else 0.0) - limit_of(tool)
+    spare = (others.map(other => gap_between(wanted[0], other)).min() else 0.0) - limit
     is_here = holes.size == 6 and (holes[0][0] - wanted[0][0]).length() < 0.001
     if spare <= 0.0 or (spare < 0.01 and not is_here) { continue }
 

@@ -1,13 +1,13 @@
-// Why a gap on the grid leaves the tool's limit around a hole.
+// Why a gap on the grid leaves enough paper around a hole.
 part of hole
 
 spec fn covers_the_limit(gap: Gap, choices: Choices, squared_reach: Int) -> Bool {
-  (limit, radius) = (choices.tool.limit, 5 * choices.size)
+  (limit, radius) = (narrowest_strip(choices), 5 * choices.size)
   100_000 * 100_000 * limit * limit * squared_reach <= side * side * gap * gap * radius * radius
 }
 
 proof fn a_gap_leaves_a_strip(hole: Hole, edges: [Edge], choices: Choices, reach: Int, gap: Gap) {
-  spec (limit, radius) = (choices.tool.limit, 5 * choices.size)
+  spec (limit, radius) = (narrowest_strip(choices), 5 * choices.size)
   spec (numerator, denominator) = (limit * limit * reach, radius * radius)
 
   require hole.is_clear_of(edges, gap), covers_the_limit(gap, choices, reach)
