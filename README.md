@@ -83,9 +83,10 @@ Its center is a quarter of the way in from where the line meets the pattern's ou
 all six go further in, by the fewest whole millimeters that make both of these hold:
 
 - Each hole is wholly in the paper, and touches neither the outline nor another hole.
-- Each is at least the tool's limit from the outline, and from the other holes.
+- Each is at least 1 mm, and at least the tool's limit, from the outline and from the other holes.
+  So with Every point they keep a knife's distance, though the outline keeps every point.
 
-As with a point, a place that clears the limit by less than 0.01 mm may be passed over. If there's
+As with a point, a place that clears that by less than 0.01 mm may be passed over. If there's
 nowhere for them, the pattern has none, its sheets are as with holes off, and the dialog says so.
 
 The dialog says how many points are kept and how narrow the narrowest place is. That counts the
@@ -159,10 +160,10 @@ different.
   a flake couldn't grow it. That every point is tried, in order and against the right limit, is only
   tested. So it isn't proved that a pattern keeps all that it should.
 - A pattern has no holes unless they're on. If it has any, there are six, which one notch in the first
-  fold makes. They're in the paper, and touch neither the outline nor each other. They're at least the
-  tool's limit from both, though with Every point that can leave next to no paper. That's checked for
-  each place that's tried. The holes' size and shape, how far out they are, and that a place is found
-  whenever there is one, are only tested.
+  fold makes. They're in the paper, and touch neither the outline nor each other. They're at least
+  1 mm from both, and at least the tool's limit. That's checked for each place that's tried. The
+  holes' size and shape, how far out they are, and that a place is found whenever there is one, are
+  only tested.
 
 **Proved about the page,** for every handler, including any that's added later
 
@@ -209,9 +210,10 @@ different.
   change neither the outline nor the points that are kept. They're compared with a plain model on the
   same kinds of game, and on some 1,700 small patterns, where they often have to go further in.
 - That the notch, as it's written in the file, unfolds to the holes in the download. That with holes
-  off, four flakes' files are byte for byte as they were before, at every size and with every tool.
-- That the files keep the size and the limit, at every size and with every tool, with holes or
-  without, and that the limits are 1, 2 and 4 mm.
+  off, four flakes' files are byte for byte as they were before, at every size and with every tool. So
+  are two flakes' with holes on, with each tool but Every point.
+- That the files keep the size, the limit and the 1 mm around a hole, at every size and with every
+  tool, with holes or without, and that the limits are 1, 2 and 4 mm.
 - That sheets of 6, 16, 17 and 40 cm print as one page at true size, with no left-out points, and
   with the notch if holes are on. test/printing.py measures Chromium's PDFs on A4 and US Letter, with
   margins of up to half an inch. Much wider margins trim a sheet's sides, and don't shrink it.

@@ -1,5 +1,5 @@
 // The six holes to hang a flake by, and where a pattern has room for them.
-import ./choices { Choices }
+import ./choices { Choices, Tool }
 import ./edge { Edge, Gap, a_gap_keeps_them_apart, are_apart, come_within, keep_their_distance }
 import ./flake { Flake }
 import ./point { Point, side }
@@ -74,7 +74,9 @@ pub fn place_holes(flake: Flake, choices: Choices) -> List<Hole> {
   claim result.is_empty() or unfold_from_one_notch(result)
   claim leave_enough_paper(result, flake, choices)
 
-  gap = choices.gap(flake.squared_reach())
+  // Every point has no limit of its own, so its holes go where a knife's would.
+  tool = if choices.tool == :every_point { Tool.knife } else { choices.tool }
+  gap = Choices { ..choices, tool }.gap(flake.squared_reach())
   steps_per_millimeter = F64(flake.squared_reach()).sqrt() / (5.0 * F64(choices.size))
   half = half_diagonal * steps_per_millimeter
   var height = 0.75 * height_of_outline(flake)
