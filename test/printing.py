@@ -12,6 +12,7 @@ LONGEST = "_".join(
     for i in range(99))
 PAPERS = {"A4": (210, 297), "US Letter": (215.9, 279.4)}
 INCH = 25.4
+WHITE = "1 1 1"
 
 
 class Tab:
@@ -74,16 +75,41 @@ class Tab:
     def toggle_holes(self):
         return self.step("document.getElementById('holes').click()")
 
+    def finish_fading(self):
+        self.step("for (const fade of document.querySelector('.patterns').getAnimations()) fade.finish()")
+
     def close(self):
         self.browser.terminate()
         self.browser.wait()
 
 
+def print_to_pdf(tab, paper, **settings):
+    width, height = PAPERS[paper]
+    reply = tab.call("Page.printToPDF", paperWidth=width / INCH, paperHeight=height / INCH, **settings)
+    return base64.b64decode(reply["data"])
+
+
+def page_count(pdf):
+    return len(re.findall(rb"/Type /Page\b", pdf))
+
+
+def drawing_in(pdf):
+    return zlib.decompress(re.search(rb"stream\n(.*?)\nendstream", pdf, re.S)[1]).decode()
+
+
+def printed_backgrounds(pdf):
+    """The colors of the rectangles that are filled."""
+    colors = set()
+    for chosen in re.findall(r"(\S+ \S+ \S+) rg|\bre\s+f\b", drawing_in(pdf)):
+        if chosen: color = chosen
+        else: colors.add(color)
+    return colors
+
+
 def printed_lines(pdf):
     """The color of each straight line that's stroked, and its length in millimeters."""
-    drawing = zlib.decompress(re.search(rb"stream\n(.*?)\nendstream", pdf, re.S)[1]).decode()
     scales, numbers, pending, lines = [INCH / 72], [], [], []
-    for word in drawing.split():
+    for word in drawing_in(pdf).split():
         if re.fullmatch(r"-?[\d.]+", word):
             numbers.append(float(word))
             continue
@@ -102,23 +128,35 @@ def printed_lines(pdf):
 def check_printing(tab, address, has_holes):
     tab.open_pattern(address, BLIZZARD)
     if has_holes: tab.toggle_holes()
-    tab.step("for (const fade of document.querySelector('.patterns').getAnimations()) fade.finish()")
+    tab.finish_fading()
     for size, template_side in [(6, None), (16, None), (17, 89), (40, 204)]:
         tab.choose("size", size)
-        for paper, (width, height) in PAPERS.items():
+        for paper in PAPERS:
             # These are the margins that browsers begin with, in inches.
             for margin in [0.4, 0.5]:
                 margins = {f"margin{side}": margin for side in ["Top", "Bottom", "Left", "Right"]}
-                pdf = base64.b64decode(tab.call(
-                    "Page.printToPDF", paperWidth=width / INCH, paperHeight=height / INCH, **margins)["data"])
+                pdf = print_to_pdf(tab, paper, **margins)
                 case = f"{size} cm on {paper}, with margins of {margin}{' and holes' * has_holes}"
-                assert len(re.findall(rb"/Type /Page\b", pdf)) == 1, f"{case} isn't one page"
+                assert page_count(pdf) == 1, f"{case} isn't one page"
                 colors, lengths = zip(*printed_lines(pdf))
                 assert lengths[-1] == 50, f"{case} has a bar of {lengths[-1]} mm"
                 assert not template_side or lengths.count(template_side) == 2, f"{case} has {lengths}"
                 assert all(red <= blue for red, _, blue in colors), f"{case} has a left-out point"
                 # The notch is drawn first, and has two of a hole's sides.
                 assert (lengths[:2] == (5, 5)) == has_holes, f"{case} begins with {lengths[:2]}"
+
+
+def check_white_paper(tab, address):
+    tab.open_pattern(address, "star-2-30")
+    tab.finish_fading()
+    for size in [16, 40]:
+        tab.choose("size", size)
+        for paper in PAPERS:
+            pdf = print_to_pdf(tab, paper, printBackground=True)
+            case = f"{size} cm on {paper}, with Background graphics"
+            assert printed_backgrounds(pdf) == {WHITE}, f"{case} is on {printed_backgrounds(pdf)}"
+            assert page_count(pdf) == 1, f"{case} isn't one page"
+            assert printed_lines(pdf)[-1][1] == 50, f"{case} has the wrong bar"
 
 
 def check_speed(tab, address, has_holes):
@@ -141,9 +179,11 @@ if __name__ == "__main__":
     threading.Thread(target=server.serve_forever, daemon=True).start()
     with tempfile.TemporaryDirectory(ignore_cleanup_errors=True) as profile:
         tab = Tab(profile)
+        address = f"http://127.0.0.1:{server.server_port}/"
         try:
             for check in [check_speed, check_printing]:
                 for has_holes in [False, True]:
-                    check(tab, f"http://127.0.0.1:{server.server_port}/", has_holes)
+                    check(tab, address, has_holes)
+            check_white_paper(tab, address)
         finally:
             tab.close()
