@@ -3,7 +3,7 @@
 
 A page test can do neither, since it has no pages of paper and no real clock.
 """
-import base64, functools, http.server, json, math, os, re, shutil, signal, subprocess
+import base64, functools, http.server, itertools, json, math, os, re, shutil, signal, subprocess
 import tempfile, threading, zlib
 
 BLIZZARD = "needle-2-150_star-5-260_plate-6-100_star-6-50"
@@ -77,6 +77,11 @@ class Tab:
 
     def finish_fading(self):
         self.step("for (const fade of document.querySelector('.patterns').getAnimations()) fade.finish()")
+
+    def set_theme(self, scheme, is_forced):
+        self.call("Emulation.setEmulatedMedia", features=[
+            {"name": "prefers-color-scheme", "value": scheme},
+            {"name": "forced-colors", "value": "active" if is_forced else "none"}])
 
     def close(self):
         self.browser.terminate()
@@ -159,6 +164,27 @@ def check_white_paper(tab, address):
             assert printed_lines(pdf)[-1][1] == 50, f"{case} has the wrong bar"
 
 
+def inks(pdf):
+    """Each color but white that's chosen for a line or a fill, in order."""
+    return [color for color in re.findall(r"(\S+ \S+ \S+) (?:rg|RG)", drawing_in(pdf)) if color != WHITE]
+
+
+def check_ink(tab, address):
+    """Neither the device's theme nor Background graphics changes what ink goes on a sheet."""
+    tab.open_pattern(address, BLIZZARD)
+    tab.toggle_holes()
+    tab.finish_fading()
+    for size in [6, 16, 17, 40]:
+        tab.choose("size", size)
+        tab.set_theme("light", is_forced=False)
+        wanted = inks(print_to_pdf(tab, "A4"))
+        for scheme, is_forced, has_backgrounds in itertools.product(["light", "dark"], *[[False, True]] * 2):
+            tab.set_theme(scheme, is_forced)
+            found = inks(print_to_pdf(tab, "A4", printBackground=has_backgrounds))
+            case = f"{size} cm in a {scheme} theme, with {is_forced=} and {has_backgrounds=}"
+            assert found == wanted, f"{case} has the inks {found}"
+
+
 def check_speed(tab, address, has_holes):
     times = [tab.open_pattern(address, LONGEST)]
     if has_holes: times.append(tab.toggle_holes())
@@ -184,6 +210,7 @@ if __name__ == "__main__":
             for check in [check_speed, check_printing]:
                 for has_holes in [False, True]:
                     check(tab, address, has_holes)
+            check_ink(tab, address)
             check_white_paper(tab, address)
         finally:
             tab.close()
