@@ -97,6 +97,7 @@ the smallest size that keeps them all with this tool, or the dialog says that no
 Up to 16 cm, the folding sheet is a disc that reaches 4 mm beyond the tips. Above that, it's one
 wedge of such a disc, at true size, to lay on paper that you've cut and folded yourself. Either is
 one page on A4 and on US Letter, names its size and tool, and has a 5 cm bar to check the printer by.
+It's white to its edges, in any theme and with Background graphics on or off.
 On either, the holes are one shaded notch in the first fold, to snip out before unfolding.
 
 The outline's download has a closed path for each hole, then one for the outline, and nothing else.
@@ -217,6 +218,7 @@ different.
 - That sheets of 6, 16, 17 and 40 cm print as one page at true size, with no left-out points, and
   with the notch if holes are on. test/printing.py measures Chromium's PDFs on A4 and US Letter, with
   margins of up to half an inch. Much wider margins trim a sheet's sides, and don't shrink it.
+  It also checks that neither Background graphics nor a dark or high-contrast theme adds any ink.
 - That the choices are remembered, and that making a pattern leaves the flake, its save, its link and
   the stars alone.
 - That a triangle points outward, and that its tip is over the middle of its base.

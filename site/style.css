@@ -41,6 +41,9 @@ body {
 
 /* While the cutting pattern is open, it's all that's printed. */
 @media print {
+  /* With Background graphics on, the margins would otherwise be as dark as the page's theme. */
+  @page { background: white }
+
   html, body { min-height: 0; background: white }
   .has-pattern :not(:modal, :modal *, :has(:modal)) { display: none }
   main.has-pattern, .has-pattern :has(:modal) { display: contents }
