@@ -3,8 +3,8 @@
 
 A page test can do neither, since it has no pages of paper and no real clock.
 """
-import base64, functools, http.server, itertools, json, math, os, re, shutil, signal, subprocess
-import tempfile, threading, zlib
+import base64, itertools, math, re, zlib
+from chromium import open_tab
 
 BLIZZARD = "needle-2-150_star-5-260_plate-6-100_star-6-50"
 LONGEST = "_".join(
@@ -15,77 +15,9 @@ INCH = 25.4
 WHITE = "1 1 1"
 
 
-class Tab:
-    """A tab in Chromium, driven by the DevTools protocol over a pipe."""
-
-    def __init__(self, profile):
-        program = os.getenv("CHROME_PATH") or os.getenv("CHROME") or shutil.which("chromium")
-        self.browser = subprocess.Popen(
-            ["sh", "-c", 'exec "$@" 3<&0 4>&1 >/dev/null 2>&1', "sh", program, "--headless",
-             "--no-sandbox", "--disable-background-networking", "--remote-debugging-pipe",
-             f"--user-data-dir={profile}"],
-            stdin=subprocess.PIPE, stdout=subprocess.PIPE)
-        self.session = {}
-        target = self.call("Target.createTarget", url="about:blank")
-        self.session = self.call("Target.attachToTarget", flatten=True, **target)
-        self.call("Page.enable")
-
-    def receive(self):
-        message = bytearray()
-        while (byte := self.browser.stdout.read(1)) != b"\0":
-            assert byte, "Chromium has gone"
-            message += byte
-        return json.loads(message)
-
-    def call(self, method, **params):
-        request = {"id": 1, "method": method, "params": params, **self.session}
-        self.browser.stdin.write(json.dumps(request).encode() + b"\0")
-        self.browser.stdin.flush()
-        while "id" not in (reply := self.receive()):
-            pass
-        assert "result" in reply and "exceptionDetails" not in reply["result"], reply
-        return reply["result"]
-
-    def step(self, script):
-        """Runs the script, and returns the milliseconds until the next frame."""
-        timed = f"""(async () => {{
-            const start = performance.now();
-            {script};
-            await new Promise(requestAnimationFrame);
-            return performance.now() - start;
-        }})()"""
-        return self.call("Runtime.evaluate", expression=timed, awaitPromise=True)["result"]["value"]
-
-    def open_pattern(self, address, recipe):
-        self.call("Page.addScriptToEvaluateOnNewDocument",
-                  source=f"localStorage.clear(); localStorage.flake = '{json.dumps(recipe)}'")
-        self.call("Page.navigate", url=address)
-        while self.receive().get("method") != "Page.loadEventFired":
-            pass
-        button = "document.querySelector('.keepsakes button')"
-        self.step(f"while (!{button}) await new Promise(requestAnimationFrame)")
-        return self.step(f"{button}.click()")
-
-    def choose(self, field, value):
-        return self.step(f"""
-            const field = document.getElementById('{field}');
-            field.value = '{value}';
-            for (const name of ['input', 'change']) field.dispatchEvent(new Event(name, {{ bubbles: true }}))""")
-
-    def toggle_holes(self):
-        return self.step("document.getElementById('holes').click()")
-
-    def finish_fading(self):
-        self.step("for (const fade of document.querySelector('.patterns').getAnimations()) fade.finish()")
-
-    def set_theme(self, scheme, is_forced):
-        self.call("Emulation.setEmulatedMedia", features=[
-            {"name": "prefers-color-scheme", "value": scheme},
-            {"name": "forced-colors", "value": "active" if is_forced else "none"}])
-
-    def close(self):
-        self.browser.terminate()
-        self.browser.wait()
+def open_pattern(tab, recipe):
+    tab.visit(recipe)
+    return tab.click(".keepsakes button")
 
 
 def print_to_pdf(tab, paper, **settings):
@@ -130,10 +62,10 @@ def printed_lines(pdf):
     return lines
 
 
-def check_printing(tab, address, has_holes):
-    tab.open_pattern(address, BLIZZARD)
-    if has_holes: tab.toggle_holes()
-    tab.finish_fading()
+def check_printing(tab, has_holes):
+    open_pattern(tab, BLIZZARD)
+    if has_holes: tab.click("#holes")
+    tab.finish_fading(".patterns")
     for size, template_side in [(6, None), (16, None), (17, 89), (40, 204)]:
         tab.choose("size", size)
         for paper in PAPERS:
@@ -151,9 +83,9 @@ def check_printing(tab, address, has_holes):
                 assert (lengths[:2] == (5, 5)) == has_holes, f"{case} begins with {lengths[:2]}"
 
 
-def check_white_paper(tab, address):
-    tab.open_pattern(address, "star-2-30")
-    tab.finish_fading()
+def check_white_paper(tab):
+    open_pattern(tab, "star-2-30")
+    tab.finish_fading(".patterns")
     for size in [16, 40]:
         tab.choose("size", size)
         for paper in PAPERS:
@@ -169,11 +101,11 @@ def inks(pdf):
     return [color for color in re.findall(r"(\S+ \S+ \S+) (?:rg|RG)", drawing_in(pdf)) if color != WHITE]
 
 
-def check_ink(tab, address):
+def check_ink(tab):
     """Neither the device's theme nor Background graphics changes what ink goes on a sheet."""
-    tab.open_pattern(address, BLIZZARD)
-    tab.toggle_holes()
-    tab.finish_fading()
+    open_pattern(tab, BLIZZARD)
+    tab.click("#holes")
+    tab.finish_fading(".patterns")
     for size in [6, 16, 17, 40]:
         tab.choose("size", size)
         tab.set_theme("light", is_forced=False)
@@ -185,32 +117,19 @@ def check_ink(tab, address):
             assert found == wanted, f"{case} has the inks {found}"
 
 
-def check_speed(tab, address, has_holes):
-    times = [tab.open_pattern(address, LONGEST)]
-    if has_holes: times.append(tab.toggle_holes())
+def check_speed(tab, has_holes):
+    times = [open_pattern(tab, LONGEST)]
+    if has_holes: times.append(tab.click("#holes"))
     for tool in ["every_point", "knife", "scissors", "childs_scissors"]:
         times += [tab.choose("tool", tool)] + [tab.choose("size", size) for size in [6, 16, 39, 40]]
     print(f"With 99 shots{' and holes' * has_holes}, the dialog's slowest answer took {max(times):.0f} ms.")
     assert max(times) < 2000
 
 
-class QuietFiles(http.server.SimpleHTTPRequestHandler):
-    def log_message(self, *_): pass
-
-
 if __name__ == "__main__":
-    signal.alarm(180)
-    files = functools.partial(QuietFiles, directory=os.environ["SITE"])
-    server = http.server.ThreadingHTTPServer(("127.0.0.1", 0), files)
-    threading.Thread(target=server.serve_forever, daemon=True).start()
-    with tempfile.TemporaryDirectory(ignore_cleanup_errors=True) as profile:
-        tab = Tab(profile)
-        address = f"http://127.0.0.1:{server.server_port}/"
-        try:
-            for check in [check_speed, check_printing]:
-                for has_holes in [False, True]:
-                    check(tab, address, has_holes)
-            check_ink(tab, address)
-            check_white_paper(tab, address)
-        finally:
-            tab.close()
+    with open_tab() as tab:
+        for check in [check_speed, check_printing]:
+            for has_holes in [False, True]:
+                check(tab, has_holes)
+        check_white_paper(tab)
+        check_ink(tab)
