@@ -67,13 +67,32 @@ def check_first_visit(tab, scheme):
     check_stars(tab, scheme, ".result", [1])
     open_level(tab, 2)
     check_stars(tab, scheme, ".levels", [1] + [0] * 11)
-    check_pointer(tab, scheme, 0)
 
 
-def check_pointer(tab, scheme, degrees):
-    tab.choose("aim", degrees)
-    [pixels] = ink(tab, ".needle")
-    assert len(pixels) > 200, f"in the {scheme} theme, the pointer can't be seen at {degrees}°"
+def check_every_count(tab, scheme):
+    """Each bounce after the first earns a star on Doily, which is the third level."""
+    tab.visit("")
+    tab.click("[role=tab]:last-of-type")
+    for stars in range(4):
+        open_level(tab, 3)
+        shoot(tab, "plate", stars + 1, 24)
+        check_stars(tab, scheme, ".result", [stars])
+        for number in [3, 1]:
+            open_level(tab, number)
+            check_stars(tab, scheme, ".levels", [0, 0, stars] + [0] * 9)
+
+
+def check_pictures(tab, scheme):
+    """The pointer shows all round the rim, and so does the picture on every button."""
+    tab.visit("star-2-30")
+    for mode in ["first", "last"]:
+        tab.click(f"[role=tab]:{mode}-of-type")
+        unseen = [i for i, pixels in enumerate(ink(tab, "button:enabled svg")) if len(pixels) < 50]
+        assert not unseen, f"in the {scheme} theme, the buttons' pictures {unseen} can't be seen"
+    for degrees in range(0, 360, 90):
+        tab.choose("aim", degrees)
+        [pixels] = ink(tab, ".needle")
+        assert len(pixels) > 200, f"in the {scheme} theme, the pointer can't be seen at {degrees}°"
 
 
 if __name__ == "__main__":
@@ -81,4 +100,5 @@ if __name__ == "__main__":
         tab.call("Emulation.setDeviceMetricsOverride", width=1280, height=800, deviceScaleFactor=2, mobile=False)
         for scheme in ["light", "dark"]:
             tab.set_theme(scheme, is_forced=True)
-            check_first_visit(tab, scheme)
+            for check in [check_pictures, check_first_visit, check_every_count]:
+                check(tab, scheme)
