@@ -16,7 +16,7 @@ It's written in Stet, whose pages are experimental. This one has only been tried
 
     stet run --watch    # serves it at http://127.0.0.1:8080
     stet test           # runs the tests, some of them in Chromium
-    stet test --scripts # also prints the folding sheets to PDF, which needs Python
+    stet test --scripts # also prints the sheets to PDF and tries high contrast, which needs Python
     stet prove          # proves the claims
     stet release        # writes the site to site/dist, to be served at the top of a site
 
@@ -39,6 +39,8 @@ It's written in Stet, whose pages are experimental. This one has only been tried
 - In every window from 320 x 180 up, the table is at least 160 px wide. Where that wouldn't fit
   beside the controls, they go under it. The page may scroll down, but not sideways. A result lies
   on the table, and covers no other control.
+- In a high-contrast theme, a star that's earned is solid and one that isn't is hollow. The aim's
+  pointer and the levels' pictures take the theme's color for text.
 - Start over doesn't ask first. In free play, the flake that it sweeps away is kept in the browser
   with its shots, and Undo on an empty table brings it back, in any tab. It waits through reloads,
   targets, dares and later shots. **Just one is kept,** so the next Start over in free play
@@ -97,8 +99,8 @@ the smallest size that keeps them all with this tool, or the dialog says that no
 Up to 16 cm, the folding sheet is a disc that reaches 4 mm beyond the tips. Above that, it's one
 wedge of such a disc, at true size, to lay on paper that you've cut and folded yourself. Either is
 one page on A4 and on US Letter, names its size and tool, and has a 5 cm bar to check the printer by.
-It's white to its edges, in any theme and with Background graphics on or off.
-On either, the holes are one shaded notch in the first fold, to snip out before unfolding.
+It's white to its edges, in any theme and with Background graphics on or off. On either, the holes
+are one shaded notch in the first fold, to snip out before unfolding.
 
 The outline's download has a closed path for each hole, then one for the outline, and nothing else.
 In that order, a machine cuts the holes while the paper still holds the flake.
@@ -219,6 +221,11 @@ different.
   with the notch if holes are on. test/printing.py measures Chromium's PDFs on A4 and US Letter, with
   margins of up to half an inch. Much wider margins trim a sheet's sides, and don't shrink it.
   It also checks that neither Background graphics nor a dark or high-contrast theme adds any ink.
+- That a double click or tap shoots only on Shoot. It's tried on the buttons of six screens, on a
+  phone and in a large window. Where Shoot comes under the pointer, it's Stet that drops the click.
+- That the table is large enough, and that the page and a result fit, in 130 windows from 320 x 180 up.
+- That stars, the pointer and the buttons' pictures can be made out in high contrast.
+  test/contrast.py reads the pixels of Chromium's own light and dark themes.
 - That the choices are remembered, and that making a pattern leaves the flake, its save, its link and
   the stars alone.
 - That a triangle points outward, and that its tip is over the middle of its base.

@@ -69,7 +69,9 @@ class Tab:
         self.step(f"for (const fade of document.querySelector('{selector}').getAnimations()) fade.finish()")
 
     def set_theme(self, scheme, is_forced):
+        """Reduced motion keeps the falling snow out of the picture."""
         self.call("Emulation.setEmulatedMedia", features=[
+            {"name": "prefers-reduced-motion", "value": "reduce"},
             {"name": "prefers-color-scheme", "value": scheme},
             {"name": "forced-colors", "value": "active" if is_forced else "none"}])
 

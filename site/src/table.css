@@ -15,3 +15,8 @@ path, line, circle { vector-effect: non-scaling-stroke; stroke-linejoin: round; 
 @media (prefers-reduced-motion: reduce) {
   .world { transition: none }
 }
+
+/* The pointer is outside the glass, on the theme's own background. */
+@media (forced-colors: active) {
+  .needle { fill: CanvasText }
+}

@@ -41,3 +41,11 @@ h2 { font-family: var(--font-heading); font-size: 1.25rem; font-weight: 500 }
   .result h2 { font-size: 1rem }
   .result .stars { font-size: 1.3rem }
 }
+
+/* A high-contrast theme has no gold, so a star that isn't earned is hollow. */
+@media (forced-colors: active) {
+  .stars { forced-color-adjust: none; color: transparent; -webkit-text-stroke: 0.05em CanvasText }
+  .earned { color: CanvasText }
+  .levels svg { fill: CanvasText }
+  .levels button[aria-current="true"] { background: Canvas; box-shadow: inset 0 0 0 3px Highlight }
+}
