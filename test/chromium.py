@@ -13,16 +13,18 @@ class Tab:
              "--no-sandbox", "--disable-background-networking", "--remote-debugging-pipe",
              f"--user-data-dir={profile}"],
             stdin=subprocess.PIPE, stdout=subprocess.PIPE)
+        self.unread = bytearray()
         self.session = {}
         target = self.call("Target.createTarget", url="about:blank")
         self.session = self.call("Target.attachToTarget", flatten=True, **target)
         self.call("Page.enable")
 
     def receive(self):
-        message = bytearray()
-        while (byte := self.browser.stdout.read(1)) != b"\0":
-            assert byte, "Chromium has gone"
-            message += byte
+        while b"\0" not in self.unread:
+            more = self.browser.stdout.read1()
+            assert more, "Chromium has gone"
+            self.unread += more
+        message, _, self.unread = self.unread.partition(b"\0")
         return json.loads(message)
 
     def call(self, method, **params):

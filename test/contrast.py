@@ -25,7 +25,7 @@ FIND_INK = """async (png, selector) => {
 
 
 def ink(tab, selector):
-    png = tab.call("Page.captureScreenshot")["data"]
+    png = tab.call("Page.captureScreenshot", optimizeForSpeed=True)["data"]
     script = f"({FIND_INK})({json.dumps(png)}, {json.dumps(selector)})"
     return tab.call("Runtime.evaluate", expression=script, awaitPromise=True, returnByValue=True)["result"]["value"]
 
