@@ -1,5 +1,8 @@
 # Reviews
 
+The four bugs in these two reviews have since been fixed, and a hole now keeps 1 mm of paper with
+every tool. The other questions for the owner are still open.
+
 ## 2027-01-09, at 07d4fd1
 
 Two bugs, both in the page and neither in the rules. Games are written as they're saved.
