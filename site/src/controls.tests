@@ -212,3 +212,27 @@ test "Space on any other button doesn't shoot" {
   tab.press_in(button, "space")
   expect not is_flying(tab)
 }
+
+test "on a first visit, a shot is already lined up" {
+  tab = open_tab("/")
+  expect tab.texts(css("[aria-pressed=true]")) == ["Star"] and readings(tab) == ["4", "7.5°"]
+  tab.click("Shoot")
+  let_it_land(tab)
+  expect report(tab) == "4 of 4 bounces sprouted." and tab.texts(css(".figures dd")) == ["1", "132"]
+}
+
+test "a nudge takes the aim on past 360°" {
+  tab = open_tab("/")
+  tab.type("Aim", "359.9")
+  tab.click("Nudge right")
+  expect readings(tab)[1] == "0.1°"
+}
+
+test "the Up key stops at 12 bounces" {
+  tab = open_tab("/")
+  tab.type("Bounces", "11")
+  for _ in 0..2 {
+    tab.press_in("Shoot", "up")
+    expect readings(tab)[0] == "12"
+  }
+}

@@ -75,3 +75,14 @@ test "a laptop has the panel beside the table, and so does a phone unless it's u
   boxes = tab.bounding_boxes(css("#table, .panel"))
   expect boxes.flat_map(box => [box.x.round(), box.width.round()]) == wanted
 }
+
+test "one more pixel of width takes the panel from under the table to beside it" {
+  (width, height) = each((592, 400), (632, 500), (832, 900))
+  tab = open_tab("/")
+  for is_beside in [false, true] {
+    tab.resize(if is_beside { width + 1 } else { width }, height)
+    (stage, panel) = (tab.bounding_box(css("#table")), tab.bounding_box(css(".panel")))
+    expect (panel.x >= stage.x + stage.width) == is_beside
+    expect (panel.y >= stage.y + stage.height) == not is_beside
+  }
+}

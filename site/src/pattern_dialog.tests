@@ -345,3 +345,22 @@ test "with Every point, the holes go in until they have 1 mm of paper, and no po
   expect holes_and_edges(tab) == (six_at(distance), edges)
   expect summary(tab) == ["Keeps {kept}. The narrowest place is {narrowest} mm."]
 }
+
+test "a sprawling flake's holes follow the points that each tool keeps" {
+  set_time_limit(120s)
+  (tool, words, distance, edges) = each(
+    (Text("Every point"), Text("Keeps 9 of 9 points. The narrowest place is 0.63 mm."), 44.84, 312),
+    ("Knife or machine", "Keeps 3 of 9 points. The narrowest place is 2.14 mm.", 63.75, 96),
+  )
+  tab = open_with_flake("star-1-3559_needle-11-961")
+  tab.click("Cutting pattern")
+  tab.click("Holes for thread")
+  pick(tab, 17, tool)
+  expect summary(tab)[0] == words and holes_and_edges(tab) == (six_at(distance), edges)
+  expect summary(tab)[1..] == (if tool == "Every point" { [] } else { ["Keep them all at 28 cm"] })
+
+  // The last label is the bar's.
+  labels = tab.texts(css(".folding text"))
+  expect labels[labels.size - 3..labels.size - 1]
+    == ["Drop the shaded part, and snip out the shaded notch.", "Then unfold your snowflake."]
+}

@@ -1,6 +1,6 @@
 import random
 import test_tabs { BrowserTab, css, open_tab }
-import ./helpers { drawn, edge_count, open_with_flake, points_of }
+import ./helpers { drawn, edge_count, open_with_flake, points_of, take_shot }
 import ./rules/bud { Frost }
 import ./rules/flight { fly }
 import ./rules/game { Game }
@@ -75,4 +75,13 @@ test "each level's picture shows its whole target" {
     shown = shown_corners(tab, ".levels button:nth-child({i + 1}) svg")
     expect shown.size == level.target().flake().outline.edges.size
   }
+}
+
+test "with reduced motion no snow falls, and a shot still grows the flake" {
+  tab = open_tab("/")
+  expect tab.is_visible(css(".snow"))
+  tab.set_reduced_motion(true)
+  expect not tab.is_visible(css(".snow"))
+  take_shot(tab, Shot { aim: 30, bounces: 2, frost: :star })
+  expect edge_count(tab) == 60
 }

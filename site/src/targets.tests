@@ -1,3 +1,4 @@
+import json
 import test_tabs { BrowserTab, css, open_tab, role, wait }
 import ./helpers {
   drawn, edge_count, is_flying, let_it_land, line_up, open_with_flake, readings, report, rounded,
@@ -162,4 +163,22 @@ test "a match with shots to spare ends the attempt, so it can't be spoiled" {
   expect result(tab)[0] == "A perfect match" and scoreboard(tab)[2] == "1 shot left"
   tab.press_in("Aim", "space")
   expect not is_flying(tab)
+}
+
+test "Targets opens the first level that lacks a star, or else the first of all" {
+  (anchor, wreath, opened) = each((2, 1, Text("Anchor")), (3, 3, "First Frost"))
+  var stars = Map.of(Level.all, level => (Text(level.name), 3))
+  stars["anchor"] = anchor
+  stars["wreath"] = wreath
+  tab = open_tab("/")
+  tab.store(:local, "stars", json.encode(stars))
+  tab.reload()
+  tab.click("Targets")
+  expect scoreboard(tab)[0] == opened
+}
+
+test "a hint for the last aim on the dial ends at 360°" {
+  tab = open_tab("/?dare=11.star-1-3559")
+  tab.click("Hint")
+  expect report(tab) == "Try Star with 1 bounce, between 354° and 360°."
 }
