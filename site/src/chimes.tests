@@ -1,13 +1,13 @@
 import test_tabs { open_tab }
+import ./helpers/games { bank }
 import ./rules/flake { Flake }
 import ./rules/flight { fly }
-import ./rules/shot { Shot }
 
 test "a smaller edge rings higher, and a refusal thuds" {
   // The second edge is a third as long as the first, which is 1.6 halvings, or four notes.
-  bank = fly(Flake.hexagon(), Shot { aim: 200, bounces: 2, frost: :plate })
-  expect bank.bounces.map(pitch) == [392.0, 659.3]
-  expect pitch(Bounce { ..bank.bounces[0], refusal: :too_small }) == thud
+  flight = fly(Flake.hexagon(), bank)
+  expect flight.bounces.map(pitch) == [392.0, 659.3]
+  expect pitch(Bounce { ..flight.bounces[0], refusal: :too_small }) == thud
 }
 
 test "muting is remembered" with test_tabs {

@@ -3,13 +3,10 @@ import ./helpers {
   drawn, edge_count, is_flying, let_it_land, line_up, readings, report, rounded, take_shot,
   open_with_flake,
 }
+import ./helpers/games { arms, bank, first_frost }
 import ./rules/shot { Shot }
 
 with test_tabs
-
-const arms = Shot { aim: 0, bounces: 1, frost: :needle }
-const bank = Shot { aim: 200, bounces: 2, frost: :plate }
-const first_frost = Shot { aim: 30, bounces: 2, frost: :star }
 
 test "each frost grows its own height of point" {
   (frost, height) = each((Frost.plate, 115.0), (Frost.star, 144.0), (Frost.needle, 173.0))

@@ -1,11 +1,8 @@
 import test_tabs { BrowserTab, css, open_tab, wait }
 import ./helpers { click_toward, is_flying, open_with_flake, point_toward, take_shot }
-import ./rules/shot { Shot }
+import ./helpers/games { first_frost, half_of_first_frost }
 
 with test_tabs
-
-const first_frost = Shot { aim: 30, bounces: 2, frost: :star }
-const half_of_it = Shot { aim: 30, bounces: 1, frost: :star }
 
 type Pointer = mouse | finger
 
@@ -65,7 +62,7 @@ test "a double click on Try again or Next target leaves the new attempt its shot
   set_time_limit(120s)
   (tab, pointer) = (open_tab("/"), each(Pointer.all))
   tab.click("Targets")
-  take_shot(tab, half_of_it)
+  take_shot(tab, half_of_first_frost)
   press_twice(tab, "Try again", 300ms, pointer)
   wait(1s)
   expect attempt(tab) == ["First Frost", "1 shot left"]

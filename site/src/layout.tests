@@ -1,13 +1,13 @@
 import test_tabs { BrowserTab, css, open_blank_tab, open_tab, wait }
 import ./helpers { is_flying, take_shot }
-import ./rules/shot { Shot }
+import ./helpers/games { first_frost }
 
 with test_tabs
 
 fn match_first_frost(tab: BrowserTab) {
   tab.set_frame_rate(4)
   tab.click("Targets")
-  take_shot(tab, Shot { aim: 30, bounces: 2, frost: :star })
+  take_shot(tab, first_frost)
   wait(1s)
 }
 

@@ -5,16 +5,10 @@
 import fnv
 import test_tabs { css, open_tab }
 import ./helpers { open_with_flake }
+import ./helpers/games { played }
 import ./paths
-import ./rules/bud { Frost }
-import ./rules/game { Game }
 import ./rules/levels { Level }
 import ./rules/point { Point }
-import ./rules/recipe
-
-fn loaded(text: Str) -> Game {
-  Game.replay(recipe.most_shots, recipe.parse(text) else panic("an old save can't be read"))
-}
 
 fn digest(points: [Point]) -> u32 {
   fnv.hash_32(points.map(point => "{point.x},{point.y}").join(" "))
@@ -25,7 +19,7 @@ fn digest(points: [Point]) -> u32 {
 fn figures(recipes: [Text]) -> (Int, u32, u32) {
   var corners = List<Point>(), stops = List<Point>()
   for text in recipes {
-    game = loaded(text)
+    game = played(text)
     corners.extend(game.flake().outline.edges.map(edge => edge.from))
     for flight in game.flights { stops.extend(flight.bounces.map(bounce => bounce.to)) }
   }
@@ -111,7 +105,7 @@ test "the page draws those same flakes from a save and from a link" with test_ta
     long_recipe(744),
     "needle-6-67_star-5-1627_needle-12-2151_plate-6-1089",
   )
-  outline = paths.outline(loaded(text).flake())
+  outline = paths.outline(played(text).flake())
   expect open_with_flake(text).attribute(css("#table .outline"), "d") == outline
   friend = open_tab("/?dare={text}", browser: "friend")
   expect friend.attribute(css("#table .target"), "d") == outline

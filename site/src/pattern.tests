@@ -1,13 +1,12 @@
 import fnv
 import random
 import ./helpers { points_of, rounded }
+import ./helpers/games { arms, game_of, played, random_game, random_shots, striding_shot }
 import ./rules/game { Game }
-import ./rules/bud { Frost }
 import ./rules/choices { Centimeters, Tool }
-import ./rules/cutout { drawn_game, least_gap, limit_of, played }
+import ./rules/cutout { least_gap, limit_of }
 import ./rules/hole { gap_between }
 import ./rules/levels { Level }
-import ./rules/recipe
 import ./rules/shot { Shot }
 import ./rules/vector { position }
 import ./sheet { Pen }
@@ -32,12 +31,12 @@ pub fn across(line: [Vector]) -> F64 {
 }
 
 fn in_full(game: Game) -> Cutout { Cutout(game, Choices { size: 16, tool: :every_point }) }
-fn grown(shots: [Shot]) -> Cutout { in_full(Game.replay(shots.size, shots)) }
+fn grown(shots: [Shot]) -> Cutout { in_full(game_of(shots)) }
 
 test "a six-pointed star is cut from the hexagon's corner to the tip of a point" {
   // The tip is 173.2 from the center and is drawn at 80, so the corner at (50, -86.6) is at
   // (23, -40), and the point begins a third of the way in from there.
-  star = grown([Shot { aim: 0, bounces: 1, frost: :needle }])
+  star = grown([arms])
   expect rounded(cut_line(folding_sheet(star).svg())) == [(23.0, -40.0), (8.0, -40.0), (0.0, -80.0)]
 }
 
@@ -138,7 +137,7 @@ test "the cut stays on its wedge, and unfolds to the whole outline" (
   choices: Choices,
 ) {
   check_patterns(grown(shots))
-  check_patterns(Cutout(Game.replay(shots.size, shots), choices))
+  check_patterns(Cutout(game_of(shots), choices))
 }
 
 test "the cut unfolds to the outline of every level" {
@@ -150,7 +149,7 @@ test "the cut unfolds to the outline all through a game of 99 shots" {
   stride = each(152, 337, 1009)
   var game = Game(99)
   for i in 1..=99 {
-    expect game.shoot(Shot { aim: stride * i % 3600, bounces: 12, frost: Frost.all[i % 3] })
+    expect game.shoot(striding_shot(stride, i))
     check_patterns(in_full(game))
   }
 
@@ -197,19 +196,14 @@ fn crossings_in_outline(cutout: Cutout) -> Int {
 test "the outline that's downloaded doesn't cross itself where a tip comes close to an edge" {
   text =
     each(Text("star-10-777_needle-12-2425"), "needle-8-1171_star-8-134_needle-8-1734_star-8-374")
-  expect crossings_in_outline(grown(recipe.parse(text) else [])) == 0
+  expect crossings_in_outline(in_full(played(text))) == 0
 }
 
 test "no line to cut ever meets itself" {
   set_time_limit(120s)
   var dice = random.new(each(1, 2))
   for _ in 0..150 {
-    cutout = grown(List.filled_by(8, _ => Shot {
-      aim: dice.below(3600),
-      bounces: 12,
-      frost: Frost.all[dice.below(3)],
-    }))
-
+    cutout = grown(random_shots(edit dice, 8, bounces: 12))
     expect crossings_in_outline(cutout) == 0
     expect crossings(cut_line(folding_sheet(cutout).svg())) == 0
   }
@@ -217,7 +211,7 @@ test "no line to cut ever meets itself" {
 
 test "at every size, each tool's files keep its limit and unfold to the same outline" {
   set_time_limit(120s)
-  (game, wants_holes) = (drawn_game(4, each(0, 1, 3, 8, 99)), each(false, true))
+  (game, wants_holes) = (random_game(4, each(0, 1, 3, 8, 99)), each(false, true))
   for tool in Tool.all {
     for size in 6..=40 {
       check_patterns(Cutout(game, Choices { size, tool, wants_holes }))

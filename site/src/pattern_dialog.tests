@@ -1,6 +1,7 @@
 import test_tabs { BrowserTab, css, open_tab, wait }
 import ./chosen { pick, picked }
 import ./helpers { edge_count, is_flying, open_with_flake, points_of, rounded, take_shot }
+import ./helpers/games { doily, first_frost }
 import ./pattern { across, cut_line, cut_lines, line_in }
 import ./rules/cutout { least_gap }
 import ./rules/levels { Level }
@@ -188,10 +189,10 @@ test "a target offers a pattern only once it's matched, and making that changes 
   tab.click("Targets")
   tab.click("Doily, 0 of 3 stars")
   expect not tab.is_visible("Cutting pattern")
-  take_shot(tab, Shot { aim: 240, bounces: 3, frost: :plate })
+  take_shot(tab, Shot { ..doily, bounces: 3 })
   expect tab.is_visible("Very nearly") and not tab.is_visible("Cutting pattern")
   tab.click("Try again")
-  take_shot(tab, Shot { aim: 240, bounces: 4, frost: :plate })
+  take_shot(tab, doily)
 
   tab.click("Cutting pattern")
   tab.type("Tool", "Child's scissors")
@@ -209,7 +210,7 @@ test "a target offers a pattern only once it's matched, and making that changes 
 test "a dare that's matched offers its pattern, which prints alone" {
   tab = open_tab("/?dare=9.star-2-30")
   expect not tab.is_visible("Cutting pattern")
-  take_shot(tab, Shot { aim: 30, bounces: 2, frost: :star })
+  take_shot(tab, first_frost)
   tab.click("Cutting pattern")
   pick(tab, 6, "Child's scissors")
   expect previewed(tab, ".whole .cut").size == 24 and tab.address() == "/?dare=9.star-2-30"
@@ -289,7 +290,7 @@ test "a matched target has holes too, and keeps them when the offer is taken" {
   tab = open_tab("/")
   tab.click("Targets")
   tab.click("Doily, 0 of 3 stars")
-  take_shot(tab, Shot { aim: 240, bounces: 4, frost: :plate })
+  take_shot(tab, doily)
   tab.click("Cutting pattern")
   tab.click("Holes for thread")
   tab.type("Tool", "Child's scissors")

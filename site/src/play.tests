@@ -2,14 +2,12 @@ import json
 import random
 import test_tabs { BrowserTab, css, open_blank_tab, open_tab, wait }
 import ./helpers { edge_count, is_flying, line_up, open_with_flake, report, take_shot }
-import ./rules/shot { Shot }
+import ./helpers/games { arms, bank, game_of, played, shots_in }
 import ./paths
-import ./rules/game { Game }
 import ./rules/recipe
+import ./rules/shot { Shot }
 
 with test_tabs
-
-const arms = Shot { aim: 0, bounces: 1, frost: :needle }
 
 test "the flake is still there after a reload, even one in the middle of a shot" {
   tab = open_tab("/")
@@ -107,7 +105,7 @@ fn press_if_enabled(tab: BrowserTab, label: Str) {
 
 fn make_move(tab: BrowserTab, move: Move) {
   match move {
-    :shoot(choice) => for shot in recipe.parse(choice.recipe) else [] {
+    :shoot(choice) => for shot in shots_in(choice.recipe) {
       line_up(tab, shot)
       tab.press_in("Aim", "space")
     }
@@ -164,7 +162,7 @@ test "in two tabs, only free play changes the saved flake, and only a level adds
     // Half the time, the next move comes while a shot may still be in the air.
     if dice.below(2) == 0 { continue }
     wait(3s)
-    kept = Game.replay(recipe.most_shots, recipe.parse(after) else []).flake()
+    kept = played(after).flake()
     for other in tabs {
       expect is_chasing(other)
         or other.attribute(css("#table .outline"), "d") == paths.outline(kept)
@@ -177,7 +175,7 @@ data Model { shots: List<Shot> = [], swept: List<Shot> = [] }
 
 fn Model.follow(edit self, move: Move) {
   match move {
-    :shoot(choice) => @shots.extend(recipe.parse(choice.recipe) else [])
+    :shoot(choice) => @shots.extend(shots_in(choice.recipe))
     :undo => if @shots.pop() is none { self = Model { shots: @swept } }
     :start_over => if not @shots.is_empty() { self = Model { swept: @shots } }
     else => {}
@@ -185,7 +183,7 @@ fn Model.follow(edit self, move: Move) {
 }
 
 fn expect_table(tab: BrowserTab, model: Model) {
-  wanted = Game.replay(recipe.most_shots, model.shots).flake()
+  wanted = game_of(model.shots).flake()
   expect tab.attribute(css("#table .outline"), "d") == paths.outline(wanted)
   expect tab.texts(css(".figures dd"))[0] == "{model.shots.size}"
   expect tab.is_disabled("Undo") == (model == Model {})
@@ -195,7 +193,7 @@ test "in two tabs, Undo brings back the flake that was last swept away, whatever
   set_time_limit(120s)
   var dice = random.new(each(1, 2, 3, 4))
   tabs = [open_with_flake("plate-2-200"), open_tab("/")]
-  var model = Model { shots: [Shot { aim: 200, bounces: 2, frost: :plate }] }
+  var model = Model { shots: [bank] }
   tabs[0].click("Mute")
   for tab in tabs { tab.set_frame_rate(4) }
 

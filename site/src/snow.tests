@@ -1,7 +1,7 @@
 import random
 import test_tabs { BrowserTab, css, open_tab }
 import ./helpers { drawn, edge_count, open_with_flake, points_of, take_shot }
-import ./rules/bud { Frost }
+import ./helpers/games { first_frost, random_shots }
 import ./rules/flight { fly }
 import ./rules/game { Game }
 import ./rules/levels { Level }
@@ -41,12 +41,7 @@ test "the falling copies of a very large flake keep their tips" {
 fn sprawling_game(seed: Int) -> Game {
   var dice = random.new(seed), game = Game.replay(6, [Shot { aim: 0, bounces: 1, frost: :star }])
   while game.shots_left() > 0 {
-    tries = List.filled_by(40, _ => Shot {
-      aim: dice.below(3600),
-      bounces: 12,
-      frost: Frost.all[dice.below(3)],
-    })
-
+    tries = random_shots(edit dice, 40, bounces: 12)
     best = tries.max_by(shot => paths.reach(fly(game.flake(), shot).flake)) else break
     expect game.shoot(best)
   }
@@ -82,6 +77,6 @@ test "with reduced motion no snow falls, and a shot still grows the flake" {
   expect tab.is_visible(css(".snow"))
   tab.set_reduced_motion(true)
   expect not tab.is_visible(css(".snow"))
-  take_shot(tab, Shot { aim: 30, bounces: 2, frost: :star })
+  take_shot(tab, first_frost)
   expect edge_count(tab) == 60
 }

@@ -1,15 +1,11 @@
 // What Start over sweeps away in free play is kept until Undo brings it back.
 import test_tabs { BrowserTab, css, open_tab }
 import ./helpers { drawn, edge_count, open_with_flake, take_shot }
-import ./rules/bud { Frost }
+import ./helpers/games { doily, first_frost, striding_shot }
 import ./rules/recipe
 import ./rules/shot { Shot }
 
 with test_tabs
-
-// These grow 60 edges and 132.
-const stars = Shot { aim: 30, bounces: 2, frost: :star }
-const plates = Shot { aim: 240, bounces: 4, frost: :plate }
 
 fn sweep_away(tab: BrowserTab, shot: Shot) {
   take_shot(tab, shot)
@@ -21,7 +17,7 @@ fn figures(tab: BrowserTab) -> List<Text> { tab.texts(css(".figures dd")) }
 
 test "Undo brings back a swept-away flake after a reload, and just once" {
   tab = open_tab("/")
-  sweep_away(tab, stars)
+  sweep_away(tab, first_frost)
   tab.reload()
   expect edge_count(tab) == 6 and not tab.is_disabled("Undo")
   tab.click("Undo")
@@ -34,12 +30,12 @@ test "Undo brings back a swept-away flake after a reload, and just once" {
 
 test "a swept-away flake waits through Start over in a target, and through later shots" {
   tab = open_tab("/")
-  sweep_away(tab, stars)
+  sweep_away(tab, first_frost)
   tab.click("Targets")
   tab.click("Spearhead, 0 of 3 stars")
   sweep_away(tab, Shot { aim: 230, bounces: 1, frost: :needle })
   tab.click("Free play")
-  take_shot(tab, plates)
+  take_shot(tab, doily)
   tab.reload()
   expect edge_count(tab) == 132
   tab.click("Undo")
@@ -50,8 +46,8 @@ test "a swept-away flake waits through Start over in a target, and through later
 
 test "another tab brings back the flake that was swept away last" {
   first = open_tab("/")
-  sweep_away(first, stars)
-  sweep_away(first, plates)
+  sweep_away(first, first_frost)
+  sweep_away(first, doily)
   second = open_tab("/")
   expect not second.is_disabled("Undo")
   second.click("Undo")
@@ -75,12 +71,7 @@ test "storage that fills up during Start over or Undo doesn't lose the flake" {
 
 test "a flake of 99 shots comes back whole, and can then be sent as a dare" {
   set_time_limit(120s)
-  tab = open_with_flake(recipe.write(List.filled_by(99, i => Shot {
-    aim: 337 * i % 3600,
-    bounces: 12,
-    frost: Frost.all[i % 3],
-  })))
-
+  tab = open_with_flake(recipe.write(List.filled_by(99, i => striding_shot(337, i))))
   outline = drawn(tab, ".outline")
   tab.click("Start over")
   tab.reload()
@@ -93,7 +84,7 @@ test "a flake of 99 shots comes back whole, and can then be sent as a dare" {
 
 test "in a target, Undo brings back a swept-away attempt, but a reload drops it" {
   tab = open_tab("/?dare=needle-1-0_star-4-75")
-  sweep_away(tab, stars)
+  sweep_away(tab, first_frost)
   tab.click("Undo")
   expect edge_count(tab) == 60
   tab.click("Start over")

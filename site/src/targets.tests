@@ -4,7 +4,7 @@ import ./helpers {
   drawn, edge_count, is_flying, let_it_land, line_up, open_with_flake, readings, report, rounded,
   take_shot,
 }
-import ./rules/recipe
+import ./helpers/games { first_frost, half_of_first_frost, shots_in }
 import ./rules/shot { Shot }
 
 with test_tabs
@@ -71,7 +71,7 @@ test "when the shots run out, there's no more shooting until one is taken back" 
 
 test "a worse try doesn't take stars away" {
   tab = open_level("First Frost")
-  take_shot(tab, Shot { aim: 30, bounces: 1, frost: :star })
+  take_shot(tab, half_of_first_frost)
   tab.click("Try again")
   take_shot(tab, needles)
   expect result(tab)[1] == "0% match" and tab.is_visible("First Frost, 1 of 3 stars")
@@ -80,10 +80,10 @@ test "a worse try doesn't take stars away" {
 test "a tab that was opened earlier takes away none of the stars that another has earned" {
   set_time_limit(120s)
   (first, second) = (open_level("First Frost"), open_level("First Frost"))
-  take_shot(first, Shot { aim: 30, bounces: 2, frost: :star })
+  take_shot(first, first_frost)
   first.click("Next target")
   take_shot(first, Shot { aim: 210, bounces: 2, frost: :star })
-  take_shot(second, Shot { aim: 30, bounces: 1, frost: :star })
+  take_shot(second, half_of_first_frost)
   expect result(second)[1] == "50% match"
   expect second.stored(:local, "stars") == `{"first_frost":3,"crown":1}`
 }
@@ -131,7 +131,7 @@ test "pressing the tab or the level that's open doesn't lose the attempt" {
 test "the last target leads back to free play" {
   tab = open_level("Blizzard")
   tab.set_frame_rate(4)
-  for shot in recipe.parse(Level.blizzard.recipe) else [] { take_shot(tab, shot) }
+  for shot in shots_in(Level.blizzard.recipe) { take_shot(tab, shot) }
   tab.click("Grow your own")
   expect tab.attribute(role(:tab, "Free play"), "aria-selected") == "true"
 }

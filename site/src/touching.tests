@@ -1,6 +1,7 @@
 // Two edges that aren't neighbors touch if they come within a hundred-thousandth of the side.
 import test_tabs { css, open_tab }
 import ./helpers { drawn, edge_count, let_it_land, line_up, open_with_flake, report }
+import ./helpers/games { shots_in }
 import ./rules/recipe
 
 // With true thirds, the last bounce of each would grow tips that just touch the outline.
@@ -16,7 +17,7 @@ table last_report(touch: Touch) -> Str {
 
 test "a tip that would touch is a hollow dot on the guide, and is reported" with test_tabs {
   touch = each(Touch.all)
-  var shots = recipe.parse(touch.recipe) else []
+  var shots = shots_in(touch.recipe)
   last = shots.pop() else panic("there are no shots")
   tab = open_with_flake(recipe.write(shots))
   tab.click("Mute")

@@ -1,23 +1,7 @@
-import random
-import ./bud { Frost }
+import ../helpers/games { FewShots, game_of, played, random_game }
 import ./choices { Centimeters, Tool }
 import ./levels { Level }
-import ./recipe
-import ./shot { Shot }
 import ./vector { Vector, position }
-
-pub fn played(text: Str) -> Game {
-  Game.replay(recipe.most_shots, recipe.parse(text) else panic("that's garbled"))
-}
-
-pub fn drawn_game(seed: Int, shots: Size) -> Game {
-  var dice = random.new(seed)
-  Game.replay(shots, List.filled_by(shots, _ => Shot {
-    aim: dice.below(3600),
-    bounces: 1 + dice.below(12),
-    frost: Frost.all[dice.below(3)],
-  }))
-}
 
 // How many points are kept, how many are left out, and how many edges that leaves.
 fn counts(text: Str, size: Centimeters, tool: Tool) -> (Int, Int, Int) {
@@ -116,11 +100,9 @@ fn check_against_model(game: Game, choices: Choices) {
   expect cutout.flake.outline.edges == edges
 }
 
-pub type Shots = List<Shot> where it.size <= 8
-
-test "the points that are kept agree with a plain model" (shots: Shots, choices: Choices) {
+test "the points that are kept agree with a plain model" (shots: FewShots, choices: Choices) {
   set_time_limit(120s)
-  check_against_model(Game.replay(shots.size, shots), choices)
+  check_against_model(game_of(shots), choices)
 }
 
 test "they agree for every level, size and tool" {
@@ -133,7 +115,7 @@ test "they agree for every level, size and tool" {
 
 test "they agree for games of 99 shots" {
   set_time_limit(120s)
-  game = drawn_game(each(1, 2, 3), 99)
+  game = random_game(each(1, 2, 3), 99)
   for tool in Tool.all {
     for size in [6, 16, 40] { check_against_model(game, Choices { size, tool }) }
   }
@@ -148,7 +130,7 @@ test "the size that keeps every point is the first that's found by trying them a
   set_time_limit(120s)
   tool = each(Tool.all)
   for seed in 0..150 {
-    game = drawn_game(seed, seed % 4)
+    game = random_game(seed, seed % 4)
     var first: Centimeters? = none
     for size in reverse 6..=40 {
       if Cutout(game, Choices { size, tool }).left_out.is_empty() { first = size }

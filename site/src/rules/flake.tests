@@ -1,10 +1,8 @@
 import random
+import ../helpers/games { game_of, played, random_shots }
 import ./bud { is_long_enough }
 import ./edge { are_clear }
-import ./game { Game }
 import ./outline { Refusal }
-import ./recipe
-import ./shot { Shot }
 import ./vector { position }
 
 fn bud_on(flake: Flake, index: Int, frost: Frost) -> Bud {
@@ -87,7 +85,7 @@ test "growth agrees with the plain model where a tip just touches, and where it 
   )
 
   var edges = Flake.hexagon().outline.edges
-  for flight in Game.replay(4, recipe.parse(text) else panic("that's garbled")).flights {
+  for flight in played(text).flights {
     for bounce in flight.bounces {
       grown = plainly_grown(edges, bounce.bud)
       expect (grown is none) == (bounce.refusal is not none)
@@ -101,12 +99,7 @@ test "no flake ever touches itself" {
   set_time_limit(120s)
   var dice = random.new(each(1, 2, 3))
   for _ in 0..200 {
-    shots = List.filled_by(8, _ => Shot {
-      aim: dice.below(3600),
-      bounces: 12,
-      frost: Frost.all[dice.below(3)],
-    })
-
-    expect not touches_itself(Game.replay(shots.size, shots).flake().outline.edges)
+    game = game_of(random_shots(edit dice, 8, bounces: 12))
+    expect not touches_itself(game.flake().outline.edges)
   }
 }

@@ -1,3 +1,4 @@
+import ../helpers/games { striding_shot }
 import ./bud { Frost }
 import ./edge { are_apart }
 import ./recipe
@@ -79,7 +80,7 @@ test "the speck uses all its bounces and banks truly, however dense the flake" {
   stride = each(152, 337, 1009)
   var flake = Flake.hexagon()
   for i in 1..=recipe.most_shots {
-    flight = fly(flake, Shot { aim: stride * i % 3600, bounces: 12, frost: Frost.all[i % 3] })
+    flight = fly(flake, striding_shot(stride, i))
     check(flight)
     flake = flight.flake
   }

@@ -1,5 +1,6 @@
+import ../helpers/games { FewShots, game_of, played, random_game }
 import ./choices { Centimeters, Tool }
-import ./cutout { Cutout, Shots, drawn_game, limit_of, played }
+import ./cutout { Cutout, limit_of }
 import ./game { Game }
 import ./levels { Level }
 import ./vector { Vector, position, toward }
@@ -117,12 +118,12 @@ fn check_against_model(game: Game, size: Centimeters, tool: Tool) -> Int? {
 }
 
 test "the holes agree with a plain model, and change nothing else" (
-  shots: Shots,
+  shots: FewShots,
   size: Centimeters,
   tool: Tool,
 ) {
   set_time_limit(120s)
-  _ = check_against_model(Game.replay(shots.size, shots), size, tool)
+  _ = check_against_model(game_of(shots), size, tool)
 }
 
 test "they agree for every level, size and tool" {
@@ -135,7 +136,7 @@ test "they agree for every level, size and tool" {
 
 test "they agree for games of 99 shots" {
   set_time_limit(120s)
-  game = drawn_game(each(1, 2, 3), 99)
+  game = random_game(each(1, 2, 3), 99)
   for tool in Tool.all {
     for size in [6, 16, 40] { _ = check_against_model(game, size, tool) }
   }
@@ -145,7 +146,7 @@ test "they agree on small patterns, where holes often have to move and may have 
   set_time_limit(120s)
   var shifts = List<Int?>()
   for seed in 0..60 {
-    game = drawn_game(seed, seed % 4)
+    game = random_game(seed, seed % 4)
     for tool in Tool.all {
       for size in 6..=12 { shifts.push(check_against_model(game, size, tool)) }
     }

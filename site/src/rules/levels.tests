@@ -1,4 +1,4 @@
-import ./recipe
+import ../helpers/games { shots_in }
 import ./shot { Shot }
 
 test "every level needs all its shots, and forgives an aim that's 0.4 degrees out" {
@@ -6,7 +6,7 @@ test "every level needs all its shots, and forgives an aim that's 0.4 degrees ou
   error = each(-4, 0, 4)
   target = level.target()
   var game = target.new_game()
-  for shot in recipe.parse(level.recipe) else [] {
+  for shot in shots_in(level.recipe) {
     expect not target.is_over(game)
     expect game.shoot(Shot { ..shot, aim: shot.aim + error })
   }

@@ -1,16 +1,15 @@
-const stars = Shot { aim: 30, bounces: 2, frost: :star }
-const plates = Shot { aim: 240, bounces: 4, frost: :plate }
+import ../helpers/games { doily, first_frost }
 
 // People's browsers hold these forms, so they must always be read.
 expect parse("") == Save {}
-expect parse("star-2-30") == Save { shots: [stars] }
-expect parse("/star-2-30") == Save { cleared: [stars] }
-expect parse("plate-4-240/star-2-30") == Save { shots: [plates], cleared: [stars] }
+expect parse("star-2-30") == Save { shots: [first_frost] }
+expect parse("/star-2-30") == Save { cleared: [first_frost] }
+expect parse("plate-4-240/star-2-30") == Save { shots: [doily], cleared: [first_frost] }
 
 test "a save reads back as it was written" (save: Save) { expect parse(write(save)) == save }
 
 test "both flakes can have all 99 shots" {
-  save = Save { shots: List.filled(99, plates), cleared: List.filled(99, stars) }
+  save = Save { shots: List.filled(99, doily), cleared: List.filled(99, first_frost) }
   expect parse(write(save)) == save
 }
 

@@ -1,11 +1,10 @@
+import ../helpers/games { game_of, played }
 import ./shot { Shot, full_turn, most_bounces }
 
 // This has needles for arms, a plate on each side of an arm, and a plate on each shoulder.
 fn sample() -> Target {
   Target.from_recipe("needle-1-0_plate-1-50_plate-1-200") else panic("garbled")
 }
-
-fn played(text: Str) -> Game { Game.replay(3, recipe.parse(text) else []) }
 
 test "points count on whichever side and in whichever order they're grown" {
   game = played("needle-1-900_plate-1-1600_plate-1-3550")
@@ -39,7 +38,7 @@ fn shots_of(choices: Shots) -> List<Shot> {
 
 test "a score is exact just when the two outlines are the same" (model: Shots, attempt: Shots) {
   target = Target.from_recipe(recipe.write(shots_of(model))) else panic("garbled")
-  game = Game.replay(2, shots_of(attempt))
+  game = game_of(shots_of(attempt))
   expect target.score(game).is_exact() == (game.flake() == target.flake())
 }
 
@@ -118,10 +117,10 @@ fn count_in_outline(buds: [Bud], flake: Flake) -> Int {
 
 // Returns how many of the near misses matched.
 fn check_near_misses(shots: [Shot], place: Int) -> Int {
-  target = target_of(Game.replay(shots.size, shots))
+  target = target_of(game_of(shots))
   var matches = 0
   for attempt in near_misses(shots, place) {
-    game = Game.replay(attempt.size, attempt)
+    game = game_of(attempt)
     if check_stars(target, game) { matches += 1 }
     score = target.score(game)
     expect score.found == count_in_outline(target.buds, game.flake())
