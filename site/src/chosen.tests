@@ -1,18 +1,7 @@
 import test_tabs { BrowserTab, css, open_tab }
-import ./helpers { edge_count, open_with_flake, readings }
+import ./helpers/page { edge_count, open_with_flake, pick, picked, readings }
 
 with test_tabs
-
-pub fn pick(tab: BrowserTab, size: Int, tool: Str) {
-  tab.type("Size", "{size}")
-  tab.type("Tool", tool)
-}
-
-pub fn picked(tab: BrowserTab) -> Text {
-  expect tab.texts(css(".size")) == ["{tab.value("Size")} cm"]
-  holes = if tab.is_checked("Holes for thread") { " with holes" } else { "" }
-  "{tab.value("Size")} {tab.value("Tool")}{holes}"
-}
 
 fn open_dialog() -> BrowserTab {
   tab = open_tab("/")

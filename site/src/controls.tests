@@ -1,9 +1,10 @@
 import test_tabs { BrowserTab, css, open_tab, wait }
-import ./helpers {
-  drawn, edge_count, is_flying, let_it_land, line_up, readings, report, rounded, take_shot,
-  open_with_flake,
-}
 import ./helpers/games { arms, bank, first_frost }
+import ./helpers/page {
+  drawn, edge_count, is_flying, let_it_land, line_up, open_with_flake, readings, report,
+  shots_and_edges, take_shot,
+}
+import ./helpers/svg { rounded }
 import ./rules/shot { Shot }
 
 with test_tabs
@@ -38,7 +39,7 @@ test "Undo takes back one shot and lines it up again" {
   expect tab.is_disabled("Undo") and tab.is_disabled("Start over")
   take_shot(tab, arms)
   take_shot(tab, bank)
-  expect tab.texts(css(".figures dd")) == ["2", "96"]
+  expect shots_and_edges(tab) == ["2", "96"]
   tab.type("Aim", "90")
   tab.click("Undo")
   expect edge_count(tab) == 24 and readings(tab) == ["2", "20.0°"]
@@ -118,7 +119,7 @@ test "however a key is held, it takes or takes back just one shot" {
   }
 
   for key in held { tab.key_up(key) }
-  expect tab.texts(css(".figures dd"))[0] == shots
+  expect shots_and_edges(tab)[0] == shots
 }
 
 test "a control that has the focus keeps its own keys" {
@@ -215,7 +216,7 @@ test "on a first visit, a shot is already lined up" {
   expect tab.texts(css("[aria-pressed=true]")) == ["Star"] and readings(tab) == ["4", "7.5°"]
   tab.click("Shoot")
   let_it_land(tab)
-  expect report(tab) == "4 of 4 bounces sprouted." and tab.texts(css(".figures dd")) == ["1", "132"]
+  expect report(tab) == "4 of 4 bounces sprouted." and shots_and_edges(tab) == ["1", "132"]
 }
 
 test "a nudge takes the aim on past 360°" {

@@ -1,5 +1,5 @@
 import test_tabs { BrowserTab, css, open_tab }
-import ./helpers { drawn, edge_count, open_with_flake, take_shot }
+import ./helpers/page { drawn, edge_count, open_with_flake, take_shot }
 import ./rules/shot { Shot }
 
 with test_tabs

@@ -1,6 +1,8 @@
 import test_tabs { BrowserTab, css, open_tab, wait }
-import ./helpers { click_toward, is_flying, open_with_flake, point_toward, take_shot }
 import ./helpers/games { first_frost, half_of_first_frost }
+import ./helpers/page {
+  click_toward, is_flying, open_with_flake, point_toward, shots_and_edges, take_shot,
+}
 
 with test_tabs
 
@@ -42,7 +44,6 @@ fn matched_dare() -> BrowserTab {
   tab
 }
 
-fn shots_and_edges(tab: BrowserTab) -> List<Text> { tab.texts(css(".figures dd")) }
 fn attempt(tab: BrowserTab) -> List<Text> { tab.texts(css(".scoreboard h2, .shots, .result h2")) }
 
 test "a double click on Grow your own leaves the flake as it was" {

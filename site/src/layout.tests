@@ -1,6 +1,6 @@
 import test_tabs { BrowserTab, css, open_blank_tab, open_tab, wait }
-import ./helpers { is_flying, take_shot }
 import ./helpers/games { first_frost }
+import ./helpers/page { is_flying, take_shot }
 
 with test_tabs
 

@@ -4,8 +4,8 @@
 // don't record new figures.
 import fnv
 import test_tabs { css, open_tab }
-import ./helpers { open_with_flake }
 import ./helpers/games { played }
+import ./helpers/page { open_with_flake }
 import ./paths
 import ./rules/levels { Level }
 import ./rules/point { Point }

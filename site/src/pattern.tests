@@ -1,34 +1,14 @@
 import fnv
 import random
-import ./helpers { points_of, rounded }
 import ./helpers/games { arms, game_of, played, random_game, random_shots, striding_shot }
+import ./helpers/measures { across, crossings, gap_between, least_gap_among, limit_of }
+import ./helpers/svg { cut_line, cut_lines, line_in, points_of, rounded }
 import ./rules/game { Game }
 import ./rules/choices { Centimeters, Tool }
-import ./rules/cutout { least_gap, limit_of }
-import ./rules/hole { gap_between }
 import ./rules/levels { Level }
 import ./rules/shot { Shot }
 import ./rules/vector { position }
 import ./sheet { Pen }
-
-pub fn line_in(file: Str, pen: Str) -> List<Vector> {
-  (_, some(rest)) = file.cut_text("class=\"{pen}\" d=\"") else panic("there's no such line")
-  points_of(rest.cut('"').0)
-}
-
-pub fn cut_lines(file: Str) -> List<List<Vector>> {
-  file.split_text(`class="cut" d="`).list()[1..].map(rest => points_of(rest.cut('"').0))
-}
-
-pub fn cut_line(file: Str) -> List<Vector> {
-  [line] = cut_lines(file) else panic("there should be one line to cut")
-  line
-}
-
-// Twice the distance to the furthest point, to a tenth of a millimeter.
-pub fn across(line: [Vector]) -> F64 {
-  (2.0 * (line.map(point => point.length()).max() else 0.0)).round_to(1)
-}
 
 fn in_full(game: Game) -> Cutout { Cutout(game, Choices { size: 16, tool: :every_point }) }
 fn grown(shots: [Shot]) -> Cutout { in_full(game_of(shots)) }
@@ -86,16 +66,6 @@ fn check_notch(sheet: Str, holes: [List<Vector>]) {
       expect ((corner - hole[(j + 1) % 4]).length() - 5.0).abs() < 0.001
     }
   }
-}
-
-fn least_gap_among(lines: [List<Vector>]) -> F64 {
-  var least = 1000.0
-  for i, line in lines {
-    least = min(least, least_gap(line))
-    for other in lines[..i] { least = min(least, gap_between(line, other)) }
-  }
-
-  least
 }
 
 fn check_patterns(cutout: Cutout) {
@@ -159,33 +129,6 @@ test "the cut unfolds to the outline all through a game of 99 shots" {
 test "the folds halve the disc, quarter it and then narrow it to the top wedge" {
   expect rounded(points_of(fold_lines(84.0)).filter(point => point != Vector {}))
     == [(0.0, 84.0), (0.0, -84.0), (84.0, 0.0), (73.0, -42.0), (42.0, -73.0)]
-}
-
-fn leftness(from: Vector, to: Vector, point: Vector) -> F64 {
-  (to.x - from.x) * (point.y - from.y) - (to.y - from.y) * (point.x - from.x)
-}
-
-fn box_is_before(a: Vector, b: Vector, c: Vector, d: Vector) -> Bool {
-  max(a.x, b.x) < min(c.x, d.x) or max(a.y, b.y) < min(c.y, d.y)
-}
-
-// Whether the stroke from `a` to `b` touches or crosses the one from `c` to `d`.
-fn strokes_meet(a: Vector, b: Vector, c: Vector, d: Vector) -> Bool {
-  if box_is_before(a, b, c, d) or box_is_before(c, d, a, b) { return false }
-  leftness(a, b, c) * leftness(a, b, d) <= 0.0 and leftness(c, d, a) * leftness(c, d, b) <= 0.0
-}
-
-// The places where a line meets itself, apart from its corners and the one where a loop closes.
-fn crossings(line: [Vector]) -> Int {
-  var count = 0
-  for i in 1..line.size {
-    for j in i + 2..line.size {
-      is_closing = i == 1 and j == line.size - 1 and line[0] == line[j]
-      if not is_closing and strokes_meet(line[i - 1], line[i], line[j - 1], line[j]) { count += 1 }
-    }
-  }
-
-  count
 }
 
 fn crossings_in_outline(cutout: Cutout) -> Int {

@@ -1,9 +1,8 @@
 import test_tabs { BrowserTab, css, open_tab, wait }
-import ./chosen { pick, picked }
-import ./helpers { edge_count, is_flying, open_with_flake, points_of, rounded, take_shot }
 import ./helpers/games { doily, first_frost }
-import ./pattern { across, cut_line, cut_lines, line_in }
-import ./rules/cutout { least_gap }
+import ./helpers/measures { across, least_gap }
+import ./helpers/page { edge_count, is_flying, open_with_flake, pick, picked, take_shot }
+import ./helpers/svg { cut_line, cut_lines, line_in, points_of, rounded }
 import ./rules/levels { Level }
 import ./rules/shot { Shot }
 import ./rules/vector { Vector }
@@ -73,7 +72,7 @@ test "each choice applies at once to both previews and both downloads" {
   }
 }
 
-pub fn summary(tab: BrowserTab) -> List<Text> { tab.texts(css(".summary p, .summary button")) }
+fn summary(tab: BrowserTab) -> List<Text> { tab.texts(css(".summary p, .summary button")) }
 
 test "the dialog says what's lost, and offers the smallest size that loses nothing" {
   tab = open_with_flake("star-4-280_star-4-70")

@@ -1,8 +1,10 @@
 import json
 import random
 import test_tabs { BrowserTab, css, open_blank_tab, open_tab, wait }
-import ./helpers { edge_count, is_flying, line_up, open_with_flake, report, take_shot }
 import ./helpers/games { arms, bank, game_of, played, shots_in }
+import ./helpers/page {
+  edge_count, is_flying, line_up, open_with_flake, report, shots_and_edges, take_shot,
+}
 import ./paths
 import ./rules/recipe
 import ./rules/shot { Shot }
@@ -185,7 +187,7 @@ fn Model.follow(edit self, move: Move) {
 fn expect_table(tab: BrowserTab, model: Model) {
   wanted = game_of(model.shots).flake()
   expect tab.attribute(css("#table .outline"), "d") == paths.outline(wanted)
-  expect tab.texts(css(".figures dd"))[0] == "{model.shots.size}"
+  expect shots_and_edges(tab)[0] == "{model.shots.size}"
   expect tab.is_disabled("Undo") == (model == Model {})
 }
 

@@ -1,7 +1,8 @@
 import random
 import test_tabs { BrowserTab, css, open_tab }
-import ./helpers { drawn, edge_count, open_with_flake, points_of, take_shot }
 import ./helpers/games { first_frost, random_shots }
+import ./helpers/page { drawn, edge_count, open_with_flake, take_shot }
+import ./helpers/svg { points_of }
 import ./rules/flight { fly }
 import ./rules/game { Game }
 import ./rules/levels { Level }

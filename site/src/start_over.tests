@@ -1,7 +1,7 @@
 // What Start over sweeps away in free play is kept until Undo brings it back.
 import test_tabs { BrowserTab, css, open_tab }
-import ./helpers { drawn, edge_count, open_with_flake, take_shot }
 import ./helpers/games { doily, first_frost, striding_shot }
+import ./helpers/page { drawn, edge_count, open_with_flake, shots_and_edges, take_shot }
 import ./rules/recipe
 import ./rules/shot { Shot }
 
@@ -12,18 +12,15 @@ fn sweep_away(tab: BrowserTab, shot: Shot) {
   tab.click("Start over")
 }
 
-// The shots and the edges.
-fn figures(tab: BrowserTab) -> List<Text> { tab.texts(css(".figures dd")) }
-
 test "Undo brings back a swept-away flake after a reload, and just once" {
   tab = open_tab("/")
   sweep_away(tab, first_frost)
   tab.reload()
   expect edge_count(tab) == 6 and not tab.is_disabled("Undo")
   tab.click("Undo")
-  expect figures(tab) == ["1", "60"]
+  expect shots_and_edges(tab) == ["1", "60"]
   tab.reload()
-  expect figures(tab) == ["1", "60"]
+  expect shots_and_edges(tab) == ["1", "60"]
   tab.click("Undo")
   expect edge_count(tab) == 6 and tab.is_disabled("Undo")
 }
@@ -66,7 +63,7 @@ test "storage that fills up during Start over or Undo doesn't lose the flake" {
   // The flake is either on the table, or one Undo away.
   tab.reload()
   if edge_count(tab) == 6 { tab.press("ctrl+z") }
-  expect figures(tab) == ["1", "60"]
+  expect shots_and_edges(tab) == ["1", "60"]
 }
 
 test "a flake of 99 shots comes back whole, and can then be sent as a dare" {
@@ -76,7 +73,7 @@ test "a flake of 99 shots comes back whole, and can then be sent as a dare" {
   tab.click("Start over")
   tab.reload()
   tab.click("Undo")
-  expect drawn(tab, ".outline") == outline and figures(tab)[0] == "99"
+  expect drawn(tab, ".outline") == outline and shots_and_edges(tab)[0] == "99"
   tab.click("Dare a friend")
   friend = open_tab("/?{(tab.copied() else "").cut('?').1 else ""}", browser: "friend")
   expect drawn(friend, ".target") == outline

@@ -1,7 +1,8 @@
 import test_tabs { BrowserTab, css, open_tab, wait }
-import ./helpers {
-  click_toward, drawn, edge_count, is_flying, let_it_land, open_with_flake, point_toward, rounded,
+import ./helpers/page {
+  click_toward, drawn, edge_count, is_flying, let_it_land, open_with_flake, point_toward,
 }
+import ./helpers/svg { rounded }
 import ./rules/vector { Vector, toward }
 
 with test_tabs

@@ -1,10 +1,10 @@
 import json
 import test_tabs { BrowserTab, css, open_tab, role, wait }
-import ./helpers {
-  drawn, edge_count, is_flying, let_it_land, line_up, open_with_flake, readings, report, rounded,
-  take_shot,
-}
 import ./helpers/games { first_frost, half_of_first_frost, shots_in }
+import ./helpers/page {
+  drawn, edge_count, is_flying, let_it_land, line_up, open_with_flake, readings, report, take_shot,
+}
+import ./helpers/svg { rounded }
 import ./rules/shot { Shot }
 
 with test_tabs

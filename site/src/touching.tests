@@ -1,7 +1,7 @@
 // Two edges that aren't neighbors touch if they come within a hundred-thousandth of the side.
 import test_tabs { css, open_tab }
-import ./helpers { drawn, edge_count, let_it_land, line_up, open_with_flake, report }
 import ./helpers/games { shots_in }
+import ./helpers/page { drawn, edge_count, let_it_land, line_up, open_with_flake, report }
 import ./rules/recipe
 
 // With true thirds, the last bounce of each would grow tips that just touch the outline.

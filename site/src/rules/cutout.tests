@@ -1,7 +1,8 @@
 import ../helpers/games { FewShots, game_of, played, random_game }
+import ../helpers/measures { least_gap, limit_of }
 import ./choices { Centimeters, Tool }
 import ./levels { Level }
-import ./vector { Vector, position }
+import ./vector { position }
 
 // How many points are kept, how many are left out, and how many edges that leaves.
 fn counts(text: Str, size: Centimeters, tool: Tool) -> (Int, Int, Int) {
@@ -37,25 +38,6 @@ test "Every point keeps even the tips that all but touch" {
   expect Cutout(game, Choices { size: 6, tool: :every_point }).flake == game.flake()
 }
 
-// The least distance from a corner to an edge that doesn't end there, by trying every pair.
-pub fn least_gap(corners: [Vector]) -> F64 {
-  var least = 1000.0
-  for i, from in corners {
-    next = (i + 1) % corners.size
-    span = corners[next] - from
-    for j, corner in corners {
-      if j == i or j == next { continue }
-      way = corner - from
-      least = min(least, way.length())
-      if 0.0 < way.dot(span) < span.dot(span) {
-        least = min(least, (way.x * span.y - way.y * span.x).abs() / span.length())
-      }
-    }
-  }
-
-  least
-}
-
 fn with_point(edges: [Edge], bud: Bud) -> List<Edge> {
   var struck = List<Edge>(), image = bud.edge, grown = List<Edge>()
   for _ in 0..6 {
@@ -68,13 +50,6 @@ fn with_point(edges: [Edge], bud: Bud) -> List<Edge> {
   }
 
   grown
-}
-
-pub table limit_of(tool: Tool) -> F64 {
-  :every_point     => 0.0
-  :knife           => 1.0
-  :scissors        => 2.0
-  :childs_scissors => 4.0
 }
 
 // Follows the rule as README.md words it, in millimeters.

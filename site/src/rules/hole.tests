@@ -1,6 +1,7 @@
 import ../helpers/games { FewShots, game_of, played, random_game }
+import ../helpers/measures { gap_between, limit_of, sides }
 import ./choices { Centimeters, Tool }
-import ./cutout { Cutout, limit_of }
+import ./cutout { Cutout }
 import ./game { Game }
 import ./levels { Level }
 import ./vector { Vector, position, toward }
@@ -46,35 +47,6 @@ fn square(bearing: F64, distance: F64) -> List<Vector> {
   [180.0, 90.0, 0.0, -90.0].map(turn => {
     toward(bearing) * distance + toward(bearing + turn) * 12.5.sqrt()
   })
-}
-
-fn sides(corners: [Vector]) -> List<(Vector, Vector)> {
-  List.filled_by(corners.size, i => (corners[i], corners[(i + 1) % corners.size]))
-}
-
-fn cross(a: Vector, b: Vector) -> F64 { a.x * b.y - a.y * b.x }
-
-fn straddles(a: Vector, b: Vector, c: Vector, d: Vector) -> Bool {
-  cross(b - a, c - a) * cross(b - a, d - a) < -0.000_001
-}
-
-fn distance_to(point: Vector, from: Vector, to: Vector) -> F64 {
-  (span, way) = (to - from, point - from)
-  if 0.0 < way.dot(span) < span.dot(span) { return cross(span, way).abs() / span.length() }
-  min(way.length(), (point - to).length())
-}
-
-// The least distance between two closed lines, which is zero if they cross.
-pub fn gap_between(first: [Vector], second: [Vector]) -> F64 {
-  var least = 1000.0
-  for (a, b) in sides(first) {
-    for (c, d) in sides(second) {
-      if straddles(a, b, c, d) and straddles(c, d, a, b) { return 0.0 }
-      least = min(least, min(distance_to(a, c, d), distance_to(c, a, b)))
-    }
-  }
-
-  least
 }
 
 // Where a line straight up from the center first meets the outline.

@@ -1,21 +1,11 @@
+// Ways for any test to work the page and to read it back.
 import test_tabs { BrowserTab, becomes_true, css, open_blank_tab }
-import ./rules/shot { Shot }
-import ./rules/vector { Vector, toward }
-
-// The points of a path that's made of straight lines.
-pub fn points_of(path: Str) -> List<Vector> {
-  path.replace("M", "L").replace("Z", "").split('L').list().filter_map(pair => {
-    (x, y) = pair.cut(' ')
-    Vector { x: try x.to_float(), y: try (try y).to_float() }
-  })
-}
+import ../rules/shot { Shot }
+import ../rules/vector { Vector, toward }
+import ./svg { points_of }
 
 pub fn drawn(tab: BrowserTab, selector: Str) -> List<Vector> {
   points_of(tab.attribute(css("#table {selector}"), "d") else panic("that isn't a path"))
-}
-
-pub fn rounded(points: [Vector]) -> List<(F64, F64)> {
-  points.map(point => (point.x.round(), point.y.round()))
 }
 
 pub fn edge_count(tab: BrowserTab) -> Int { drawn(tab, ".outline").size }
@@ -51,6 +41,7 @@ pub fn take_shot(tab: BrowserTab, shot: Shot) {
 }
 
 pub fn readings(tab: BrowserTab) -> List<Text> { tab.texts(css(".reading")) }
+pub fn shots_and_edges(tab: BrowserTab) -> List<Text> { tab.texts(css(".figures dd")) }
 pub fn report(tab: BrowserTab) -> Text { tab.texts(css(".report")).join("") }
 
 pub fn open_with_flake(recipe: Str) -> BrowserTab {
@@ -58,4 +49,16 @@ pub fn open_with_flake(recipe: Str) -> BrowserTab {
   tab.store(:local, "flake", "\"{recipe}\"")
   tab.visit("/")
   tab
+}
+
+// These set and read the choices in the cutting pattern's dialog.
+pub fn pick(tab: BrowserTab, size: Int, tool: Str) {
+  tab.type("Size", "{size}")
+  tab.type("Tool", tool)
+}
+
+pub fn picked(tab: BrowserTab) -> Text {
+  expect tab.texts(css(".size")) == ["{tab.value("Size")} cm"]
+  holes = if tab.is_checked("Holes for thread") { " with holes" } else { "" }
+  "{tab.value("Size")} {tab.value("Tool")}{holes}"
 }
