@@ -25,7 +25,7 @@ const disc_instructions: List<Text> = [
   "Cut along the black line through all twelve layers, and drop the shaded part.",
 ]
 
-fn flake_radius(choices: Choices) -> F64 { 5.0 * F64(choices.size) }
+fn flake_radius(choices: Choices) -> F64 { F64(choices.radius()) }
 fn paper_radius(choices: Choices) -> F64 { flake_radius(choices) + 4.0 }
 
 // The whole outline as one closed path, for a cutting machine or a stencil. Each hole has its own,

@@ -6,6 +6,7 @@ import ./point { side }
 
 pub const smallest_size = 6
 pub const largest_size = 40
+pub const millimeters_per_centimeter = 10
 
 // From a furthest tip to the opposite one.
 pub type Centimeters = Int where smallest_size <= it <= largest_size
@@ -23,20 +24,27 @@ pub Choices is Json
 
 pub const first_choices = Choices { size: 16, tool: :scissors }
 
-// The tool's limit as a gap on the grid, for a flake whose furthest tips have this squared distance
-// from its center. It's rounded up and has a part to spare, so that the rounding in a file can't
-// take a gap under the limit.
-pub fn Choices.gap(self, squared_reach: Int) -> Gap {
-  spec squared_limit = 100_000 * 100_000 * @tool.limit * @tool.limit * squared_reach
-  spec squared_part = side * side * 25 * @size * @size
+// From the center to a furthest tip, in millimeters.
+pub fn Choices.radius(self) -> Int { @size * millimeters_per_centimeter / 2 }
+
+// The claims work that radius out for themselves, so that they don't share a slip in it.
+pub spec fn half_the_size(choices: Choices) -> Int { 10 * choices.size / 2 }
+
+// The tool's limit, or `at_least` millimeters if that's more, as a gap on the grid of a flake whose
+// furthest tips have this squared distance from its center. It's rounded up and has a part to
+// spare, so that the rounding in a file can't make a gap too narrow.
+pub fn Choices.gap(self, squared_reach: Int, at_least: u8 = 0) -> Gap {
+  spec wanted = max(at_least, @tool.limit)
+  spec squared_limit = 100_000 * 100_000 * wanted * wanted * squared_reach
+  spec squared_part = side * side * half_the_size(self) * half_the_size(self)
   claim squared_limit <= result * result * squared_part
 
   // It's at most three parts over, and even at 40 cm those are only 0.006 mm.
   claim result <= 3 or (result - 3) * (result - 3) * squared_part <= squared_limit
 
-  (reach, radius) = (squared_reach.isqrt() + 1, 5 * @size)
-  gap = (Int(@tool.limit) * reach * side_parts).ceil_div(radius * side) + 1
-  proof bounds_can_be_squared(squared_reach, @tool.limit * side_parts, gap, radius * side)
+  (width, reach) = (Int(max(at_least, @tool.limit)), squared_reach.isqrt() + 1)
+  gap = (width * reach * side_parts).ceil_div(@radius() * side) + 1
+  proof bounds_can_be_squared(squared_reach, width * side_parts, gap, @radius() * side)
   gap
 }
 

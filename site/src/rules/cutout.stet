@@ -1,6 +1,6 @@
 // The part of a flake that can really be cut, at some size and with some tool.
 import ./bud { Bud }
-import ./choices { Centimeters, Choices, Tool, smallest_size }
+import ./choices { Centimeters, Choices, Tool, half_the_size, smallest_size }
 import ./edge {
   Edge, Gap, a_gap_keeps_them_apart, are_neighbors, come_within, gaps_are_the_same_on_every_side,
   keep_their_distance,
@@ -34,7 +34,7 @@ pub type Cutout {
 // Whether any two edges that aren't neighbors are at least the tool's limit apart, at the scale
 // that makes this reach half of the size.
 spec fn is_cuttable(edges: [Edge], choices: Choices, squared_reach: Int) -> Bool {
-  (limit, radius) = (choices.tool.limit, 5 * choices.size)
+  (limit, radius) = (choices.tool.limit, half_the_size(choices))
   every a in edges {
     every b in edges {
       a == b

@@ -1,5 +1,5 @@
 // The six holes to hang a flake by, and where a pattern has room for them.
-import ./choices { Choices, Tool }
+import ./choices { Choices, half_the_size }
 import ./edge { Edge, Gap, a_gap_keeps_them_apart, are_apart, come_within, keep_their_distance }
 import ./flake { Flake }
 import ./point { Point, side }
@@ -9,6 +9,12 @@ part proofs/hole
 
 // In millimeters. A hole is a square with sides of 5.
 const half_diagonal = 5.0 / 2.0.sqrt()
+
+// In millimeters. Whatever the tool, a hole has this much paper around it for thread to pull on.
+const least_paper = 1
+
+// Holes are first tried this share of the way in from the outline to the center.
+const first_share_inward = 0.25
 
 // `inner` and `outer` are on a line from the center through the middle of a side of the hexagon.
 pub data Hole { inner: Point, right: Point, outer: Point, left: Point }
@@ -44,7 +50,7 @@ pub spec fn unfold_from_one_notch(holes: [Hole]) -> Bool {
     and left == right.mirrored().turned().turned().turned()
 }
 
-// In millimeters. Even a tool that has no limit must leave enough to hang the flake by.
+// The paper that's promised around a hole, in millimeters.
 spec fn narrowest_strip(choices: Choices) -> Int { max(1, Int(choices.tool.limit)) }
 
 // Whether each hole is in the paper, and leaves such a strip between it and the outline, and
@@ -59,10 +65,10 @@ pub spec fn leave_enough_paper(holes: [Hole], flake: Flake, choices: Choices) ->
 }
 
 spec fn leaves_a_strip(hole: Hole, edges: [Edge], choices: Choices, squared_reach: Int) -> Bool {
-  (limit, radius) = (narrowest_strip(choices), 5 * choices.size)
+  (strip, radius) = (narrowest_strip(choices), half_the_size(choices))
   every a in hole.edges() {
     every b in edges {
-      are_apart(a, b) and keep_their_distance(a, b, limit * limit * squared_reach, radius * radius)
+      are_apart(a, b) and keep_their_distance(a, b, strip * strip * squared_reach, radius * radius)
     }
   }
 }
@@ -74,12 +80,10 @@ pub fn place_holes(flake: Flake, choices: Choices) -> List<Hole> {
   claim result.is_empty() or unfold_from_one_notch(result)
   claim leave_enough_paper(result, flake, choices)
 
-  // Every point has no limit of its own, so its holes go where a knife's would.
-  tool = if choices.tool == :every_point { Tool.knife } else { choices.tool }
-  gap = Choices { ..choices, tool }.gap(flake.squared_reach())
-  steps_per_millimeter = F64(flake.squared_reach()).sqrt() / (5.0 * F64(choices.size))
+  gap = choices.gap(flake.squared_reach(), at_least: least_paper)
+  steps_per_millimeter = F64(flake.squared_reach()).sqrt() / F64(choices.radius())
   half = half_diagonal * steps_per_millimeter
-  var height = 0.75 * height_of_outline(flake)
+  var height = (1.0 - first_share_inward) * height_of_outline(flake)
   while height > half {
     holes = all_around(top_hole(height, half))
     if have_room(holes, flake.outline.edges, gap) {

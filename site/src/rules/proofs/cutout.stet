@@ -53,7 +53,7 @@ proof fn one_bud_speaks_for_its_images(flake: Flake, grown: Flake, bud: Bud, gap
 }
 
 proof fn spaced_edges_are_cuttable(edges: [Edge], choices: Choices, squared_reach: Int, gap: Gap) {
-  spec (limit, radius) = (choices.tool.limit, 5 * choices.size)
+  spec (limit, radius) = (choices.tool.limit, half_the_size(choices))
   spec (numerator, denominator) = (limit * limit * squared_reach, radius * radius)
 
   require is_spaced(edges, gap),

@@ -1,16 +1,16 @@
 // Why a gap on the grid leaves enough paper around a hole.
 part of hole
 
-spec fn covers_the_limit(gap: Gap, choices: Choices, squared_reach: Int) -> Bool {
-  (limit, radius) = (narrowest_strip(choices), 5 * choices.size)
-  100_000 * 100_000 * limit * limit * squared_reach <= side * side * gap * gap * radius * radius
+spec fn covers_the_strip(gap: Gap, choices: Choices, squared_reach: Int) -> Bool {
+  (strip, radius) = (narrowest_strip(choices), half_the_size(choices))
+  100_000 * 100_000 * strip * strip * squared_reach <= side * side * gap * gap * radius * radius
 }
 
 proof fn a_gap_leaves_a_strip(hole: Hole, edges: [Edge], choices: Choices, reach: Int, gap: Gap) {
-  spec (limit, radius) = (narrowest_strip(choices), 5 * choices.size)
-  spec (numerator, denominator) = (limit * limit * reach, radius * radius)
+  spec (strip, radius) = (narrowest_strip(choices), half_the_size(choices))
+  spec (numerator, denominator) = (strip * strip * reach, radius * radius)
 
-  require hole.is_clear_of(edges, gap), covers_the_limit(gap, choices, reach)
+  require hole.is_clear_of(edges, gap), covers_the_strip(gap, choices, reach)
 
   claim leaves_a_strip(hole, edges, choices, reach)
 
@@ -24,7 +24,7 @@ proof fn a_gap_leaves_a_strip(hole: Hole, edges: [Edge], choices: Choices, reach
 proof fn room_is_enough(holes: [Hole], flake: Flake, choices: Choices, gap: Gap) {
   spec (outline, reach) = (flake.outline.edges, flake.squared_reach())
 
-  require have_room(holes, outline, gap), covers_the_limit(gap, choices, reach)
+  require have_room(holes, outline, gap), covers_the_strip(gap, choices, reach)
 
   claim leave_enough_paper(holes, flake, choices)
 
