@@ -10,6 +10,8 @@ p { margin: 0; color: var(--mist) }
 
 .sheets { display: grid; grid-template-columns: repeat(2, minmax(0, 1fr)); gap: 0.75rem 1.5rem }
 section { display: grid; grid-row: span 3; grid-template-rows: subgrid; align-items: start }
+
+/* A folding sheet is 186 by 240 mm, as pattern/folding.stet says. Both previews take its shape. */
 .paper { width: 100%; height: auto; aspect-ratio: 186 / 240; font-family: Georgia, serif; background: white; border-radius: 6px }
 figure { position: relative; margin: 0 }
 figcaption { position: absolute; inset: auto 0 2%; text-align: center; font-size: 0.8rem; color: #b02a42 }
@@ -32,7 +34,8 @@ figcaption { position: absolute; inset: auto 0 2%; text-align: center; font-size
   header, p, .options, .row, .whole { display: none }
   .patterns, .sheets { display: block; width: auto; padding: 0; background: white; border-radius: 0; box-shadow: none }
 
-  /* Wide margins trim the sheet's blank sides, since shrinking it would narrow every gap. */
+  /* The sheet prints at its true 186 mm. Wide margins trim its blank sides, since shrinking it would
+     narrow every gap. */
   .folding { display: flex; justify-content: center; overflow: hidden }
   .paper { flex: none; width: 186mm; max-width: none }
 }

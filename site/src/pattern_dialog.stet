@@ -2,11 +2,13 @@
 import icons { Icon }
 import widgets/dialog
 import ./chosen { ChoiceFields }
-import ./pattern
+import ./pattern/folding { folding_sheet, needs_template }
+import ./pattern/narrowest { narrowest_place }
+import ./pattern/sheet { Sheet }
+import ./pattern/whole { outline_preview, whole_outline }
 import ./rules/choices { Centimeters }
 import ./rules/cutout { Cutout, size_for_all }
 import ./rules/game { Game }
-import ./sheet { Sheet }
 
 pub var is_open = false
 
@@ -44,7 +46,7 @@ view Summary(game: Game, cutout: Cutout) {
   <div class="summary">
     <p role="status">
       "Keeps {cutout.kept.size} of {@points}. "
-      "The narrowest place is {pattern.narrowest_place(cutout).to_fixed(2)} mm."
+      "The narrowest place is {narrowest_place(cutout).to_fixed(2)} mm."
       if cutout.choices.wants_holes and cutout.holes.is_empty() { " There's no room for holes." }
     </p>
     <div class="offer">
@@ -66,10 +68,10 @@ fn take_offer(size: Centimeters) {
 }
 
 view Folding(cutout: Cutout) {
-  live sheet = pattern.folding_sheet(cutout)
+  live sheet = folding_sheet(cutout)
 
   <section class="folding">
-    if pattern.needs_template(cutout.choices) {
+    if needs_template(cutout.choices) {
       <Paper sheet={@sheet} label="A template of one wedge to cut"/>
       <p>"Fold a larger circle of thin paper, and lay this template on it."</p>
     } else {
@@ -90,7 +92,7 @@ view Folding(cutout: Cutout) {
 view Whole(cutout: Cutout) {
   <section class="whole">
     <figure>
-      <Paper sheet={pattern.outline_preview(cutout)} label="The flake's whole outline"/>
+      <Paper sheet={outline_preview(cutout)} label="The flake's whole outline"/>
       if not cutout.left_out.is_empty() { <figcaption>"Pink is left out."</figcaption> }
     </figure>
     <p>
@@ -102,7 +104,7 @@ view Whole(cutout: Cutout) {
       "for a cutting machine or a stencil."
     </p>
     <div class="row">
-      <button on.click={download(pattern.whole_outline(cutout), "snowflake-outline.svg")}>
+      <button on.click={download(whole_outline(cutout), "snowflake-outline.svg")}>
         "Download outline"
       </button>
     </div>

@@ -33,7 +33,9 @@ test "a printout has only the folding sheet, at its true size" {
     and tab.is_visible("Print")
     and tab.is_visible(css("#size"))
   tab.set_printing(true)
-  expect tab.bounding_boxes(css(".paper")).map(box => (box.width * 25.4 / 96.0).round()) == [186.0]
+  [paper] = tab.bounding_boxes(css(".paper")) else panic("there should be one sheet")
+  expect [paper.width, paper.height].map(pixels => (pixels * 25.4 / 96.0).round()) == [186.0, 240.0]
+  expect tab.attribute(css(".folding .paper"), "viewBox") == "-93 -93 186 240"
   expect not tab.is_visible("Print")
     and not tab.is_visible(css("#table"))
     and not tab.is_visible(css("#size"))

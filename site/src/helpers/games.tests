@@ -1,6 +1,8 @@
-// Shots and games for any test to use.
+// Shots, games and cutouts for any test to use.
 import random { Rng }
 import ../rules/bud { Frost }
+import ../rules/choices { Centimeters, Choices, Tool }
+import ../rules/cutout { Cutout }
 import ../rules/game { Game }
 import ../rules/recipe
 import ../rules/shot { Bounces, Shot }
@@ -41,4 +43,10 @@ pub fn random_game(seed: Int, shot_count: Size) -> Game {
 // One of a run of shots whose aims go round the dial in steps of `stride`, with each frost in turn.
 pub fn striding_shot(stride: Int, place: Int) -> Shot {
   Shot { aim: stride * place % 3600, bounces: 12, frost: Frost.all[place % 3] }
+}
+
+pub fn in_full(game: Game) -> Cutout { Cutout(game, Choices { size: 16, tool: :every_point }) }
+
+pub fn with_holes(text: Str, size: Centimeters, tool: Tool) -> Cutout {
+  Cutout(played(text), Choices { size, tool, wants_holes: true })
 }

@@ -1,6 +1,10 @@
 // A drawing on paper, in millimeters, which can be shown on the page or written as an SVG file.
 import markup
-import ./rules/vector { Vector }
+import ../rules/vector { Vector }
+
+// A tip may end under a thousandth of a millimeter from an edge, and rounding mustn't push it
+// through.
+pub const cut_decimals = 10
 
 pub table Pen | fill: Literal | color: Literal | width: F64 | dashes: Literal {
   cut         | "none"        | "black"        | 0.4        | "none"

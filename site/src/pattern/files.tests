@@ -1,28 +1,20 @@
+// A pattern's two files, the folding sheet and the outline, checked against each other.
 import fnv
 import random
-import ./helpers/games { arms, game_of, played, random_game, random_shots, striding_shot }
-import ./helpers/measures { across, crossings, gap_between, least_gap_among, limit_of }
-import ./helpers/svg { cut_line, cut_lines, line_in, points_of, rounded }
-import ./rules/game { Game }
-import ./rules/choices { Centimeters, Tool }
-import ./rules/levels { Level }
-import ./rules/shot { Shot }
-import ./rules/vector { position }
-import ./sheet { Pen }
-
-fn in_full(game: Game) -> Cutout { Cutout(game, Choices { size: 16, tool: :every_point }) }
-fn grown(shots: [Shot]) -> Cutout { in_full(game_of(shots)) }
-
-test "a six-pointed star is cut from the hexagon's corner to the tip of a point" {
-  // The tip is 173.2 from the center and is drawn at 80, so the corner at (50, -86.6) is at
-  // (23, -40), and the point begins a third of the way in from there.
-  star = grown([arms])
-  expect rounded(cut_line(folding_sheet(star).svg())) == [(23.0, -40.0), (8.0, -40.0), (0.0, -80.0)]
+import ../helpers/games {
+  game_of, in_full, played, random_game, random_shots, striding_shot, with_holes,
 }
-
-test "a plain hexagon is one straight cut" {
-  expect rounded(cut_line(folding_sheet(grown([])).svg())) == [(40.0, -69.0), (0.0, -69.0)]
-}
+import ../helpers/measures { crossings, gap_between, least_gap_among, limit_of }
+import ../helpers/svg { cut_line, cut_lines, line_in, points_of }
+import ../rules/cutout { Cutout }
+import ../rules/game { Game }
+import ../rules/choices { Centimeters, Choices, Tool }
+import ../rules/levels { Level }
+import ../rules/shot { Shot }
+import ../rules/vector { Vector, position, toward }
+import ./folding { folding_sheet }
+import ./narrowest { narrowest_place }
+import ./whole { whole_outline }
 
 // The line that the cut leaves once the paper is opened, counterclockwise from a bearing of 90
 // degrees. Every other layer lay face down, so there the cut runs backward.
@@ -106,7 +98,7 @@ test "the cut stays on its wedge, and unfolds to the whole outline" (
   shots: Shots,
   choices: Choices,
 ) {
-  check_patterns(grown(shots))
+  check_patterns(in_full(game_of(shots)))
   check_patterns(Cutout(game_of(shots), choices))
 }
 
@@ -126,11 +118,6 @@ test "the cut unfolds to the outline all through a game of 99 shots" {
   expect game.flake().outline.edges.size > 500
 }
 
-test "the folds halve the disc, quarter it and then narrow it to the top wedge" {
-  expect rounded(points_of(fold_lines(84.0)).filter(point => point != Vector {}))
-    == [(0.0, 84.0), (0.0, -84.0), (84.0, 0.0), (73.0, -42.0), (42.0, -73.0)]
-}
-
 fn crossings_in_outline(cutout: Cutout) -> Int {
   corners = cut_line(whole_outline(cutout).svg())
   crossings(corners + [corners[0]])
@@ -146,7 +133,7 @@ test "no line to cut ever meets itself" {
   set_time_limit(120s)
   var dice = random.new(each(1, 2))
   for _ in 0..150 {
-    cutout = grown(random_shots(edit dice, 8, bounces: 12))
+    cutout = in_full(game_of(random_shots(edit dice, 8, bounces: 12)))
     expect crossings_in_outline(cutout) == 0
     expect crossings(cut_line(folding_sheet(cutout).svg())) == 0
   }
@@ -160,45 +147,6 @@ test "at every size, each tool's files keep its limit and unfold to the same out
       check_patterns(Cutout(game, Choices { size, tool, wants_holes }))
     }
   }
-}
-
-test "with Every point at 16 cm, the outline is where it was before there were choices" {
-  game = played(Level.blizzard.recipe)
-  factor = 80.0 / paths.reach(game.flake())
-  path = paths.polygon(paths.corners(game.flake()).map(corner => corner * factor), decimals: 10)
-  file = whole_outline(in_full(game)).svg()
-  expect cut_line(file).size == 600 and file.contains(path)
-  expect file.contains(`width="180mm" height="180mm" viewBox="-90 -90 180 180"`)
-}
-
-test "a flake that loses its furthest tips is enlarged, and is still one closed path" {
-  cutout = Cutout(played("star-1-3559_needle-11-961"), Choices { size: 16, tool: :scissors })
-  file = whole_outline(cutout).svg()
-  expect cut_line(file).size == 60 and across(cut_line(file)) == 160.0
-  expect file.split('<').list().map(tag => tag.first_bytes(4)) == ["", "svg ", "path", "/svg"]
-  expect file.bytes.count(byte => byte == 'M') == 1 and file.contains(`Z"`)
-}
-
-test "a small disc reaches 4 mm beyond the tips, and has its size, its tool and a bar" {
-  cutout = Cutout(played("star-2-30"), Choices { size: 6, tool: :childs_scissors })
-  sheet = folding_sheet(cutout)
-  expect line_in(sheet.svg(), "rim").size == 360 and across(line_in(sheet.svg(), "rim")) == 68.0
-  expect line_in(sheet.svg(), "faint").size == 24
-  expect sheet.labels.any(label => label.text == "Size: 6 cm · Tool: Child's scissors")
-  expect rounded(line_in(sheet.svg(), "bar")) == [(-25.0, 137.0), (25.0, 137.0)]
-}
-
-test "above 16 cm, the sheet has just the wedge, and says how large a circle to cut" {
-  (size, length, circle) = each((17, 89.0, "17.8"), (40, 204.0, "40.8"))
-  sheet = folding_sheet(Cutout(played(Level.blizzard.recipe), Choices { size, tool: :scissors }))
-  expect sheet.strokes.map(stroke => stroke.pen) == [:waste, :rim, :cut, :bar]
-  expect sheet.labels.any(
-    label => label.text == "Cut a circle of thin paper that's {circle} cm across."
-  )
-
-  wedge = line_in(sheet.svg(), "rim")
-  expect wedge[0] == Vector {} and wedge[1..].all(point => point.length().round_to(1) == length)
-  expect wedge[1].bearing() == 0.0 and wedge[wedge.size - 1].bearing().round_to(1) == 30.0
 }
 
 test "at every size, each line is on its sheet, and the bar is 50 mm long" {
@@ -222,37 +170,6 @@ test "at every size, each line is on its sheet, and the bar is 50 mm long" {
   expect line_in(file, "rim").size == (if size <= 16 { 360 } else { 32 })
 }
 
-test "the preview has each corner that's left out, even beyond the enlarged pattern" {
-  game = played("star-1-3559_needle-11-961")
-  cutout = Cutout(game, Choices { size: 16, tool: :scissors })
-  preview = outline_preview(cutout)
-  (cut, lost) = (cut_line(preview.svg()), line_in(preview.svg(), "lost"))
-  expect lost.size == 7 * 12 * 3 and 200.0 < across(lost) < preview.width
-
-  // Both outlines begin at the same corner of the hexagon, which is 100 from the center.
-  for corner in paths.corners(game.flake()) {
-    expect (cut + lost).any(point => (point - corner * (cut[0].x / 100.0)).length() < 0.01)
-  }
-}
-
-fn with_holes(text: Str, size: Centimeters, tool: Tool) -> Cutout {
-  Cutout(played(text), Choices { size, tool, wants_holes: true })
-}
-
-test "the notch is half of a hole, in the first fold, and is shaded like the rest of the waste" {
-  sheet = folding_sheet(with_holes("star-2-30", 16, :scissors)).svg()
-  expect line_in(sheet, "notch").map(point => (point.x.round_to(2), point.y.round_to(2)))
-    == [(0.0, -56.46), (3.54, -60.0), (0.0, -63.54)]
-  expect Pen.notch.fill == Pen.waste.fill and Pen.notch.color == Pen.cut.color
-}
-
-test "the outline's file has six closed holes, and then just what it has without them" {
-  plain = whole_outline(Cutout(played("star-2-30"), Choices { size: 16, tool: :scissors }))
-  holed = whole_outline(with_holes("star-2-30", 16, :scissors))
-  expect Sheet { ..holed, strokes: holed.strokes[6..] } == plain
-  expect holed.strokes.all(stroke => stroke.pen == :cut and stroke.path.ends_with("Z"))
-}
-
 test "holes that have to go further in keep the limit in the files, and still match the notch" {
   for tool in Tool.all {
     for size in 6..=16 { check_patterns(with_holes("needle-1-0", size, tool)) }
@@ -264,11 +181,6 @@ test "with nowhere for the holes, both files are as they are without them" {
   holed = with_holes("needle-1-0", 6, :childs_scissors)
   expect folding_sheet(holed) == folding_sheet(plain)
     and whole_outline(holed) == whole_outline(plain)
-}
-
-test "the instructions stay on the sheet when they tell of the notch" {
-  sheet = folding_sheet(with_holes(Level.blizzard.recipe, each(16, 17, 40), :scissors))
-  expect sheet.labels.all(label => label.at.y - sheet.corner.y <= sheet.height - 4.0)
 }
 
 // A digest of the folding sheet and the outline, at every size and with every tool.
