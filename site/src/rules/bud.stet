@@ -1,6 +1,7 @@
 // A bud is the triangle that pops out of the middle third of an edge.
 import ./edge { Edge }
 import ./point { Point, side, sixth_of }
+import ./proofs/algebra { squared, squares_keep_order }
 
 part proofs/bud
 

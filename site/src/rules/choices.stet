@@ -3,6 +3,7 @@
 import json { Json }
 import ./edge { Gap, side_parts }
 import ./point { side }
+import ./proofs/algebra { squares_keep_order }
 
 pub const smallest_size = 6
 pub const largest_size = 40
@@ -60,9 +61,4 @@ proof fn bounds_can_be_squared(square: Int, factor: Int, gap: Int, part: Int) {
 
   squares_keep_order(factor * (root + 1), gap * part)
   if gap > 3 { squares_keep_order((gap - 3) * part, factor * root) }
-}
-
-proof fn squares_keep_order(a: Int, b: Int) {
-  require 0 <= a <= b
-  claim a * a <= b * b
 }

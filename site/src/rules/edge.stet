@@ -1,5 +1,6 @@
 // Straight pieces of an outline, and exact tests of whether two of them meet or touch.
 import ./point { Point, side }
+import ./proofs/algebra { squared, squares_keep_order }
 
 part proofs/edge
 part proofs/touch

@@ -13,13 +13,6 @@ proof fn rounding_is_outweighed(x: Int, y: Int, slip_x: Int, slip_y: Int, rise: 
   prove x * x + y * y <= 2 * (x * x + x * y + y * y)
 }
 
-spec fn squared(x: Int, y: Int) -> Int { x * x + x * y + y * y }
-
-proof fn squares_keep_order(a: Int, b: Int) {
-  require b >= 0
-  claim (a * a <= b * b) == (-b <= a <= b)
-}
-
 // These three are what a bud's rise multiplies, along each of the grid's directions.
 proof fn heights_are_bounded(x: Int, y: Int, room: Int) {
   require room >= 0, 100 * squared(x, y) <= room * room

@@ -2,8 +2,6 @@
 // spots "touch" if they're within a given gap.
 part of edge
 
-spec fn squared(x: Int, y: Int) -> Int { x * x + x * y + y * y }
-
 // Twice the dot product, on this grid.
 spec fn dot(ux: Int, uy: Int, x: Int, y: Int) -> Int { 2 * ux * x + ux * y + uy * x + 2 * uy * y }
 
@@ -187,12 +185,7 @@ proof fn tiny_gaps_add_up(ux: Int, uy: Int, first: Int, x: Int, y: Int, second: 
   lengths_multiply(ux, uy, x, y)
   products_keep_order(v, side * side * second * second, u)
   products_keep_order(u, side * side * first * first, side * side * second * second)
-  roots_keep_order(along, most)
-}
-
-proof fn roots_keep_order(a: Int, b: Int) {
-  require b >= 0, a * a <= b * b
-  claim a <= b
+  squares_keep_order(along, most)
 }
 
 proof fn tiny_gaps_scale(x: Int, y: Int, whole: Int, factor: Int) {
