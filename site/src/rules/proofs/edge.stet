@@ -12,9 +12,11 @@ proof fn blend_keeps_sign(a: Int, b: Int, share: Int, whole: Int) {
   claim if a < 0 and b < 0 { (whole - share) * a + share * b < 0 }
 }
 
-proof fn meeting_rules_out_a_gap(a: Edge, b: Edge, s: Int, t: Int, whole: Int) {
-  require whole > 0, 0 <= s <= whole, 0 <= t <= whole, meet_at(a, b, s, t, whole)
+proof fn meeting_rules_out_a_gap(a: Edge, b: Edge, at: Shares) {
+  require meet_at(a, b, at)
   claim not comes_before(a, b, 0) and not a.passes_by(b)
+
+  Shares { s, t, whole } = at
 
   // A point of an edge lies between its ends, along each axis and across the other edge's line.
   blends_keep_order(a.from.x, a.to.x, b.from.x, b.to.x, s, t, whole)
@@ -31,14 +33,13 @@ proof fn only_opposites_cancel(ux: Int, uy: Int, vx: Int, vy: Int, back: Int, on
   prove back * (ux * vy - uy * vx) == 0 and on * (ux * vy - uy * vx) == 0
 }
 
-proof fn joined_edges_meet_once(a: Edge, b: Edge, s: Int, t: Int, whole: Int) {
-  require 0 <= s <= whole, 0 <= t <= whole, meet_at(a, b, s, t, whole)
-  require a.to == b.from, not doubles_back(a, b)
-  claim s == whole and t == 0
+proof fn joined_edges_meet_once(a: Edge, b: Edge, at: Shares) {
+  require meet_at(a, b, at), a.to == b.from, not doubles_back(a, b)
+  claim at.s == at.whole and at.t == 0
 
   (ux, uy) = (a.to.x - a.from.x, a.to.y - a.from.y)
   (vx, vy) = (b.to.x - b.from.x, b.to.y - b.from.y)
-  only_opposites_cancel(ux, uy, vx, vy, whole - s, t)
+  only_opposites_cancel(ux, uy, vx, vy, at.whole - at.s, at.t)
 }
 
 spec fn swapped(at: Shares) -> Shares { Shares { s: at.t, t: at.s, whole: at.whole } }
@@ -76,7 +77,7 @@ proof fn shares_match(ux: Int, uy: Int, x: Int, y: Int, s: Int, whole: Int) {
 
 proof fn the_landing_is_real(a: Edge, b: Edge) {
   require a.leftness(b.from) == 0, a.leftness(b.to) == 0, spans(a, b.from) or spans(a, b.to)
-  claim is_meeting(a, b, landing(a, b))
+  claim meet_at(a, b, landing(a, b))
 
   point = if spans(a, b.from) { b.from } else { b.to }
   Shares { s, t, whole } = landing(a, b)
@@ -97,13 +98,13 @@ spec fn meeting(a: Edge, b: Edge) -> Shares {
 proof fn lines_meet(a: Edge, b: Edge) {
   spec turn = a.leftness(b.to) - a.leftness(b.from)
   claim b.leftness(a.from) - b.leftness(a.to) == turn
-  claim meet_at(a, b, b.leftness(a.from), -a.leftness(b.from), turn)
-  claim meet_at(a, b, -b.leftness(a.from), a.leftness(b.from), -turn)
+  claim way(a, b, Shares { s: b.leftness(a.from), t: -a.leftness(b.from), whole: turn }) == (0, 0)
+  claim way(a, b, Shares { s: -b.leftness(a.from), t: a.leftness(b.from), whole: -turn }) == (0, 0)
 }
 
 proof fn the_meeting_is_real(a: Edge, b: Edge) {
   require not are_apart(a, b)
-  claim is_meeting(a, b, meeting(a, b))
+  claim meet_at(a, b, meeting(a, b))
 
   lines_meet(a, b)
   if a.leftness(b.to) == a.leftness(b.from) {
@@ -133,7 +134,7 @@ proof fn opposites_cancel(ux: Int, uy: Int, vx: Int, vy: Int) {
 
 proof fn the_overlap_is_real(edge: Edge, next: Edge) {
   require edge.to == next.from, doubles_back(edge, next)
-  claim is_crossing(edge, next, overlap(edge, next))
+  claim cross_at(edge, next, overlap(edge, next))
 
   (ux, uy) = (edge.to.x - edge.from.x, edge.to.y - edge.from.y)
   opposites_cancel(ux, uy, next.to.x - next.from.x, next.to.y - next.from.y)

@@ -5,15 +5,6 @@ part of edge
 // Twice the dot product, on this grid.
 spec fn dot(ux: Int, uy: Int, x: Int, y: Int) -> Int { 2 * ux * x + ux * y + uy * x + 2 * uy * y }
 
-// The way from the spot on `b` to the one on `a`, times `whole`.
-spec fn way(a: Edge, b: Edge, at: Shares) -> (Int, Int) {
-  Shares { s, t, whole } = at
-  (
-    (whole - s) * a.from.x + s * a.to.x - (whole - t) * b.from.x - t * b.to.x,
-    (whole - s) * a.from.y + s * a.to.y - (whole - t) * b.from.y - t * b.to.y,
-  )
-}
-
 proof fn lengths_multiply(ux: Int, uy: Int, x: Int, y: Int) {
   spec cross = ux * y - uy * x
   claim 4 * squared(ux, uy) * squared(x, y)
@@ -29,7 +20,7 @@ proof fn tiny_gaps_span_few_steps(x: Int, y: Int, whole: Int) {
 }
 
 proof fn a_touch_spans_few_steps(a: Edge, b: Edge, at: Shares, gap: Gap) {
-  require is_touch(a, b, at, gap)
+  require touch_at(a, b, at, gap)
   claim not comes_before(a, b, 13 * gap - 1) and not comes_before(b, a, 13 * gap - 1)
 
   Shares { s, t, whole } = at
@@ -58,7 +49,7 @@ proof fn blends_keep_their_gap(
 }
 
 // Whether the point touches the spot that's `t / whole` of the way along the edge.
-spec fn touches_at(edge: Edge, point: Point, t: Int, whole: Int, gap: Gap) -> Bool {
+spec fn point_touches(edge: Edge, point: Point, t: Int, whole: Int, gap: Gap) -> Bool {
   Edge { from, to } = edge
   is_tiny(
     whole * (point.x - from.x) - t * (to.x - from.x),
@@ -100,7 +91,7 @@ proof fn the_foot_is_nearest(ux: Int, uy: Int, x: Int, y: Int, t: Int, whole: In
 }
 
 proof fn every_touch_of_a_point_is_found(edge: Edge, point: Point, t: Int, whole: Int, gap: Gap) {
-  require whole > 0, 0 <= t <= whole, touches_at(edge, point, t, whole, gap)
+  require whole > 0, 0 <= t <= whole, point_touches(edge, point, t, whole, gap)
   claim edge.is_within(point, gap)
 
   (ux, uy) = (edge.to.x - edge.from.x, edge.to.y - edge.from.y)
@@ -139,7 +130,7 @@ proof fn the_nearest_spot_touches(edge: Edge, point: Point, gap: Gap) {
   require edge.is_within(point, gap)
 
   spec (t, whole) = (nearest(edge, point).0, nearest(edge, point).1)
-  claim whole > 0 and 0 <= t <= whole and touches_at(edge, point, t, whole, gap)
+  claim whole > 0 and 0 <= t <= whole and point_touches(edge, point, t, whole, gap)
 
   (ux, uy) = (edge.to.x - edge.from.x, edge.to.y - edge.from.y)
   (x, y) = (point.x - edge.from.x, point.y - edge.from.y)
@@ -149,29 +140,41 @@ proof fn the_nearest_spot_touches(edge: Edge, point: Point, gap: Gap) {
   }
 }
 
+// Whether the edges' lines touch there, which may be beyond the ends of the edges.
+spec fn lines_touch(a: Edge, b: Edge, at: Shares, gap: Gap) -> Bool {
+  (x, y) = way(a, b, at)
+  at.whole >= 0 and is_tiny(x, y, at.whole * gap)
+}
+
 // Where an end of `a` touches `b`.
 spec fn touching_end(a: Edge, b: Edge, gap: Gap) -> Shares {
   (t, whole) = nearest(b, if b.is_within(a.from, gap) { a.from } else { a.to })
   Shares { s: if b.is_within(a.from, gap) { 0 } else { whole }, t, whole }
 }
 
-proof fn a_touch_at_an_end_is_of_a_point(a: Edge, b: Edge, t: Int, whole: Int, gap: Gap) {
-  claim touch_at(a, b, 0, t, whole, gap) == touches_at(b, a.from, t, whole, gap)
-  claim touch_at(a, b, whole, t, whole, gap) == touches_at(b, a.to, t, whole, gap)
+proof fn a_touch_at_an_end_is_of_a_point(a: Edge, b: Edge, at: Shares, gap: Gap) {
+  require at.whole >= 0
+  claim if at.s == 0 {
+    lines_touch(a, b, at, gap) == point_touches(b, a.from, at.t, at.whole, gap)
+  }
+
+  claim if at.s == at.whole {
+    lines_touch(a, b, at, gap) == point_touches(b, a.to, at.t, at.whole, gap)
+  }
 }
 
 proof fn touching_is_mutual(a: Edge, b: Edge, at: Shares, gap: Gap) {
-  claim touch_at(a, b, at.s, at.t, at.whole, gap) == touch_at(b, a, at.t, at.s, at.whole, gap)
+  claim lines_touch(a, b, at, gap) == lines_touch(b, a, swapped(at), gap)
 }
 
 proof fn the_touching_end_is_real(a: Edge, b: Edge, gap: Gap) {
   require an_end_is_within(a, b, gap)
 
   spec at = touching_end(a, b, gap)
-  claim is_touch(a, b, at, gap) and is_touch(b, a, swapped(at), gap)
+  claim touch_at(a, b, at, gap) and touch_at(b, a, swapped(at), gap)
 
   the_nearest_spot_touches(b, if b.is_within(a.from, gap) { a.from } else { a.to }, gap)
-  a_touch_at_an_end_is_of_a_point(a, b, at.t, at.whole, gap)
+  a_touch_at_an_end_is_of_a_point(a, b, at, gap)
   touching_is_mutual(a, b, at, gap)
 }
 
@@ -199,11 +202,6 @@ spec fn blend(at: Shares, stay: Int, goal: Shares, go: Int) -> Shares {
     t: stay * at.t + go * goal.t,
     whole: stay * at.whole + go * goal.whole,
   }
-}
-
-// Whether the edges' lines touch there, which may be beyond the ends of the edges.
-spec fn lines_touch(a: Edge, b: Edge, at: Shares, gap: Gap) -> Bool {
-  at.whole >= 0 and touch_at(a, b, at.s, at.t, at.whole, gap)
 }
 
 proof fn lines_touch_all_the_way(
@@ -248,7 +246,7 @@ proof fn sliding_reaches_an_end(at: Shares, goal: Shares) {
 }
 
 proof fn sliding_keeps_the_touch(a: Edge, b: Edge, at: Shares, goal: Shares, gap: Gap) {
-  require is_touch(a, b, at, gap), lines_touch(a, b, goal, gap), not (0 <= goal.s <= goal.whole)
+  require touch_at(a, b, at, gap), lines_touch(a, b, goal, gap), not (0 <= goal.s <= goal.whole)
 
   spec end = slid(at, goal)
   claim lines_touch(a, b, end, gap) and 0 <= end.s <= end.whole
@@ -261,7 +259,7 @@ proof fn sliding_keeps_the_touch(a: Edge, b: Edge, at: Shares, goal: Shares, gap
     lines_touch_all_the_way(a, b, at, goal.s - goal.whole, goal, at.whole - at.s, gap)
   }
 
-  a_touch_at_an_end_is_of_a_point(a, b, end.t, end.whole, gap)
+  a_touch_at_an_end_is_of_a_point(a, b, end, gap)
   if 0 <= end.t <= end.whole {
     every_touch_of_a_point_is_found(
       b,
@@ -292,26 +290,24 @@ spec fn vanishing_point(a: Edge, b: Edge) -> Shares {
 
 proof fn the_gap_vanishes(a: Edge, b: Edge) {
   spec at = vanishing_point(a, b)
-  claim meet_at(a, b, at.s, at.t, at.whole)
+  claim way(a, b, at) == (0, 0)
   claim at.whole > 0 or (at.whole == 0 and (at.s != 0 or at.t != 0))
 }
 
 proof fn meeting_is_touching(a: Edge, b: Edge, at: Shares, gap: Gap) {
-  require meet_at(a, b, at.s, at.t, at.whole)
-  claim touch_at(a, b, at.s, at.t, at.whole, gap)
+  require way(a, b, at) == (0, 0), at.whole >= 0
+  claim lines_touch(a, b, at, gap)
 }
 
 // The lines of two edges that are apart meet beyond an end, and the gap never widens on the way.
 proof fn a_touch_slides_to_an_end(a: Edge, b: Edge, at: Shares, gap: Gap) {
-  require are_apart(a, b), is_touch(a, b, at, gap)
+  require are_apart(a, b), touch_at(a, b, at, gap)
   claim an_end_is_within(a, b, gap) or an_end_is_within(b, a, gap)
 
   goal = vanishing_point(a, b)
   the_gap_vanishes(a, b)
   meeting_is_touching(a, b, goal, gap)
-  if goal.whole > 0 and 0 <= goal.s <= goal.whole and 0 <= goal.t <= goal.whole {
-    apart_edges_never_meet(a, b, goal.s, goal.t, goal.whole)
-  }
+  apart_edges_never_meet(a, b, goal)
 
   // It slides to an end of `a`, unless it would pass an end of `b` first.
   if not (0 <= goal.s <= goal.whole) { sliding_keeps_the_touch(a, b, at, goal, gap) }
@@ -325,7 +321,7 @@ proof fn a_touch_slides_to_an_end(a: Edge, b: Edge, at: Shares, gap: Gap) {
 
 // A touch anywhere gets past the quick test, and shows at one of the four ends.
 proof fn every_touch_is_found(a: Edge, b: Edge, at: Shares, gap: Gap) {
-  require is_touch(a, b, at, gap)
+  require touch_at(a, b, at, gap)
   claim come_within(a, b, gap)
 
   a_touch_spans_few_steps(a, b, at, gap)
@@ -344,7 +340,7 @@ spec fn touch(a: Edge, b: Edge, gap: Gap) -> Shares {
 
 proof fn the_touch_is_real(a: Edge, b: Edge, gap: Gap) {
   require come_within(a, b, gap)
-  claim is_touch(a, b, touch(a, b, gap), gap)
+  claim touch_at(a, b, touch(a, b, gap), gap)
 
   if not are_apart(a, b) {
     the_meeting_is_real(a, b)
@@ -362,9 +358,9 @@ spec fn reversed(at: Shares) -> Shares {
 }
 
 proof fn touches_follow_their_edges(a: Edge, b: Edge, at: Shares, gap: Gap) {
-  require is_touch(a, b, at, gap)
-  claim is_touch(a.turned(), b.turned(), at, gap)
-  claim is_touch(a.mirrored(), b.mirrored(), reversed(at), gap)
+  require touch_at(a, b, at, gap)
+  claim touch_at(a.turned(), b.turned(), at, gap)
+  claim touch_at(a.mirrored(), b.mirrored(), reversed(at), gap)
 
   // The way between the two spots is turned or reflected too, which keeps its length.
   (x, y) = way(a, b, at)
@@ -378,7 +374,7 @@ proof fn touches_follow_their_edges(a: Edge, b: Edge, at: Shares, gap: Gap) {
 
 proof fn a_touch_goes_by_the_way(a: Edge, b: Edge, at: Shares, x: Int, y: Int, gap: Gap) {
   require way(a, b, at) == (x, y)
-  claim touch_at(a, b, at.s, at.t, at.whole, gap) == is_tiny(x, y, at.whole * gap)
+  claim touch_at(a, b, at, gap) == (is_on_both_edges(at) and is_tiny(x, y, at.whole * gap))
 }
 
 proof fn ways_keep_their_length(x: Int, y: Int, parts: Int) {
