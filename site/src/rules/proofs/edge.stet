@@ -1,5 +1,91 @@
-// The algebra behind edge.stet's theorems.
+// Why edge.stet's tests tell exactly whether two edges meet. The theorems come first, with the
+// terms that they use, and the lemmas follow.
 part of edge
+
+// Two spots: one that's `s / whole` of the way along an edge `a`, and one `t / whole` along `b`.
+spec data Shares { s: Int, t: Int, whole: Int }
+
+// Otherwise a spot is further along its edge's line, beyond an end.
+spec fn is_on_both_edges(at: Shares) -> Bool {
+  at.whole > 0 and 0 <= at.s <= at.whole and 0 <= at.t <= at.whole
+}
+
+// Whether one spot is at the end of its edge and the other is at the start.
+spec fn is_end_to_start(at: Shares) -> Bool {
+  (at.s == at.whole and at.t == 0) or (at.s == 0 and at.t == at.whole)
+}
+
+// The way from the spot on `b` to the one on `a`, times `whole`.
+spec fn way(a: Edge, b: Edge, at: Shares) -> (Int, Int) {
+  Shares { s, t, whole } = at
+  (
+    (whole - s) * a.from.x + s * a.to.x - (whole - t) * b.from.x - t * b.to.x,
+    (whole - s) * a.from.y + s * a.to.y - (whole - t) * b.from.y - t * b.to.y,
+  )
+}
+
+// Whether the two spots are the same point, which may be between the points of the grid.
+spec fn meet_at(a: Edge, b: Edge, at: Shares) -> Bool {
+  is_on_both_edges(at) and way(a, b, at) == (0, 0)
+}
+
+spec fn cross_at(a: Edge, b: Edge, at: Shares) -> Bool {
+  meet_at(a, b, at) and not is_end_to_start(at)
+}
+
+// Edges that are called apart really do share no point.
+pub proof fn apart_edges_never_meet(a: Edge, b: Edge, at: Shares) {
+  claim if are_apart(a, b) { not meet_at(a, b, at) }
+
+  // A meeting rules out each kind of gap, whichever edge it's seen from.
+  if meet_at(a, b, at) {
+    meeting_rules_out_a_gap(a, b, at)
+    meeting_rules_out_a_gap(b, a, swapped(at))
+  }
+}
+
+// Edges that are called clear meet nowhere but at a corner that joins them.
+pub proof fn clear_edges_meet_only_at_a_corner(a: Edge, b: Edge, at: Shares) {
+  claim if are_clear(a, b) and meet_at(a, b, at) { is_end_to_start(at) }
+
+  apart_edges_never_meet(a, b, at)
+  if are_clear(a, b) and meet_at(a, b, at) {
+    if a.to == b.from {
+      joined_edges_meet_once(a, b, at)
+    } else if b.to == a.from {
+      joined_edges_meet_once(b, a, swapped(at))
+    }
+  }
+}
+
+// Nor are the two tests too strict, which would refuse a growth or a move for no reason.
+pub proof fn only_edges_that_meet_or_touch_are_refused(a: Edge, b: Edge) {
+  claim are_apart(a, b) or any at: Shares { meet_at(a, b, at) }
+  claim are_clear(a, b) or any at: Shares {
+    cross_at(a, b, at) or (touch_at(a, b, at, 1) and not are_neighbors(a, b))
+  }
+
+  if not are_apart(a, b) {
+    prove meet_at(a, b, meeting(a, b)) by { the_meeting_is_real(a, b) }
+  }
+
+  if not are_clear(a, b) {
+    if a.to == b.from {
+      prove cross_at(a, b, overlap(a, b)) by { the_overlap_is_real(a, b) }
+    } else if b.to == a.from {
+      // It's the same with the two exchanged.
+      prove cross_at(a, b, swapped(overlap(b, a))) by { the_overlap_is_real(b, a) }
+    } else if not are_apart(a, b) {
+      prove cross_at(a, b, meeting(a, b))
+    } else if an_end_is_within(a, b, 1) {
+      prove touch_at(a, b, touching_end(a, b, 1), 1) by { the_touching_end_is_real(a, b, 1) }
+    } else {
+      prove touch_at(a, b, swapped(touching_end(b, a, 1)), 1) by {
+        the_touching_end_is_real(b, a, 1)
+      }
+    }
+  }
+}
 
 proof fn blends_keep_order(a: Int, b: Int, c: Int, d: Int, s: Int, t: Int, whole: Int) {
   require whole > 0, 0 <= s <= whole, 0 <= t <= whole

@@ -1,6 +1,68 @@
-// Why it's enough to measure from the ends of two edges, and why that measure is exact. Here two
-// spots "touch" if they're within a given gap.
+// Why it's enough to measure from the ends of two edges, and why that measure is exact. The
+// theorems come first, with the terms that they use, and the lemmas follow.
 part of edge
+
+// Whether the two spots are within `gap` hundred-thousandths of the hexagon's side.
+spec fn touch_at(a: Edge, b: Edge, at: Shares, gap: Int) -> Bool {
+  (x, y) = way(a, b, at)
+  is_on_both_edges(at) and is_tiny(x, y, at.whole * gap)
+}
+
+spec fn is_tiny(x: Int, y: Int, parts: Int) -> Bool {
+  100_000 * 100_000 * (x * x + x * y + y * y) <= side * side * parts * parts
+}
+
+// Edges that are called clear, and aren't neighbors, are nowhere close enough to look joined.
+pub proof fn clear_edges_never_touch(a: Edge, b: Edge, at: Shares) {
+  claim if are_clear(a, b) and not are_neighbors(a, b) { not touch_at(a, b, at, 1) }
+
+  if touch_at(a, b, at, 1) { every_touch_is_found(a, b, at, 1) }
+}
+
+// Two edges are said to come within a gap just when some two spots on them do.
+pub proof fn gaps_are_measured_exactly(a: Edge, b: Edge, gap: Gap) {
+  claim come_within(a, b, gap) == any at: Shares { touch_at(a, b, at, gap) }
+
+  if come_within(a, b, gap) { the_touch_is_real(a, b, gap) }
+  prove every at: Shares { come_within(a, b, gap) or not touch_at(a, b, at, gap) } by {
+    if touch_at(a, b, at, gap) { every_touch_is_found(a, b, at, gap) }
+  }
+}
+
+pub proof fn gaps_are_the_same_on_every_side(a: Edge, b: Edge, gap: Gap) {
+  require come_within(a, b, gap)
+  claim come_within(a.turned(), b.turned(), gap) and come_within(a.mirrored(), b.mirrored(), gap)
+
+  at = touch(a, b, gap)
+  the_touch_is_real(a, b, gap)
+  touches_follow_their_edges(a, b, at, gap)
+  every_touch_is_found(a.turned(), b.turned(), at, gap)
+  every_touch_is_found(a.mirrored(), b.mirrored(), reversed(at), gap)
+}
+
+// Whether the square of the distance between any two spots on them is at least this fraction.
+pub spec fn keep_their_distance(a: Edge, b: Edge, numerator: Int, denominator: Int) -> Bool {
+  every at: Shares { is_far_enough(a, b, at, numerator, denominator) }
+}
+
+spec fn is_far_enough(a: Edge, b: Edge, at: Shares, numerator: Int, denominator: Int) -> Bool {
+  (x, y) = way(a, b, at)
+  if is_on_both_edges(at) {
+    squared(x, y) * denominator >= numerator * at.whole * at.whole
+  }
+}
+
+pub proof fn a_gap_keeps_them_apart(a: Edge, b: Edge, gap: Gap, numerator: Int, denominator: Int) {
+  require not come_within(a, b, gap), denominator > 0
+  require 100_000 * 100_000 * numerator <= side * side * gap * gap * denominator
+  claim keep_their_distance(a, b, numerator, denominator)
+
+  prove every at: Shares { is_far_enough(a, b, at, numerator, denominator) } by {
+    if touch_at(a, b, at, gap) { every_touch_is_found(a, b, at, gap) }
+    (x, y) = way(a, b, at)
+    a_wider_gap_is_enough(x, y, at.whole, gap, numerator, denominator)
+  }
+}
 
 // Twice the dot product, on this grid.
 spec fn dot(ux: Int, uy: Int, x: Int, y: Int) -> Int { 2 * ux * x + ux * y + uy * x + 2 * uy * y }
