@@ -171,3 +171,28 @@ test "on every screen, a double click shoots only if it's on Shoot" {
   can_shoot = screen is :free_play | :target | :toast
   expect not offered.is_empty() and shooters == (if can_shoot { ["Shoot"] } else { [] })
 }
+
+test "a later click beside the table doesn't end the wait after a result's button" {
+  set_time_limit(120s)
+  tab = matched_dare()
+  for button in ["Grow your own", "Needle"] { tab.click(button) }
+  click_toward(tab, 20.0)
+  expect not is_flying(tab)
+  wait(550ms)
+  click_toward(tab, 20.0)
+  expect is_flying(tab)
+}
+
+test "a click that the table drops neither ends its wait nor lengthens it" {
+  set_time_limit(120s)
+  (tab, pointer) = (open_tab("/"), each(Pointer.all))
+  tab.resize(1920, 1400)
+  tab.click("How to play")
+  wait(1s)
+  box = tab.bounding_box("Close")
+  for is_late in [false, false, false, true] {
+    press_at(tab, box.x + box.width / 2.0, box.y + box.height / 2.0, pointer)
+    expect is_flying(tab) == is_late
+    wait(200ms)
+  }
+}
