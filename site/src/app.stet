@@ -66,7 +66,7 @@ view Page() {
     class.has-pattern={pattern_dialog.is_open}
     class.chasing={@mode == :targets}
     on.keydown={keys.press(event)}
-    on.pointerup={double_click.note(event)}
+    on.pointerup={double_click.remember_click(event)}
   >
     <Snow/>
     <header>

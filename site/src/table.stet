@@ -1,6 +1,6 @@
 // The round table, on which the player aims and shoots.
 import ./aim
-import ./double_click
+import ./double_click { may_be_second_click }
 import ./flying { Flying }
 import ./guide { Guide }
 import ./ice { Ice }
@@ -23,7 +23,7 @@ fn from_center(event: PointerEvent) -> Vector {
 }
 
 fn press(event: PointerEvent) {
-  if event.button != 0 or @held_pointer is not none or double_click.may_include(event) { return }
+  if event.button != 0 or @held_pointer is not none or may_be_second_click(event) { return }
   @held_pointer = event.id
   follow(event)
 }
@@ -35,9 +35,6 @@ fn follow(event: PointerEvent) {
 
 // Letting go off the table calls the shot off.
 fn release(event: PointerEvent) {
-  // Page would note this as a click on something else.
-  event.stop_propagation()
-
   if @held_pointer != event.id { return }
   @held_pointer = none
   if from_center(event).length() <= event.width / 2.0 { play.shoot() }

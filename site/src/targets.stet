@@ -1,5 +1,5 @@
 // The views for chasing a target: the score so far, the result, and the choice of levels.
-import ./double_click
+import ./double_click { ResultButton }
 import ./paths
 import ./pattern_dialog { PatternButton }
 import ./play
@@ -40,26 +40,14 @@ pub view Result(score: Score) {
     <h2>{verdict(score.stars())}</h2>
     <p>"{score.percent()}% match"</p>
     if not score.is_exact() {
-      <OnwardButton label="Try again" on.press={play.start_over()}/>
+      <ResultButton label="Try again" on.press={play.start_over()}/>
     } else if @next is some(next) {
-      <OnwardButton label="Next target" on.press={play.open_level(next)}/>
+      <ResultButton label="Next target" on.press={play.open_level(next)}/>
     } else {
-      <OnwardButton label="Grow your own" on.press={play.play_freely()}/>
+      <ResultButton label="Grow your own" on.press={play.play_freely()}/>
     }
     if score.is_exact() { <div class="keepsake"><PatternButton/></div> }
   </section>
-}
-
-view OnwardButton(label: Str, on.press) {
-  <button
-    class="primary"
-    on.click={
-      double_click.note_on_result(event)
-      on.press()
-    }
-  >
-    {label}
-  </button>
 }
 
 pub view LevelPicker() {
