@@ -1,4 +1,4 @@
-import test_tabs { BrowserTab, css, open_tab }
+import test_tabs { BrowserTab, open_tab }
 import ./helpers/page { edge_count, open_with_flake, pick, picked, readings }
 
 with test_tabs

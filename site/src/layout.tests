@@ -4,6 +4,19 @@ import ./helpers/page { is_flying, take_shot }
 
 with test_tabs
 
+test "the table and the Shoot button fit on one screen, in both ways to play" {
+  (width, height) = each((375, 740), (1280, 640), (844, 390), (667, 375))
+  tab = open_tab("/")
+  tab.resize(width, height)
+  for mode in ["Free play", "Targets"] {
+    tab.click(mode)
+    expect not tab.overflows_horizontally(css("html"))
+    for box in [tab.bounding_box(css("#table")), tab.bounding_box("Shoot")] {
+      expect box.y >= 0.0 and box.y + box.height <= F64(height)
+    }
+  }
+}
+
 fn match_first_frost(tab: BrowserTab) {
   tab.set_frame_rate(4)
   tab.click("Targets")

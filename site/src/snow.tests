@@ -1,26 +1,13 @@
 import random
 import test_tabs { BrowserTab, css, open_tab }
 import ./helpers/games { first_frost, random_shots }
-import ./helpers/page { drawn, edge_count, open_with_flake, take_shot }
-import ./helpers/svg { points_of }
+import ./helpers/page { drawn, edge_count, open_with_flake, shown_corners, take_shot }
 import ./rules/flight { fly }
 import ./rules/game { Game }
-import ./rules/levels { Level }
 import ./rules/recipe
 import ./rules/shot { Shot }
-import ./rules/vector { Vector }
 
 with test_tabs
-
-// The corners of a picture's path, leaving out any that its view box cuts off.
-fn shown_corners(tab: BrowserTab, picture: Str) -> List<Vector> {
-  box = tab.attribute(css(picture), "viewBox") else ""
-  [left, top, width, height] =
-    box.split(' ').list().filter_map(word => word.to_float()) else panic("that isn't a view box")
-  points_of(tab.attribute(css("{picture} path"), "d") else "").filter(corner => {
-    left <= corner.x <= left + width and top <= corner.y <= top + height
-  })
-}
 
 fn expect_whole_copies(tab: BrowserTab) {
   expect tab.count(css(".snow svg")) == 14
@@ -61,16 +48,6 @@ test "each falling copy shows the whole flake, from the largest down to the hexa
   }
 
   expect_whole_copies(tab)
-}
-
-// These are the only other copies that have a box of a fixed size.
-test "each level's picture shows its whole target" {
-  tab = open_tab("/")
-  tab.click("Targets")
-  for i, level in Level.all {
-    shown = shown_corners(tab, ".levels button:nth-child({i + 1}) svg")
-    expect shown.size == level.target().flake().outline.edges.size
-  }
 }
 
 test "with reduced motion no snow falls, and a shot still grows the flake" {

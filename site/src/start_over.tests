@@ -1,5 +1,5 @@
 // What Start over sweeps away in free play is kept until Undo brings it back.
-import test_tabs { BrowserTab, css, open_tab }
+import test_tabs { BrowserTab, open_tab }
 import ./helpers/games { doily, first_frost, striding_shot }
 import ./helpers/page { drawn, edge_count, open_with_flake, shots_and_edges, take_shot }
 import ./rules/recipe

@@ -2,7 +2,8 @@ import json
 import test_tabs { BrowserTab, css, open_tab, role, wait }
 import ./helpers/games { first_frost, half_of_first_frost, shots_in }
 import ./helpers/page {
-  drawn, edge_count, is_flying, let_it_land, line_up, open_with_flake, readings, report, take_shot,
+  drawn, edge_count, is_flying, let_it_land, line_up, open_with_flake, readings, report,
+  shown_corners, take_shot,
 }
 import ./helpers/svg { rounded }
 import ./rules/shot { Shot }
@@ -155,6 +156,15 @@ test "each level's picture is its target" {
   tab = open_level(each("Doily", "Wreath"))
   picture = tab.attribute(css(".levels [aria-current=true] path"), "d")
   expect picture == tab.attribute(css("#table .target"), "d")
+}
+
+test "each level's picture shows its whole target" {
+  tab = open_tab("/")
+  tab.click("Targets")
+  for i, level in Level.all {
+    shown = shown_corners(tab, ".levels button:nth-child({i + 1}) svg")
+    expect shown.size == level.target().flake().outline.edges.size
+  }
 }
 
 test "a match with shots to spare ends the attempt, so it can't be spoiled" {

@@ -8,6 +8,16 @@ pub fn drawn(tab: BrowserTab, selector: Str) -> List<Vector> {
   points_of(tab.attribute(css("#table {selector}"), "d") else panic("that isn't a path"))
 }
 
+// The corners of a picture's path, leaving out any that its view box cuts off.
+pub fn shown_corners(tab: BrowserTab, picture: Str) -> List<Vector> {
+  box = tab.attribute(css(picture), "viewBox") else ""
+  [left, top, width, height] =
+    box.split(' ').list().filter_map(word => word.to_float()) else panic("that isn't a view box")
+  points_of(tab.attribute(css("{picture} path"), "d") else "").filter(corner => {
+    left <= corner.x <= left + width and top <= corner.y <= top + height
+  })
+}
+
 pub fn edge_count(tab: BrowserTab) -> Int { drawn(tab, ".outline").size }
 
 pub fn point_toward(tab: BrowserTab, degrees: F64) {

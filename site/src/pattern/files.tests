@@ -183,13 +183,13 @@ test "with nowhere for the holes, both files are as they are without them" {
     and whole_outline(holed) == whole_outline(plain)
 }
 
-// A digest of the folding sheet and the outline, at every size and with every tool.
-fn digest_of_files(text: Str) -> u32 {
+// A digest of the folding sheet and the outline, at every size and with each of these tools.
+fn digest_of_files(text: Str, tools: [Tool], wants_holes: Bool) -> u32 {
   game = played(text)
   var files = ""
-  for tool in Tool.all {
+  for tool in tools {
     for size in 6..=40 {
-      cutout = Cutout(game, Choices { size, tool })
+      cutout = Cutout(game, Choices { size, tool, wants_holes })
       files += folding_sheet(cutout).svg() + whole_outline(cutout).svg()
     }
   }
@@ -197,29 +197,14 @@ fn digest_of_files(text: Str) -> u32 {
   fnv.hash_32(files)
 }
 
-// These were recorded before there were holes.
+const tools_with_a_limit = [Tool.knife, :scissors, :childs_scissors]
+
+// If one of these recorded digests changes, then so have people's downloads.
 test digest_of_files {
-  ""                          => 0x8bf28810
-  "star-2-30"                 => 0x2e14a0d7
-  "star-4-280_star-4-70"      => 0x4106793a
-  "star-1-3559_needle-11-961" => 0xe3bb0070
-}
-
-// The same with holes, for each tool that has a limit.
-fn digest_with_holes(text: Str) -> u32 {
-  var files = ""
-  for tool in [Tool.knife, :scissors, :childs_scissors] {
-    for size in 6..=40 {
-      cutout = with_holes(text, size, tool)
-      files += folding_sheet(cutout).svg() + whole_outline(cutout).svg()
-    }
-  }
-
-  fnv.hash_32(files)
-}
-
-// These were recorded before Every point left 1 mm around a hole.
-test digest_with_holes {
-  "star-4-75"  => 0xd85084aa
-  "needle-1-0" => 0xf189a060
+  "", Tool.all, false                          => 0x8bf28810
+  "star-2-30", Tool.all, false                 => 0x2e14a0d7
+  "star-4-280_star-4-70", Tool.all, false      => 0x4106793a
+  "star-1-3559_needle-11-961", Tool.all, false => 0xe3bb0070
+  "star-4-75", tools_with_a_limit, true        => 0xd85084aa
+  "needle-1-0", tools_with_a_limit, true       => 0xf189a060
 }
