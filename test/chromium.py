@@ -58,6 +58,10 @@ class Tab:
     def wait_for(self, selector):
         self.step(f"while (!document.querySelector('{selector}')) await new Promise(requestAnimationFrame)")
 
+    def text(self, selector):
+        script = f"document.querySelector('{selector}').innerText"
+        return self.call("Runtime.evaluate", expression=script)["result"]["value"]
+
     def click(self, selector):
         return self.step(f"document.querySelector('{selector}').click()")
 

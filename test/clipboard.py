@@ -4,10 +4,6 @@ import time
 from chromium import open_tab
 
 
-def page_text(tab):
-    return tab.call("Runtime.evaluate", expression="document.body.innerText")["result"]["value"]
-
-
 if __name__ == "__main__":
     with open_tab() as tab:
         tab.visit("star-2-30")
@@ -15,4 +11,4 @@ if __name__ == "__main__":
         tab.click(".keepsakes button:last-child")
         for seconds in [1, 15]:
             time.sleep(seconds)
-            assert f"Copy this link: {tab.address}?dare=9.star-2-30" in page_text(tab), page_text(tab)
+            assert f"Copy this link: {tab.address}?dare=9.star-2-30" in tab.text("body"), tab.text("body")

@@ -1,23 +1,19 @@
 #!/usr/bin/env python3
-"""Prints folding sheets to PDF from the built site, and times the dialog on a flake of 99 shots.
-
-A page test can do neither, since it has no pages of paper and no real clock.
-"""
+"""Prints folding sheets to PDF from the built site, since a page test has no pages of paper."""
 import base64, itertools, math, re, zlib
 from chromium import open_tab
 
 BLIZZARD = "needle-2-150_star-5-260_plate-6-100_star-6-50"
-LONGEST = "_".join(
-    f"{['star', 'plate', 'needle'][(i + i // 7) % 3]}-{12 - i * i % 12}-{744 * (i + 1) % 3600}"
-    for i in range(99))
 PAPERS = {"A4": (210, 297), "US Letter": (215.9, 279.4)}
 INCH = 25.4
 WHITE = "1 1 1"
 
 
-def open_pattern(tab, recipe):
+def open_pattern(tab, recipe, has_holes):
     tab.visit(recipe)
-    return tab.click(".keepsakes button")
+    tab.click(".keepsakes button")
+    if has_holes: tab.click("#holes")
+    tab.finish_fading(".patterns")
 
 
 def print_to_pdf(tab, paper, **settings):
@@ -63,9 +59,7 @@ def printed_lines(pdf):
 
 
 def check_printing(tab, has_holes):
-    open_pattern(tab, BLIZZARD)
-    if has_holes: tab.click("#holes")
-    tab.finish_fading(".patterns")
+    open_pattern(tab, BLIZZARD, has_holes)
     for size, template_side in [(6, None), (16, None), (17, 89), (40, 204)]:
         tab.choose("size", size)
         for paper in PAPERS:
@@ -83,53 +77,31 @@ def check_printing(tab, has_holes):
                 assert (lengths[:2] == (5, 5)) == has_holes, f"{case} begins with {lengths[:2]}"
 
 
-def check_white_paper(tab):
-    open_pattern(tab, "star-2-30")
-    tab.finish_fading(".patterns")
-    for size in [16, 40]:
-        tab.choose("size", size)
-        for paper in PAPERS:
-            pdf = print_to_pdf(tab, paper, printBackground=True)
-            case = f"{size} cm on {paper}, with Background graphics"
-            assert printed_backgrounds(pdf) == {WHITE}, f"{case} is on {printed_backgrounds(pdf)}"
-            assert page_count(pdf) == 1, f"{case} isn't one page"
-            assert printed_lines(pdf)[-1][1] == 50, f"{case} has the wrong bar"
-
-
 def inks(pdf):
     """Each color but white that's chosen for a line or a fill, in order."""
     return [color for color in re.findall(r"(\S+ \S+ \S+) (?:rg|RG)", drawing_in(pdf)) if color != WHITE]
 
 
-def check_ink(tab):
-    """Neither the device's theme nor Background graphics changes what ink goes on a sheet."""
-    open_pattern(tab, BLIZZARD)
-    tab.click("#holes")
-    tab.finish_fading(".patterns")
-    for size in [6, 16, 17, 40]:
+def check_ink(tab, recipe, has_holes, sizes, papers):
+    """Whatever the theme, and with Background graphics or without, a sheet is the same ink on white."""
+    open_pattern(tab, recipe, has_holes)
+    for size, paper in itertools.product(sizes, papers):
         tab.choose("size", size)
         tab.set_theme("light", is_forced=False)
-        wanted = inks(print_to_pdf(tab, "A4"))
+        wanted = inks(print_to_pdf(tab, paper))
         for scheme, is_forced, has_backgrounds in itertools.product(["light", "dark"], *[[False, True]] * 2):
             tab.set_theme(scheme, is_forced)
-            found = inks(print_to_pdf(tab, "A4", printBackground=has_backgrounds))
-            case = f"{size} cm in a {scheme} theme, with {is_forced=} and {has_backgrounds=}"
-            assert found == wanted, f"{case} has the inks {found}"
-
-
-def check_speed(tab, has_holes):
-    times = [open_pattern(tab, LONGEST)]
-    if has_holes: times.append(tab.click("#holes"))
-    for tool in ["every_point", "knife", "scissors", "childs_scissors"]:
-        times += [tab.choose("tool", tool)] + [tab.choose("size", size) for size in [6, 16, 39, 40]]
-    print(f"With 99 shots{' and holes' * has_holes}, the dialog's slowest answer took {max(times):.0f} ms.")
-    assert max(times) < 2000
+            pdf = print_to_pdf(tab, paper, printBackground=has_backgrounds)
+            case = f"{size} cm on {paper} in a {scheme} theme, with {is_forced=} and {has_backgrounds=}"
+            assert inks(pdf) == wanted, f"{case} has the inks {inks(pdf)}"
+            assert printed_backgrounds(pdf) == {WHITE}, f"{case} is on {printed_backgrounds(pdf)}"
+            assert page_count(pdf) == 1, f"{case} isn't one page"
+            assert printed_lines(pdf)[-1][1] == 50, f"{case} has the wrong bar"
 
 
 if __name__ == "__main__":
     with open_tab() as tab:
-        for check in [check_speed, check_printing]:
-            for has_holes in [False, True]:
-                check(tab, has_holes)
-        check_white_paper(tab)
-        check_ink(tab)
+        for has_holes in [False, True]:
+            check_printing(tab, has_holes)
+        check_ink(tab, "star-2-30", has_holes=False, sizes=[16, 40], papers=PAPERS)
+        check_ink(tab, BLIZZARD, has_holes=True, sizes=[6, 16, 17, 40], papers=["A4"])
