@@ -91,7 +91,7 @@ def check_pictures(tab, scheme):
         assert not unseen, f"in the {scheme} theme, the buttons' pictures {unseen} can't be seen"
     for degrees in range(0, 360, 90):
         tab.choose("aim", degrees)
-        [pixels] = ink(tab, ".needle")
+        [pixels] = ink(tab, ".pointer")
         assert len(pixels) > 200, f"in the {scheme} theme, the pointer can't be seen at {degrees}°"
 
 

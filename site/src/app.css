@@ -20,7 +20,8 @@ header { grid-area: title; display: flex; flex-wrap: wrap; align-items: center }
 h1 { flex: 1; margin: 0; font-size: 1.8rem; font-weight: 500; letter-spacing: -0.01em }
 header p { width: 100%; margin-top: 0.25rem; color: var(--mist) }
 
-/* In a short window, the table stays in view while the panel scrolls. */
+/* In a short window, the table stays in view while the panel scrolls. The 4rem is for the margins:
+   main's padding on both sides, and 1rem to spare. */
 .stage {
   --room: min(100dvh - 2rem, 100vw - var(--panel-width) - var(--gutter) - 4rem);
   --size: max(var(--room), var(--smallest-table));
@@ -56,7 +57,14 @@ header p { width: 100%; margin-top: 0.25rem; color: var(--mist) }
 }
 
 /* The panel goes under the table in an upright window, and wherever the smallest table wouldn't fit
-   beside it. That takes more width in a tall window, whose panel is wider. */
+   beside it. A media query can't read a variable, so these widths are added up by hand, in rem, from
+   the same parts as the stage's --room:
+
+                    --smallest-table   --panel-width   --gutter   margins   in all
+     short window         11               20.5          1.5         4        37
+     tall window          11               23            1.5         4        39.5
+
+   The gutter is 4vw, which is about 1.5rem at these widths. */
 @media (max-width: 52rem) and (orientation: portrait), (max-width: 37rem), (max-width: 39.5rem) and (height > 30rem) {
   main { grid-template: "title" auto "stage" auto "panel" 1fr / minmax(0, 34rem); padding: 0.75rem 1rem 1.5rem }
   h1 { font-size: 1.45rem }
@@ -66,6 +74,8 @@ header p { width: 100%; margin-top: 0.25rem; color: var(--mist) }
   .panel { margin-top: 0 }
 }
 
+/* In a window that's narrower than a 360 px phone, this row's padding could make the page scroll
+   sideways. controls.css does the same for its rows. */
 @media (width < 22.5rem) {
   .keepsakes > :global(button) { padding-inline: 0 }
 }

@@ -16,6 +16,8 @@
 .actions { display: grid; grid-template-columns: 1fr auto auto; gap: 0.5rem }
 .actions button { height: 2.6rem }
 
+/* In a window that's narrower than a 360 px phone, these rows' padding could make the page scroll
+   sideways. app.css does the same for the row of keepsakes. */
 @media (width < 22.5rem) {
   .frosts button, .actions .primary { padding-inline: 0 }
 }

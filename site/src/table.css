@@ -5,7 +5,7 @@ path, line, circle { vector-effect: non-scaling-stroke; stroke-linejoin: round; 
 .world { transition: scale 0.9s ease-in-out }
 .glass { fill: rgb(8 22 54 / 0.85); stroke: var(--hairline) }
 .tick { stroke: rgb(160 205 255 / 0.35) }
-.needle { fill: white }
+.pointer { fill: white }
 .hint { fill: rgb(255 217 138 / 0.22); stroke: rgb(255 217 138 / 0.5) }
 
 .missing { fill: rgb(255 217 138 / 0.1) }
@@ -18,5 +18,5 @@ path, line, circle { vector-effect: non-scaling-stroke; stroke-linejoin: round; 
 
 /* The pointer is outside the glass, on the theme's own background. */
 @media (forced-colors: active) {
-  .needle { fill: CanvasText }
+  .pointer { fill: CanvasText }
 }

@@ -89,7 +89,7 @@ view Dial() {
     (from, to) = (toward(F64(hint.from)) * dial_radius, toward(F64(hint.to)) * dial_radius)
     <path class="hint" d={paths.polygon([Vector {}, from, to])}/>
   }
-  <path class="needle" d="M0 -189l-4 -9h8z" transform="rotate({aim.shot.degrees()})"/>
+  <path class="pointer" d="M0 -189l-4 -9h8z" transform="rotate({aim.shot.degrees()})"/>
 }
 
 view TargetOutline(target: Target) {

@@ -16,7 +16,7 @@ test "the table begins as a plain hexagon" {
 test "the guide follows the pointer, and grows nothing" {
   tab = open_tab("/")
   point_toward(tab, 120.0)
-  expect tab.attribute(css("#table .needle"), "transform") == "rotate(120)"
+  expect tab.attribute(css("#table .pointer"), "transform") == "rotate(120)"
   expect rounded(drawn(tab, ".route")[..2]) == [(0.0, 0.0), (75.0, 43.0)]
   expect edge_count(tab) == 6
 }
