@@ -59,6 +59,7 @@ proof fn bounds_can_be_squared(square: Int, factor: Int, gap: Int, part: Int) {
   claim factor * factor * square <= gap * gap * part * part
   claim gap <= 3 or (gap - 3) * (gap - 3) * part * part <= factor * factor * square
 
+  // Each of the two bounds is squared.
   squares_keep_order(factor * (root + 1), gap * part)
   if gap > 3 { squares_keep_order((gap - 3) * part, factor * root) }
 }

@@ -69,6 +69,7 @@ pub proof fn only_edges_that_meet_or_touch_are_refused(a: Edge, b: Edge) {
     prove meet_at(a, b, meeting(a, b)) by { the_meeting_is_real(a, b) }
   }
 
+  // Neighbors are refused for doubling back, and other edges for meeting or for touching at an end.
   if not are_clear(a, b) {
     if a.to == b.from {
       prove cross_at(a, b, overlap(a, b)) by { the_overlap_is_real(a, b) }

@@ -33,6 +33,7 @@ pub proof fn gaps_are_the_same_on_every_side(a: Edge, b: Edge, gap: Gap) {
   require come_within(a, b, gap)
   claim come_within(a.turned(), b.turned(), gap) and come_within(a.mirrored(), b.mirrored(), gap)
 
+  // The two spots that touch are turned or reflected along with their edges.
   at = touch(a, b, gap)
   the_touch_is_real(a, b, gap)
   touches_follow_their_edges(a, b, at, gap)
@@ -88,6 +89,8 @@ proof fn a_touch_spans_few_steps(a: Edge, b: Edge, at: Shares, gap: Gap) {
   Shares { s, t, whole } = at
   (x, y) = way(a, b, at)
   tiny_gaps_span_few_steps(x, y, whole * gap)
+
+  // That holds along each axis, whichever edge comes first.
   blends_keep_their_gap(a.from.x, a.to.x, b.from.x, b.to.x, s, t, whole, gap)
   blends_keep_their_gap(a.from.y, a.to.y, b.from.y, b.to.y, s, t, whole, gap)
   blends_keep_their_gap(b.from.x, b.to.x, a.from.x, a.to.x, t, s, whole, gap)
@@ -356,11 +359,6 @@ proof fn the_gap_vanishes(a: Edge, b: Edge) {
   claim at.whole > 0 or (at.whole == 0 and (at.s != 0 or at.t != 0))
 }
 
-proof fn meeting_is_touching(a: Edge, b: Edge, at: Shares, gap: Gap) {
-  require way(a, b, at) == (0, 0), at.whole >= 0
-  claim lines_touch(a, b, at, gap)
-}
-
 // The lines of two edges that are apart meet beyond an end, and the gap never widens on the way.
 proof fn a_touch_slides_to_an_end(a: Edge, b: Edge, at: Shares, gap: Gap) {
   require are_apart(a, b), touch_at(a, b, at, gap)
@@ -368,7 +366,6 @@ proof fn a_touch_slides_to_an_end(a: Edge, b: Edge, at: Shares, gap: Gap) {
 
   goal = vanishing_point(a, b)
   the_gap_vanishes(a, b)
-  meeting_is_touching(a, b, goal, gap)
   apart_edges_never_meet(a, b, goal)
 
   // It slides to an end of `a`, unless it would pass an end of `b` first.
@@ -406,10 +403,10 @@ proof fn the_touch_is_real(a: Edge, b: Edge, gap: Gap) {
 
   if not are_apart(a, b) {
     the_meeting_is_real(a, b)
-    meeting_is_touching(a, b, meeting(a, b), gap)
   } else if an_end_is_within(a, b, gap) {
     the_touching_end_is_real(a, b, gap)
   } else {
+    // It's the same with the two exchanged.
     the_touching_end_is_real(b, a, gap)
   }
 }
@@ -428,20 +425,6 @@ proof fn touches_follow_their_edges(a: Edge, b: Edge, at: Shares, gap: Gap) {
   (x, y) = way(a, b, at)
   prove way(a.turned(), b.turned(), at) == (-y, x + y)
   prove way(a.mirrored(), b.mirrored(), reversed(at)) == (x + y, -y)
-  a_touch_goes_by_the_way(a, b, at, x, y, gap)
-  a_touch_goes_by_the_way(a.turned(), b.turned(), at, -y, x + y, gap)
-  a_touch_goes_by_the_way(a.mirrored(), b.mirrored(), reversed(at), x + y, -y, gap)
-  ways_keep_their_length(x, y, at.whole * gap)
-}
-
-proof fn a_touch_goes_by_the_way(a: Edge, b: Edge, at: Shares, x: Int, y: Int, gap: Gap) {
-  require way(a, b, at) == (x, y)
-  claim touch_at(a, b, at, gap) == (is_on_both_edges(at) and is_tiny(x, y, at.whole * gap))
-}
-
-proof fn ways_keep_their_length(x: Int, y: Int, parts: Int) {
-  claim is_tiny(-y, x + y, parts) == is_tiny(x, y, parts)
-  claim is_tiny(x + y, -y, parts) == is_tiny(x, y, parts)
 }
 
 proof fn a_wider_gap_is_enough(
