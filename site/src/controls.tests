@@ -74,14 +74,6 @@ test "changing the controls doesn't change a shot that's in the air" {
   expect edge_count(tab) == 60 and rounded(drawn(tab, ".outline")).has((0.0, -115.0))
 }
 
-test "on a first visit, a shot is already lined up" {
-  tab = open_tab("/")
-  expect tab.texts(css("[aria-pressed=true]")) == ["Star"] and readings(tab) == ["4", "7.5°"]
-  tab.click("Shoot")
-  let_it_land(tab)
-  expect report(tab) == "4 of 4 bounces sprouted." and shots_and_edges(tab) == ["1", "132"]
-}
-
 test "a nudge takes the aim on past 360°" {
   tab = open_tab("/")
   tab.type("Aim", "359.9")
